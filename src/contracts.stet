@@ -1,0 +1,144 @@
+// The contract that the clerks write, and its parser. README.md describes the language.
+import ./patterns { Pattern }
+
+// The tables that have a meaning of their own.
+pub const sheets = "sheets"
+pub const slips = "slips"
+pub const exceptions = "exceptions"
+pub const payable = "payable"  // The rows of `sheets` whose workers aren't among the exceptions.
+
+pub type Role = input | output
+
+// Files that the contract names. They have no table if they're documents, which aren't read as CSV.
+pub data Source { role: Role, table: Text?, pattern: Pattern }
+
+pub data Column { table: Text, name: Text }
+
+pub data Contract {
+  sources: List<Source> = [],
+  worker_columns: Map<Text, Text> = Map(),  // By table, for those where it isn't "worker".
+  labels: List<Text> = [],  // The columns of `sheets` that are shown beside a worker number.
+}
+
+// Why a contract is refused. `line` is none if the fault is something that it leaves out.
+pub data Mistake { line: Int? = none, message: Text }
+
+pub fn parse(text: Str) -> Contract {
+  var contract = Contract {}
+  for index, line in text.lines() {
+    contract.add_line(split_words(line)) catch Mistake(e) { fail Mistake { ..e, line: index + 1 } }
+  }
+
+  if not contract.has_table(sheets) { fail mistake("it needs a line `input sheets FILE`") }
+  if not contract.has_table(slips) { fail mistake("it needs a line `output slips FILE`") }
+  contract
+}
+
+pub fn Contract.has_table(self, table: Str) -> Bool {
+  @sources.any(source => source.table == table)
+}
+
+pub fn Contract.worker_column(self, table: Str) -> Text { @worker_columns.get(table) else "worker" }
+
+fn mistake(message: Str) -> Mistake { Mistake { message } }
+
+// Splits a line at its spaces, apart from those in double quotes, and drops any comment.
+fn split_words(line: Str) -> List<Text> {
+  var words = List<Text>(), word = "", is_quoted = false
+  for c in line.chars {
+    if c == '"' {
+      is_quoted = not is_quoted
+    } else if is_quoted {
+      word.push_char(c)
+    } else if c == '#' and word.is_empty() {
+      break
+    } else if not c.is_space() {
+      word.push_char(c)
+    } else if not word.is_empty() {
+      words.push(replace(edit word, ""))
+    }
+  }
+
+  if is_quoted { fail mistake("a quote isn't closed") }
+  if not word.is_empty() { words.push(word) }
+  words
+}
+
+fn Contract.add_line(edit self, words: [Text]) {
+  match words {
+    [] => {}
+    ["input", table, file] => @add_source(:input, table, file)
+    ["output", table, file] => @add_source(:output, table, file)
+    ["document", file] => @add_source(:output, none, file)
+    ["worker", column] => @set_worker_column(@column(column))
+    ["show", _, ..] => for word in words[1..] { @add_label(@column(word)) }
+    [keyword, ..] => fail mistake(usage(keyword))
+  }
+}
+
+fn usage(keyword: Str) -> Text {
+  match keyword {
+    "input" | "output" => "expected `{keyword} TABLE FILE`"
+    "document" => "expected `document FILE`"
+    "worker" => "expected `worker TABLE.COLUMN`"
+    "show" => "expected `show sheets.COLUMN ...`"
+    else => "a line can't begin with `{keyword}`"
+  }
+}
+
+fn Contract.add_source(edit self, role: Role, table: Str?, file: Str) {
+  if table is some(name) { check_table_name(role, name) }
+  pattern = patterns.parse(file) else fail mistake(
+    "`{file}` has to be a path below the working folder, with no name that begins "
+      + "with a dot, and at most one *, in its last name"
+  )
+
+  if @sources.first_where(source => source.pattern.overlaps(pattern)) is some(earlier) {
+    fail mistake("`{file}` and `{earlier.pattern.written()}` could be the same file")
+  }
+
+  @sources.push(Source { role, table, pattern })
+}
+
+fn check_table_name(role: Role, name: Str) {
+  starts_well = name.bytes.first() is some(first) and first.is_letter()
+  if not starts_well or not name.bytes.all(c => c.is_letter() or c.is_digit() or c == '_') {
+    fail mistake("a table's name is a letter followed by letters, digits or _, unlike `{name}`")
+  }
+
+  if name == payable {
+    fail mistake("`payable` is worked out from the sheets, and has no file")
+  }
+
+  if name == sheets and role is :output { fail mistake("`sheets` has to be an input") }
+  if name == slips and role is :input { fail mistake("`slips` has to be an output") }
+}
+
+fn Contract.known_table(self, table: Str) -> Text {
+  if not @has_table(stored_table(table)) { fail mistake("no line above declares `{table}`") }
+  table
+}
+
+// Returns the table from whose files this one's rows come.
+pub fn stored_table(table: Str) -> Text {
+  if table == payable { sheets } else { table }
+}
+
+fn Contract.column(self, word: Str) -> Column {
+  if word.cut('.') is (table, some(name)) and not name.is_empty() {
+    return Column { table: @known_table(table), name }
+  }
+
+  fail mistake("expected TABLE.COLUMN, but found `{word}`")
+}
+
+fn Contract.set_worker_column(edit self, column: Column) {
+  table = stored_table(column.table)
+  if @worker_columns.has(table) { fail mistake("`{table}` already has a worker column") }
+  @worker_columns[table] = column.name
+}
+
+fn Contract.add_label(edit self, column: Column) {
+  if column.table != sheets { fail mistake("only columns of `sheets` can be shown") }
+  @labels.push(column.name)
+}
