@@ -31,6 +31,12 @@ pub fn show(units: i128, decimals: Decimals) -> Text {
   "{sign}{digits.first_bytes(digits.size - decimals)}.{digits.last_bytes(decimals)}"
 }
 
+// Says what `parse` accepts, for a message.
+pub fn description(decimals: Decimals) -> Text {
+  if decimals == 0 { return "a plain whole number in range" }
+  "a plain number in range, with at most {decimals.with_noun("decimal", "decimals")}"
+}
+
 test "an amount is read in its smallest unit" {
   expect parse("1234.56", 2) == 123456
   expect parse("12.5", 2) == 1250

@@ -1,5 +1,7 @@
 // The contract that the clerks write, and its parser. README.md describes the language.
+import ./amounts { Decimals, Units }
 import ./patterns { Pattern }
+import ./sums { Comparison }
 
 // The tables that have a meaning of their own.
 pub const sheets = "sheets"
@@ -14,7 +16,27 @@ pub data Source { role: Role, table: Text?, pattern: Pattern }
 
 pub data Column { table: Text, name: Text }
 
+// A column stands for the sum of its cells. `workers` counts different worker numbers.
+pub type Quantity = column(Column) | rows(table: Text) | workers(table: Text) | number(Units)
+pub data Term { quantity: Quantity, is_subtracted: Bool }
+
+pub type Scope = total | each_worker
+
+pub data Balance {
+  scope: Scope,
+  decimals: Decimals,
+  left: List<Term>,
+  comparison: Comparison,
+  right: List<Term>,
+}
+
+// `same` holds if every cell in the columns has one text, such as the pay period.
+pub type Check = balance(Balance) | same(List<Column>)
+pub data Rule { written: Text, check: Check }
+
 pub data Contract {
+  rules: List<Rule> = [],
+  decimals: Decimals = 2,
   sources: List<Source> = [],
   worker_columns: Map<Text, Text> = Map(),  // By table, for those where it isn't "worker".
   labels: List<Text> = [],  // The columns of `sheets` that are shown beside a worker number.
@@ -72,6 +94,10 @@ fn Contract.add_line(edit self, words: [Text]) {
     ["document", file] => @add_source(:output, none, file)
     ["worker", column] => @set_worker_column(@column(column))
     ["show", _, ..] => for word in words[1..] { @add_label(@column(word)) }
+    ["decimals", number] => @set_decimals(number)
+    ["total", _, ..] => @add_rule(words, :balance(@balance(:total, words[1..])))
+    ["each", _, ..] => @add_rule(words, :balance(@balance(:each_worker, words[1..])))
+    ["same", _, ..] => @add_rule(words, :same(words[1..].map(word => @column(word))))
     [keyword, ..] => fail mistake(usage(keyword))
   }
 }
@@ -82,6 +108,9 @@ fn usage(keyword: Str) -> Text {
     "document" => "expected `document FILE`"
     "worker" => "expected `worker TABLE.COLUMN`"
     "show" => "expected `show sheets.COLUMN ...`"
+    "decimals" => "expected `decimals N`, with N from 0 to 18"
+    "total" | "each" => "expected `{keyword} SUM = SUM`, or <= or >=, with spaces around each sign"
+    "same" => "expected `same TABLE.COLUMN ...`"
     else => "a line can't begin with `{keyword}`"
   }
 }
@@ -142,3 +171,71 @@ fn Contract.add_label(edit self, column: Column) {
   if column.table != sheets { fail mistake("only columns of `sheets` can be shown") }
   @labels.push(column.name)
 }
+
+// A later `decimals` line only affects the rules below it, so one contract can have money and
+// hours.
+fn Contract.set_decimals(edit self, word: Str) {
+  number = word.to_int() else fail mistake(usage("decimals"))
+  @decimals = Decimals.of(number) else fail mistake(usage("decimals"))
+}
+
+fn Contract.add_rule(edit self, words: [Text], take check: Check) {
+  @rules.push(Rule { written: words.join(" "), check })
+}
+
+fn comparison_of(word: Str) -> Comparison? {
+  Comparison.all.first_where(comparison => comparison.symbol == word)
+}
+
+fn Contract.balance(self, scope: Scope, words: [Text]) -> Balance {
+  at = words.find_where(word => comparison_of(word) is not none)
+    else fail mistake(usage(if scope is :total { "total" } else { "each" }))
+
+  is_count = words.any(word => word.starts_with("rows(") or word.starts_with("workers("))
+  decimals: Decimals = if is_count { 0 } else { @decimals }
+  balance = Balance {
+    scope,
+    decimals,
+    left: @sum(words[..at], decimals),
+    comparison: comparison_of(words[at]) else panic("it was just found"),
+    right: @sum(words[at + 1..], decimals),
+  }
+
+  if balance.terms().all(term => term.quantity is :number(_)) {
+    fail mistake("the rule doesn't mention any table")
+  }
+
+  balance
+}
+
+// Reads terms that have a + or a - between each two.
+fn Contract.sum(self, words: [Text], decimals: Decimals) -> List<Term> {
+  if words.size % 2 == 0 {
+    fail mistake("expected terms with ` + ` or ` - ` between them")
+  }
+
+  var terms = List<Term>()
+  for at in 0..words.size by 2 {
+    sign = if at == 0 { "+" } else { words[at - 1] }
+    if sign is not "+" | "-" { fail mistake("expected + or -, but found `{sign}`") }
+    terms.push(Term { quantity: @quantity(words[at], decimals), is_subtracted: sign == "-" })
+  }
+
+  terms
+}
+
+fn Contract.quantity(self, word: Str, decimals: Decimals) -> Quantity {
+  if argument_of("rows", word) is some(table) { return :rows(@known_table(table)) }
+  if argument_of("workers", word) is some(table) { return :workers(@known_table(table)) }
+  if word.get(0) is not some('0'..='9' | '-') { return :column(@column(word)) }
+  :number(
+    amounts.parse(word, decimals)
+      else fail mistake("`{word}` isn't {amounts.description(decimals)}")
+  )
+}
+
+fn argument_of(function: Str, word: Str) -> Text? {
+  copy word.strip_prefix("{function}(")?.strip_suffix(")")
+}
+
+pub fn Balance.terms(self) -> List<Term> { @left + @right }

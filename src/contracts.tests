@@ -60,3 +60,52 @@ test "a line that isn't understood is never skipped" {
   expect refusal("show slips.name") == "only columns of `sheets` can be shown"
   expect parse(basics + "worker slips.a\nworker slips.b") fails Mistake { line: some(4), .. }
 }
+
+fn balances(lines: Str) -> List<Balance> {
+  parse(basics + lines).rules.filter_map(rule => {
+    if rule.check is :balance(balance) { some(balance) } else { none }
+  })
+}
+
+test "a rule compares two sums" {
+  gross = Quantity.column(Column { table: slips, name: "gross" })
+  advance = Quantity.column(Column { table: payable, name: "advance paid" })
+  expect balances("each slips.gross - payable.\"advance paid\" >= 0.5") == [
+    Balance {
+      scope: :each_worker,
+      decimals: 2,
+      left: [
+        Term { quantity: gross, is_subtracted: false },
+        Term { quantity: advance, is_subtracted: true },
+      ],
+      comparison: :at_least,
+      right: [Term { quantity: :number(50), is_subtracted: false }],
+    },
+  ]
+}
+
+test "decimals apply to the rules below them, but counts are always whole" {
+  rules = "total slips.a = 1\ndecimals 3\ntotal slips.b = 1\ntotal rows(slips) = workers(payable)"
+  expect balances(rules).map(balance => Int(balance.decimals)) == [2, 3, 0]
+}
+
+test "a rule that isn't understood is never skipped" {
+  expect refusal("total slips.a=sheets.a").starts_with("expected `total SUM = SUM`")
+  expect refusal(each("total slips.a =", "each = 1", "total slips.a + = 1"))
+    == "expected terms with ` + ` or ` - ` between them"
+  expect refusal("total slips.a = 1 = 1") == "expected + or -, but found `=`"
+  expect refusal("total slips.a = 0.001").starts_with("`0.001` isn't a plain number")
+  expect refusal("total rows(slips) = 1.5").starts_with("`1.5` isn't a plain whole number")
+  expect refusal("total rows(bank) = 1") == "no line above declares `bank`"
+  expect refusal("each 1 = 2") == "the rule doesn't mention any table"
+  expect refusal("same period") == "expected TABLE.COLUMN, but found `period`"
+  expect refusal(each("decimals 19", "decimals two", "decimals")).starts_with("expected `decimals")
+}
+
+test "any line is either read or refused" (keyword: u8, rest: Text) {
+  keywords: [Str] = ["input", "output", "document", "worker", "show", "total", "each", "same"]
+  _ = parse("{basics}{keywords[Int(keyword) % keywords.size]} {rest}") catch e {
+    expect e.line is some(line) and line >= 3
+    return
+  }
+}
