@@ -239,3 +239,11 @@ fn argument_of(function: Str, word: Str) -> Text? {
 }
 
 pub fn Balance.terms(self) -> List<Term> { @left + @right }
+
+pub fn Quantity.table(self) -> Text? {
+  match self {
+    :column(column) => column.table
+    :rows(table) | :workers(table) => table
+    :number(_) => none
+  }
+}

@@ -1,0 +1,147 @@
+// Reads CSV files into the tables that a contract speaks of, keeping just the columns that it uses.
+import csv
+import system
+import ./amounts { Decimals, Units }
+import ./contracts { Contract }
+import ./findings { Finding, about_file }
+
+// A column, as a rule reads it: as amounts with these decimals, or else as text.
+pub data Field { name: Text, decimals: Decimals? = none }
+
+// An `unreadable` cell has been reported already.
+pub type Cell = text(Text) | amount(Units) | unreadable
+
+// `worker` is empty if the table has no use for a worker column.
+pub data Row { file: Text, line: Int, worker: Text, cells: List<Cell> }
+
+pub fn Row.place(self) -> Text { "{@file}:{@line}" }
+
+// Each row has a cell for each of `fields`.
+pub data Table { worker_column: Text?, fields: List<Field>, rows: List<Row> = [] }
+
+// Returns a table with no rows yet, which will keep what the contract needs of it.
+pub fn Table.for_contract(contract: Contract, name: Str) -> Table {
+  var fields = List<Field>()
+  var has_workers = name == contracts.sheets
+    or name == contracts.slips
+    or name == contracts.exceptions
+    or contract.worker_columns.has(name)
+  if name == contracts.sheets {
+    fields.extend(contract.labels.map(label => Field { name: label }))
+  }
+
+  for rule in contract.rules {
+    match rule.check {
+      :same(columns) => for column in columns {
+        if contracts.stored_table(column.table) == name {
+          fields.push_unique(Field { name: column.name })
+        }
+      }
+      :balance(balance) => for term in balance.terms() {
+        if contracts.stored_table(term.quantity.table() else continue) != name { continue }
+        if balance.scope is :each_worker or term.quantity is :workers(_) { has_workers = true }
+        if term.quantity is :column(column) {
+          fields.push_unique(Field { name: column.name, decimals: balance.decimals })
+        }
+      }
+    }
+  }
+
+  Table { worker_column: if has_workers { contract.worker_column(name) } else { none }, fields }
+}
+
+// Returns where a field's cell is in each row.
+pub fn Table.position_of(self, field: Field) -> Size {
+  @fields.find(field) else panic("a table keeps every column that the contract uses")
+}
+
+// Where a table's columns are in one file. They may be in another order in the next.
+data Header { worker_at: Size?, fields_at: List<Size?> }
+
+// Adds a file's rows, and reports what's wrong with it. It reads on after a damaged row, so that
+// the workers below that one aren't reported as missing.
+pub fn Table.add_file(edit self, path: Str, bytes: [u8], edit found: List<Finding>) {
+  var reader = csv.line_reader(','), header: Header? = none, names = List<Text>(), start: Size = 0
+  reader.max_row_bytes = system.no_limit
+  while start < bytes.size or reader.is_mid_row() {
+    end = min(start + bytes[start..].find_or_end('\n') + 1, bytes.size)
+    step = if start < end { reader.add_line(bytes[start..end]) } else { reader.end() }
+    start = end
+    if step is :invalid(reason) {
+      found.push(about_file("{path}:{reader.line}", "{reason.message()}"))
+      if header is none { return }
+    }
+
+    // A spreadsheet writes a row that was cleared as a line of commas.
+    if step is not :row or reader.row.all(cell => cell.is_blank()) { continue }
+    if header is some(known) {
+      if reader.row.size == names.size {
+        @add_row(known, path, reader.line, reader.row, edit found)
+      } else {
+        problem =
+          "has {reader.row.size.with_noun("cell", "cells")}, but the heading has {names.size}"
+        found.push(about_file("{path}:{reader.line}", problem))
+      }
+    } else {
+      names = reader.row.map(name => copy name.trim())
+      header = @read_header(path, names, edit found) else return
+    }
+  }
+
+  if header is none { found.push(about_file(path, "has no heading row")) }
+}
+
+// Returns none if the rows can't be used, because nothing says whose they are.
+fn Table.read_header(self, path: Str, names: [Text], edit found: List<Finding>) -> Header? {
+  var worker_at: Size? = none
+  if @worker_column is some(name) { worker_at = try find_column(path, names, name, edit found) }
+  Header {
+    worker_at,
+    fields_at: @fields.map(field => find_column(path, names, field.name, edit found)),
+  }
+}
+
+fn find_column(path: Str, names: [Text], name: Str, edit found: List<Finding>) -> Size? {
+  count = names.count(other => other == name)
+  if count == 1 { return names.find_where(other => other == name) }
+  found.push(
+    about_file(path, "has {if count == 0 { "no" } else { "more than one" }} column `{name}`")
+  )
+  none
+}
+
+fn Table.add_row(
+  edit self,
+  header: Header,
+  path: Str,
+  line: Int,
+  texts: [Text],
+  edit found: List<Finding>,
+) {
+  worker = if header.worker_at is some(at) { texts[at].trim() } else { "" }
+  var row = Row { file: path, line, worker, cells: [] }
+  if header.worker_at is not none and worker.is_empty() {
+    return found.push(about_file(row.place(), "has no worker number"))
+  }
+
+  for index, field in @fields {
+    cell: Cell = if header.fields_at[index] is some(at) {
+      read_cell(row, field, texts[at].trim(), edit found)
+    } else {
+      :unreadable
+    }
+
+    row.cells.push(cell)
+  }
+
+  @rows.push(row)
+}
+
+fn read_cell(row: Row, field: Field, text: Str, edit found: List<Finding>) -> Cell {
+  decimals = field.decimals else return :text(text)
+  if amounts.parse(text, decimals) is some(units) { return :amount(units) }
+  found.push(
+    about_file(row.place(), "{field.name} is `{text}`, which isn't {amounts.description(decimals)}")
+  )
+  :unreadable
+}

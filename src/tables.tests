@@ -1,0 +1,59 @@
+const contract_text = """
+  input sheets sheets.csv
+  output slips slips.csv
+  output summary summary.csv
+  total slips.net = summary.net
+  """
+
+// Returns the rows as "line worker cells", and then the findings.
+fn read_as(name: Str, bytes: [u8]) -> List<Text> {
+  contract = contracts.parse(contract_text) catch e { panic("{e.message}") }
+  var table = Table.for_contract(contract, name), found = List<Finding>()
+  table.add_file("f", bytes, edit found)
+  table.rows.map(row => "{row.line} {row.worker} {row.cells.map(describe).join(" ")}")
+    + found.map(finding => finding.text)
+}
+
+fn describe(cell: Cell) -> Text {
+  if cell is :amount(units) { "{units}" } else { "?" }
+}
+
+test "a spreadsheet's export is read" {
+  text = "\u{feff}net, worker ,name\r\n1.50, 7,\"Akter,\r\nRina\"\r\n,,\r\n\r\n 2 ,8,Lal"
+  expect read_as("slips", text) == ["2 7 150", "6 8 200"]
+}
+
+test "a table needs a worker column only if the contract uses it" {
+  expect read_as("summary", "net\n3\n") == ["2  300"]
+  expect read_as("slips", "net\n3\n") == ["f: has no column `worker`"]
+}
+
+test "a column that's missing or ambiguous doesn't hide the workers" {
+  expect read_as("slips", "worker\n7\n") == ["2 7 ?", "f: has no column `net`"]
+  expect read_as("slips", "worker,net,net\n7,1,2\n")
+    == ["2 7 ?", "f: has more than one column `net`"]
+}
+
+test "each damaged row is reported, and the rest are read" {
+  expect read_as("slips", "worker,net\n1\n2,1,234.00\n,5\n4,\n5,6\n6,\"7") == [
+    "5 4 ?",
+    "6 5 600",
+    "f:2: has 1 cell, but the heading has 2",
+    "f:3: has 3 cells, but the heading has 2",
+    "f:4: has no worker number",
+    "f:5: net is ``, which isn't a plain number in range, with at most 2 decimals",
+    "f:7: a quote isn't closed",
+  ]
+}
+
+test "a file with no usable heading is reported once" {
+  expect read_as("slips", each("", "\n")) == ["f: has no heading row"]
+  expect read_as("slips", [0xff, 0xfe, 'w', 0, '\n', '1', '\n']).size == 1
+}
+
+test "a damaged file never loses a row silently" (position: u8, new_byte: u8) {
+  var bytes = copy "worker,net\n1,2.50\n\"2\",3\n3,4\n".bytes
+  bytes[Int(position) % bytes.size] = new_byte
+  lines = read_as("slips", bytes)
+  expect lines.size == 3 or lines.any(line => line.starts_with("f:"))
+}
