@@ -21,7 +21,7 @@ fn audit_files(rules: Str, files: [(Str, Str)]) -> List<Text> {
     ledger.add(Snapshot { source, path, bytes: text.bytes }, edit found)
   }
 
-  (found + check(ledger)).flat_map(finding => finding.lines())
+  (found + check(contract, ledger)).flat_map(finding => finding.lines())
 }
 
 const line_1 = "worker,name,hours,period\n1,Rina,8,Jan\n2,Lal,7.5,Jan\n1,Rina,4,Jan\n"
@@ -72,4 +72,112 @@ test "an output that's empty or cut short is incomplete" {
   expect audit_run("", "1,12,Jan\n2,7.50,Jan\n3,6,J", "4\n")
     == ["slips.csv: stops in the middle of a line"]
   expect audit_files("", [("bank.csv", "")]) == ["bank.csv: is empty"]
+}
+
+test "an exception's time sheets aren't payable" {
+  rules = "each slips.hours = payable.hours\ntotal sheets.hours - 9 = slips.hours"
+  expect audit_run(rules, right_slips, "4\n") == []
+  expect audit_run("total rows(slips) = workers(payable)", right_slips, "4\n") == []
+  expect audit_run("total rows(slips) = rows(payable)", right_slips, "4\n")
+    == ["`total rows(slips) = rows(payable)` doesn't hold", "  3 against 4, 1 short"]
+}
+
+test "a total that's off by the smallest unit is refused" {
+  expect audit_run("total slips.hours = payable.hours", "1,12,Jan\n2,7.51,Jan\n3,6,Jan\n", "4\n")
+    == ["`total slips.hours = payable.hours` doesn't hold", "  25.51 against 25.50, 0.01 over"]
+}
+
+test "a rule for each worker names those who break it, and only counts the missing" {
+  expect audit_run("each slips.hours = payable.hours", "1,8,Jan\n2,7.5,Jan\n", "4\n").last_items(3)
+    == [
+      "`each slips.hours = payable.hours` doesn't hold",
+      "  1 (Rina): 8.00 against 12.00, 4.00 short",
+      "  1 of the missing workers",
+    ]
+}
+
+test "the bank file has to pay the workers who have slips, and nobody else" {
+  expect audit_run("each rows(bank) = rows(slips)", right_slips, "4\n", "1\n1\n4\n2\n") == [
+    "`each rows(bank) = rows(slips)` doesn't hold",
+    "  1 (Rina): 2 against 1, 1 over",
+    "  4: 1 against 0, 1 over",
+    "  3 (Mou): 0 against 1, 1 short",
+  ]
+}
+
+test "the contract can limit the exceptions" {
+  expect audit_run("total rows(exceptions) <= 1", right_slips, "4\n") == []
+  expect audit_run("total rows(exceptions) <= 1", "1,12,Jan\n2,7.5,Jan\n", "3\n4\n")
+    == ["`total rows(exceptions) <= 1` doesn't hold", "  2 against 1, 1 over"]
+}
+
+test "slips for another period are refused" {
+  rule = "same sheets.period slips.period"
+  expect audit_run(rule, right_slips, "4\n") == []
+  expect audit_run(rule, right_slips.replace("Jan", "Dec"), "4\n") == [
+    "`same sheets.period slips.period` doesn't hold",
+    "  `Jan` in 5 cells, from sheets/1.csv:2",
+    "  `Dec` in 3 cells, from slips.csv:2",
+  ]
+}
+
+test "a rule with a cell that can't be read never holds" {
+  expect audit_run("each slips.hours >= 0", "1,n/a,Jan\n2,7.5,Jan\n3,6,Jan\n", "4\n").last()
+    == "can't check `each slips.hours >= 0`, as some of its cells can't be read"
+  expect audit_run("same slips.month", right_slips, "4\n") == [
+    "slips.csv: has no column `month`",
+    "can't check `same slips.month`, as some of its cells can't be read",
+  ]
+}
+
+// With so few values, generated runs are often right, or nearly right.
+type Worker = Int where 1 <= it <= 3
+type Cents = Int where -2 <= it <= 2
+data Line { worker: Worker, cents: Cents }
+type Fault = drop | repeat | reassign(Worker) | adjust(Cents) | excuse(Worker)
+
+fn money(cents: Int) -> Text {
+  "{if cents < 0 { "-" } else { "" }}{cents.abs() / 100}.{(cents.abs() % 100).zero_pad(2)}"
+}
+
+test "the verdict agrees with a plain reading of the spec" (
+  worked: List<Line>,
+  faults: List<Fault>,
+) {
+  var paid = List<(Int, Int)>(), excused = List<Int>()
+  for worker in 1..=3 {
+    own = worked.filter(line => line.worker == worker)
+    if not own.is_empty() { paid.push((worker, own.sum(line => Int(line.cents)))) }
+  }
+
+  for fault in faults.first_items(2) {
+    last = paid.pop() else break
+    match fault {
+      :drop => {}
+      :repeat => paid.extend([last, last])
+      :reassign(worker) => paid.push((worker, last.1))
+      :adjust(cents) => paid.push((last.0, last.1 + cents))
+      :excuse(worker) => excused.push(worker)
+    }
+  }
+
+  var is_right = true
+  for worker in 1..=3 {
+    own = worked.filter(line => line.worker == worker)
+    appearances = paid.count(slip => slip.0 == worker) + excused.count(other => other == worker)
+    if appearances != min(own.size, 1) { is_right = false }
+    if paid.any(slip => slip.0 == worker and slip.1 != own.sum(line => Int(line.cents))) {
+      is_right = false
+    }
+  }
+
+  found = audit_files("each slips.pay = payable.pay", [
+    (
+      "sheets/1.csv",
+      "worker,name,pay\n" + worked.map(line => "{line.worker},,{money(line.cents)}\n").join(""),
+    ),
+    ("slips.csv", "worker,pay\n" + paid.map(slip => "{slip.0},{money(slip.1)}\n").join("")),
+    ("exceptions.csv", "worker\n" + excused.map(worker => "{worker}\n").join("")),
+  ])
+  expect found.is_empty() == is_right
 }
