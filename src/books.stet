@@ -50,7 +50,8 @@ pub fn Books.names(self) -> Names {
   var by_worker = Map<Text, Text>()
   for row in sheets.rows {
     if by_worker.has(row.worker) { continue }
-    labels = positions.filter_map(at => row.cells[at].as_text()).filter(label => not label.is_empty())
+    labels =
+      positions.filter_map(at => row.cells[at].as_text()).filter(label => not label.is_empty())
     if not labels.is_empty() { by_worker[row.worker] = "{row.worker} ({labels.join(", ")})" }
   }
 

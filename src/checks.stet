@@ -20,7 +20,8 @@ pub fn check(rule: Rule, books: Books, names: Names, missing: Set<Text>) -> Find
 
 // Calls `visit` with each row of a table, which may be `payable`.
 fn each_row(books: Books, table: Str, visit: fn(Row)) {
-  left_out = Set.of(if table == contracts.payable { books.workers(contracts.exceptions) } else { [] })
+  left_out =
+    Set.of(if table == contracts.payable { books.workers(contracts.exceptions) } else { [] })
   for row in books.rows(contracts.stored_table(table)) {
     if not left_out.has(row.worker) { visit(row) }
   }
@@ -49,7 +50,9 @@ fn different_texts(books: Books, columns: [Column]) -> List<Text>? {
 
   if not is_readable { return none }
   if sightings.size <= 1 { return [] }
-  sightings.map((text, seen) => "`{text}` in {seen.count.with_noun("cell", "cells")}, from {seen.first_place}")
+  sightings.map(
+    (text, seen) => "`{text}` in {seen.count.with_noun("cell", "cells")}, from {seen.first_place}"
+  )
 }
 
 // Describes each way in which the two sides disagree. Returns none if a cell can't be read.
@@ -64,7 +67,9 @@ fn mismatches(books: Books, balance: Balance, names: Names, missing: Set<Text>) 
   by_worker = sums.compare_each(left, balance.comparison, right)
   var lines = List<Text>()
   for worker, found in by_worker {
-    if not missing.has(worker) { lines.push("{names.of(worker)}: {describe(found, balance.decimals)}") }
+    if not missing.has(worker) {
+      lines.push("{names.of(worker)}: {describe(found, balance.decimals)}")
+    }
   }
 
   unlisted = by_worker.size - lines.size
@@ -96,7 +101,8 @@ fn entries(books: Books, quantity: Quantity, decimals: amounts.Decimals) -> List
   var parts = List<Entry>(), is_readable = true
   match quantity {
     :number(_) => {}
-    :rows(table) => each_row(books, table, row => parts.push(Entry { worker: row.worker, units: 1 }))
+    :rows(table) =>
+      each_row(books, table, row => parts.push(Entry { worker: row.worker, units: 1 }))
     :workers(table) => {
       var workers = Set<Text>()
       each_row(books, table, row => { workers.add(row.worker) })

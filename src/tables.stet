@@ -11,7 +11,9 @@ pub data Field { name: Text, decimals: Decimals? = none }
 // An `unreadable` cell has been reported already.
 pub type Cell = text(Text) | amount(Units) | unreadable
 
-pub fn Cell.as_text(self) -> Text? { if self is :text(text) { text } else { none } }
+pub fn Cell.as_text(self) -> Text? {
+  if self is :text(text) { text } else { none }
+}
 
 // `worker` is empty if the table has no use for a worker column.
 pub data Row { file: Text, line: Int, worker: Text, cells: List<Cell> }

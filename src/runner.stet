@@ -1,0 +1,58 @@
+// Runs the pay program. This is the only module that starts one.
+import exec
+import ./findings { Finding, Obstacle }
+
+// How long the program has to clean up, between SIGTERM and SIGKILL.
+pub const grace = 3s
+
+pub data Program { command: Command, timeout: Duration, linger: Duration }
+
+pub fn Program.new(
+  name: Setting,
+  arguments: [Text],
+  timeout: Duration,
+  linger: Duration,
+) -> Program {
+  Program { command: exec.any_program(name, arguments), timeout, linger }
+}
+
+// Fails if the program can't be started, so that a typing mistake is found before anything is
+// moved.
+pub fn Program.check_exists(self) {
+  exec.check_exists(@command) catch e {
+    fail Obstacle { message: "can't run `{@command.words().join(" ")}`: {e}" }
+  }
+}
+
+// Returns once the program and every process that it started have ended, even those that left its
+// session. The result is none if the program claims success, and none of them had to be killed.
+pub fn Program.run(self) -> Finding? {
+  options = exec.Start {
+    // A tree runs in the background of the terminal, where a read would stop it.
+    input: if Terminal.is_terminal(:input) { :discard } else { :inherit },
+    output: :inherit,
+    error: :inherit,
+    group: :tree(@linger),
+  }
+
+  outcome = exec.run(@command, options, timeout: @timeout, stop: exec.StopOptions {
+    grace,
+  }) catch e {
+    e.result
+  }
+
+  problem = match outcome.status {
+    :exited(0) if outcome.complete => return none
+    :exited(0) => "left processes that were still running after {@linger}, and they were killed"
+    :exited(code) => "exited with status {code}"
+    :killed(signal) => "was killed by signal {signal}"
+    :timed_out => "was stopped after {@timeout}"
+    :needs_terminal => "was stopped, because it tried to use the terminal"
+    :canceled => "was interrupted"
+    :not_runnable => "couldn't be started: it's neither a binary nor a script with a #! line"
+    :failed(reason) => "couldn't be run: {reason}"
+    :too_large => panic("its output has no limit")
+  }
+
+  Finding { text: "the program {problem}" }
+}

@@ -1,0 +1,60 @@
+// Finds and reads the contract's files in the working folder. No link is followed there.
+import io { Folder }
+import ./books { Snapshot }
+import ./contracts { Contract, Role, Source }
+import ./findings { Finding, about_file }
+
+// Something that has a name which the contract lists.
+pub data Match { source: Source, path: Text }
+
+// Returns what's there now of the contract's inputs or outputs, in the contract's order.
+pub fn find(folder: Folder, contract: Contract, role: Role) -> List<Match> {
+  var matches = List<Match>()
+  for source in contract.sources {
+    if source.role != role { continue }
+    pattern = source.pattern
+    names = folder.list_names(pattern.folder) catch io.Error {
+      reason: :missing | :not_folder,
+      ..,
+    } {
+      continue
+    }
+
+    for name in names {
+      if not pattern.matches(name) { continue }
+      path = pattern.path_of(name)
+      if pattern.suffix is not none and folder.stat(path)?.kind == :folder { continue }
+      matches.push(Match { source, path })
+    }
+  }
+
+  matches
+}
+
+// Reads the contract's inputs or outputs, and reports those that are missing or aren't files.
+pub fn read_all(
+  folder: Folder,
+  contract: Contract,
+  role: Role,
+  edit found: List<Finding>,
+) -> List<Snapshot> {
+  matches = find(folder, contract, role)
+  for source in contract.sources {
+    if source.role == role and not matches.any(each => each.source == source) {
+      problem = if role is :input { "is missing" } else { "wasn't written by this run" }
+      found.push(about_file(source.pattern.written(), problem))
+    }
+  }
+
+  var files = List<Snapshot>()
+  for Match { source, path } in matches {
+    bytes = folder.read(path) catch io.Error { reason: :link | :is_folder | :not_file, .. } {
+      found.push(about_file(path, "isn't a regular file"))
+      continue
+    }
+
+    files.push(Snapshot { source, path, bytes })
+  }
+
+  files
+}

@@ -1,0 +1,31 @@
+# Sourced by the test scripts: sets up a small factory in the current folder, and checks runs.
+mkdir sheets out
+printf 'worker,name,pay\n1,Rina,10.00\n2,Lal,20.00\n' > sheets/1.csv
+printf 'worker,name,pay\n3,Mou,30.00\n' > sheets/2.csv
+cat > contract <<'END'
+input sheets sheets/*.csv
+output slips out/slips.csv
+show sheets.name
+each slips.pay = sheets.pay
+END
+
+# Shell lines for the pay programs to use.
+line_1='printf "worker,pay\n1,10.00\n2,20.00\n"'
+line_2='printf "3,30.00\n"'
+all_slips="{ $line_1; $line_2; }"
+
+die() {
+  echo "$*"
+  cat report
+  exit 1
+}
+
+# expect CODE TEXT ARGUMENT... runs addup, and checks its exit code and that it printed TEXT.
+expect() {
+  expected_code=$1 text=$2
+  shift 2
+  code=0
+  "$PROGRAM" --contract contract "$@" > report 2>&1 || code=$?
+  [ "$code" = "$expected_code" ] || die "$*: expected exit code $expected_code, but got $code"
+  grep -qF -- "$text" report || die "$*: expected '$text'"
+}

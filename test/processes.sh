@@ -1,0 +1,41 @@
+#!/bin/sh
+# Runs real pay programs that fail, hang or leave processes behind.
+set -eu
+. "$(dirname "$0")/lib/factory.sh"
+
+is_running() { kill -0 "$(cat "$1")" 2> /dev/null; }
+
+expect 0 'ACCEPTED: 3 workers' sh -c "$all_slips > out/slips.csv"
+expect 1 'everyone in sheets/2.csv' sh -c "$line_1 > out/slips.csv"
+expect 1 'was killed by signal 9' sh -c "$all_slips > out/slips.csv; kill -9 \$\$"
+expect 2 "can't run \`no-such-payroll\`" no-such-payroll
+
+# The program gets its own options and the wrapper's input.
+sh -c "$all_slips" | expect 0 ACCEPTED -- sh -c '[ "$1" = --linger ] && cat > out/slips.csv' sh --linger
+
+# A writer that left the session, and doesn't have the file open yet, is waited for.
+expect 0 ACCEPTED sh -c "$line_1 > out/slips.csv; setsid sh -c 'sleep 1; $line_2 >> out/slips.csv' &"
+
+# So is one that spoils a file which was right when the program exited.
+expect 1 'more than one slip' sh -c "$all_slips > out/slips.csv; (sleep 1; $line_2 >> out/slips.csv) &"
+
+# A process that never ends is killed, and it may have had more to write.
+expect 1 'still running after 200ms' --linger 200ms \
+  sh -c "$all_slips > out/slips.csv; setsid sleep 100 & echo \$! > pid"
+! is_running pid || die "a leftover process survived"
+
+# A program that answers the timeout's signal by exiting with 0 hasn't succeeded.
+expect 1 'stopped after 1s' --timeout 1s \
+  sh -c "trap 'exit 0' TERM; $all_slips > out/slips.csv; sleep 100 & wait"
+
+# Stopping or killing the wrapper ends the program's processes too.
+for signal in TERM KILL; do
+  rm -f pid
+  "$PROGRAM" --contract contract sh -c 'setsid sleep 100 & echo $! > pid; wait' > report 2>&1 &
+  wrapper=$!
+  for _ in $(seq 300); do [ -s pid ] && break; sleep 0.1; done
+  kill -$signal $wrapper
+  if wait $wrapper 2> /dev/null; then die "$signal: the wrapper exited with 0"; fi
+  for _ in $(seq 300); do is_running pid || break; sleep 0.1; done
+  ! is_running pid || die "$signal: a process survived"
+done
