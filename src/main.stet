@@ -2,12 +2,13 @@
 import cli
 import io { Folder }
 import sockets
-import ./audit
 import ./books { Books }
 import ./contracts { Contract }
 import ./findings { Finding, Obstacle }
 import ./runner { Program }
+import ./freshness { Baseline }
 import ./report
+import ./verdict
 import ./workspace
 
 // Runs a pay program, and accepts its success only if its outputs add up.
@@ -37,7 +38,7 @@ table Outcome | exit_code: u8 {
 }
 
 // The starting state of a run whose program is ready to start.
-type Start { folder: Folder, contract: Contract, books: Books }
+type Start { folder: Folder, lock: io.Lock, contract: Contract, books: Books, baseline: Baseline }
 
 fn read_contract(file: Path) -> Contract {
   contracts.parse(io.read_text(file)) catch contracts.Mistake(e) {
@@ -51,9 +52,14 @@ fn prepare(contract_file: Path, program: Program) -> Start {
   program.check_exists()
   folder = Folder.open_to_edit(".")
 
+  // Two runs at once could each take the other's outputs for their own.
+  lock = folder.lock(0s) catch io.Error { reason: :busy, .. } {
+    fail Obstacle { message: "another run is using this folder" }
+  }
+
   var books = Books.new(contract), found = List<Finding>()
-  for file in workspace.read_all(folder, contract, :input, edit found) {
-    books.add(file, edit found)
+  for input in workspace.read_all(folder, contract, :input, edit found) {
+    books.add(input.file, edit found)
   }
 
   if found.is_empty() and books.rows(contracts.sheets).is_empty() {
@@ -61,26 +67,34 @@ fn prepare(contract_file: Path, program: Program) -> Start {
   }
 
   if not found.is_empty() { fail Obstacle { message: "the inputs can't be used", found } }
-  Start { folder, contract, books }
+
+  earlier = workspace.find(folder, contract, :output).map(each => each.path)
+  contract_stat = io.stat(contract_file) else fail io.error(contract_file, :missing)
+  for path in earlier {
+    if folder.stat(path) is some(stat) and stat.is_same_file(contract_stat) {
+      fail Obstacle { message: "the contract names itself as an output" }
+    }
+  }
+
+  baseline = freshness.begin(folder, earlier)
+  Start { folder, lock, contract, books, baseline }
 }
 
 fn run_and_judge(take start: Start, program: Program) -> Outcome {
-  Start { folder, contract, books: inputs } = take start
-  var books = take inputs, found = List<Finding>()
-  if program.run() is some(finding) { found.push(finding) }
-  for file in workspace.read_all(folder, contract, :output, edit found) {
-    books.add(file, edit found)
+  var observed = List<Finding>()
+  if program.run() is some(finding) { observed.push(finding) }
+  outputs = workspace.read_all(start.folder, start.contract, :output, edit observed)
+
+  match verdict.judge(start.contract, take start.books, start.baseline, outputs, observed) {
+    :rejected(found) => {
+      io.write_stdout(report.refusal("REJECTED: nothing was released", found))
+      :rejected
+    }
+    :accepted(approval) => {
+      io.write_stdout(report.acceptance(start.contract, approval.books))
+      :accepted
+    }
   }
-
-  found.append(audit.check(contract, books))
-
-  if not found.is_empty() {
-    io.write_stdout(report.refusal("REJECTED: nothing was released", found))
-    return :rejected
-  }
-
-  io.write_stdout(report.acceptance(contract, books))
-  :accepted
 }
 
 fn complain(outcome: Outcome, message: Str, found: [Finding] = []) -> Outcome {

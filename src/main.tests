@@ -1,5 +1,4 @@
 // These tests run the real main on a simulated machine. The scripts in test/ use real processes.
-import exec { Script }
 import io
 import tasks
 import server/scenarios { CommandResult, read_file, run_command, start_command, write_file }
@@ -31,6 +30,7 @@ fn pay_program(name: Str) -> u8 {
       "honest" | "failing" => write_slips(all_slips)
       "skipping" => write_slips(slips_of_line_1)
       "idle" => {}
+      "restoring" => io.rename("backup.csv", "out/slips.csv")
       "endless" => { _ = tasks.sleep(24h) }
       else => panic("there's no such pay program")
     }
@@ -106,5 +106,49 @@ test "the program isn't run on a bad contract or bad time sheets" with scenarios
     expect addup("honest") == not_run("contract:5: no line above declares `bank`")
     expect run_command("--contract other honest") == not_run("other: no such file or folder")
     expect Exec.calls.is_empty()
+  })
+}
+
+test "an earlier run's outputs are kept, but never accepted" with scenarios {
+  in_factory(() => {
+    expect addup("honest").exit_code == 0
+    result = addup("idle")
+    expect result.exit_code == 1
+      and result.stdout.contains("out/slips.csv: wasn't written by this run")
+    expect result.stderr == "addup: moving 1 earlier output to .addup/earlier-1\n"
+
+    write_file("out/slips.csv", "another")
+    expect addup("honest").exit_code == 0
+    expect read_file(".addup/earlier-1/out/slips.csv") == all_slips
+    expect read_file(".addup/earlier-2/out/slips.csv") == "another"
+  })
+}
+
+test "an old file that's moved into an output's place is rejected" with scenarios {
+  in_factory(() => {
+    write_file("backup.csv", all_slips)
+    write_file("out/other", "")
+    result = addup("restoring")
+    expect result.exit_code == 1
+    expect result.stdout.contains(
+      "out/slips.csv: is left from before this run\n  3 workers with no"
+    )
+  })
+}
+
+test "the contract is never moved as an earlier output" with scenarios {
+  in_factory(() => {
+    write_file("contract", contract_text + "\ndocument c*")
+    expect addup("honest") == not_run("the contract names itself as an output")
+  })
+}
+
+test "a second run can't start in the same folder and supply the first one's outputs"
+    with scenarios {
+  in_factory(() => {
+    first = start_command("--contract contract --timeout 1m endless")
+    scenarios.wait(1s)
+    expect addup("honest") == not_run("another run is using this folder")
+    expect first.wait_for_exit(1h) == 1
   })
 }

@@ -3,6 +3,7 @@ import io { Folder }
 import ./books { Snapshot }
 import ./contracts { Contract, Role, Source }
 import ./findings { Finding, about_file }
+import ./freshness { History }
 
 // Something that has a name which the contract lists.
 pub data Match { source: Source, path: Text }
@@ -31,13 +32,16 @@ pub fn find(folder: Folder, contract: Contract, role: Role) -> List<Match> {
   matches
 }
 
+// A file's bytes and its history, which come from one open handle and so are of the same file.
+pub data Capture { file: Snapshot, history: History }
+
 // Reads the contract's inputs or outputs, and reports those that are missing or aren't files.
 pub fn read_all(
   folder: Folder,
   contract: Contract,
   role: Role,
   edit found: List<Finding>,
-) -> List<Snapshot> {
+) -> List<Capture> {
   matches = find(folder, contract, role)
   for source in contract.sources {
     if source.role == role and not matches.any(each => each.source == source) {
@@ -46,14 +50,15 @@ pub fn read_all(
     }
   }
 
-  var files = List<Snapshot>()
+  var files = List<Capture>()
   for Match { source, path } in matches {
-    bytes = folder.read(path) catch io.Error { reason: :link | :is_folder | :not_file, .. } {
+    file = folder.open(path) catch io.Error { reason: :link | :is_folder | :not_file, .. } {
       found.push(about_file(path, "isn't a regular file"))
       continue
     }
 
-    files.push(Snapshot { source, path, bytes })
+    snapshot = Snapshot { source, path, bytes: file.read_all() }
+    files.push(Capture { file: snapshot, history: freshness.history_of(file) })
   }
 
   files

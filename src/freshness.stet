@@ -1,0 +1,124 @@
+// Tells this run's files from those that were there before it.
+import io { File, Folder }
+import system { FileTime }
+import tasks
+import ./findings { Obstacle }
+
+// The wrapper's own folder. No pattern can match what's in it, since it's hidden.
+const own_folder = ".addup"
+
+pub data FileId { device: Int, inode: Int }
+
+// `created` is none on a disk that doesn't record it.
+pub data History { id: FileId, created: FileTime?, modified: FileTime }
+
+// What was true when the program started. `time` is by the disk's clock, which stamps the files.
+pub data Baseline { time: FileTime, earlier_outputs: Set<FileId> }
+
+// A program can set `modified` to anything, as touch does, but it can't set `created`.
+pub fn Baseline.is_fresh(self, file: History) -> Bool {
+  claim if result { not @earlier_outputs.has(file.id) and file.modified > @time }
+  claim if result and file.created is some(created) { created > @time }
+
+  not @earlier_outputs.has(file.id) and min(file.created else file.modified, file.modified) > @time
+}
+
+pub fn history_of(file: File) -> History {
+  created: FileTime? = match FileInfo.id_of(file.handle) {
+    :ok(identity) => identity.created.map(nanos => FileTime.from_nanos(nanos))
+    :unsupported => none
+    :failed(reason) => fail file.error(reason)
+  }
+
+  stat = file.stat()
+  History {
+    id: FileId { device: stat.device, inode: stat.inode },
+    created,
+    modified: stat.modified,
+  }
+}
+
+// Moves the earlier outputs out of the way, and notes the time. If they stayed, a file that the
+// program only touched or added to would look just like one that it wrote again.
+pub fn begin(folder: Folder, earlier_paths: [Text]) -> Baseline {
+  var earlier_outputs = Set<FileId>()
+  for path in earlier_paths {
+    stat = folder.stat(path) else continue
+    if stat.kind is not :file {
+      fail Obstacle { message: "{path} is in an output's place, and isn't a regular file" }
+    }
+
+    earlier_outputs.add(FileId { device: stat.device, inode: stat.inode })
+  }
+
+  folder.make_folders(own_folder)
+  if not earlier_paths.is_empty() { set_aside(folder, earlier_paths) }
+  Baseline { time: finished_tick(folder), earlier_outputs }
+}
+
+// Each run gets a new folder, so that nothing is ever replaced. It's private, because the files may
+// have relied on their old folder for that.
+fn set_aside(folder: Folder, paths: [Text]) {
+  var number = 1
+  while folder.exists("{own_folder}/earlier-{number}") { number += 1 }
+  shelf = "{own_folder}/earlier-{number}"
+  folder.make_folders(shelf, mode: 0o700)
+  io.print_error(
+    "addup: moving {paths.size.with_noun("earlier output", "earlier outputs")} to {shelf}"
+  )
+
+  var made = Set<Text>()
+  for path in paths {
+    destination = "{shelf}/{path}"
+    parent = destination.cut_last('/').0
+    if made.add(parent) { folder.make_folders(parent) }
+    folder.rename_new(path, destination)
+  }
+}
+
+// A disk's clock moves in ticks, of up to two seconds. Returns the current one once it's over, so
+// that every earlier file has that time or less, and every later file has more.
+fn finished_tick(folder: Folder) -> FileTime {
+  tick = disk_time(folder)
+  for _ in 0..1000 {
+    if disk_time(folder) > tick { return tick }
+    if tasks.sleep(5ms) is not :woke { fail folder.error(own_folder, :canceled) }
+  }
+
+  fail Obstacle {
+    message: "the disk's clock isn't moving forward, so new files can't be told from old",
+  }
+}
+
+fn disk_time(folder: Folder) -> FileTime {
+  path = "{own_folder}/clock"
+  folder.remove(path, durable: false)  // A run that was killed may have left it.
+  time = folder.create_new(path, replacing: none).stat().modified
+  folder.remove(path, durable: false)
+  time
+}
+
+fn at(seconds: Int) -> FileTime { FileTime.from_seconds(seconds) }
+
+fn is_fresh_after_100(inode: Int, created: Int?, modified: Int) -> Bool {
+  baseline = Baseline { time: at(100), earlier_outputs: Set.of([FileId { device: 1, inode: 1 }]) }
+  baseline.is_fresh(History {
+    id: FileId { device: 1, inode },
+    created: created.map(at),
+    modified: at(modified),
+  })
+}
+
+test "a file that was made and written after the start is fresh" {
+  expect is_fresh_after_100(2, 101, 101) and is_fresh_after_100(2, none, 101)
+}
+
+test "a file from the starting tick, a touched one or a backdated copy isn't fresh" {
+  expect not is_fresh_after_100(2, 100, 101) and not is_fresh_after_100(2, none, 100)
+  expect not is_fresh_after_100(2, 5, 99_999_999_999)
+  expect not is_fresh_after_100(2, 101, 5)
+}
+
+test "an earlier output that's put back isn't fresh, even if the clock was set back since" {
+  expect not is_fresh_after_100(1, 500, 500)
+}

@@ -1,0 +1,47 @@
+// Decides whether a run is accepted, from what was seen of it. It uses no ports.
+import ./audit
+import ./books { Books }
+import ./contracts { Contract }
+import ./findings { Finding, about_file }
+import ./freshness { Baseline }
+import ./workspace { Capture }
+
+// The outputs of a run that adds up. Only `judge` can make one.
+pub type Approval { pub readonly outputs: List<Capture>, pub readonly books: Books }
+
+pub type Verdict = accepted(Approval) | rejected(List<Finding>)
+
+// `inputs` holds the records that went in, and `observed` is what's known to be wrong already.
+pub fn judge(
+  contract: Contract,
+  take inputs: Books,
+  baseline: Baseline,
+  take outputs: List<Capture>,
+  observed: [Finding],
+) -> Verdict {
+  claim if result is :accepted(approval) {
+    observed.is_empty()
+      and approval.outputs == old outputs
+      and audit.accounts_for_everyone(approval.books)
+  }
+
+  claim if result is :accepted(approval) {
+    every output in approval.outputs { baseline.is_fresh(output.history) }
+  }
+
+  claim if result is :rejected(reasons) { not reasons.is_empty() }
+
+  stale = outputs.filter_map(output => {
+    if baseline.is_fresh(output.history) { return none }
+    some(about_file(output.file.path, "is left from before this run"))
+  })
+
+  // A stale file's rows don't count, so its workers are listed as missing.
+  var books = take inputs, damage = List<Finding>()
+  for output in outputs {
+    if baseline.is_fresh(output.history) { books.add(output.file, edit damage) }
+  }
+
+  found = observed + stale + damage + audit.check(contract, books)
+  if found.is_empty() { :accepted(Approval { outputs, books }) } else { :rejected(found) }
+}
