@@ -2,6 +2,7 @@
 import cli
 import io { Folder }
 import sockets
+import tasks
 import ./books { Books }
 import ./contracts { Contract }
 import ./findings { Finding, Obstacle }
@@ -9,13 +10,15 @@ import ./runner { Program }
 import ./freshness { Baseline }
 import ./report
 import ./verdict
-import ./workspace
+import ./workspace { Capture }
+import ./writers { Patience }
 
 // Runs a pay program, and accepts its success only if its outputs add up.
 data Options {
   contract: cli.File,  // names the files, and how they have to agree
   timeout: Wait?,      // stop the program after this long
   linger: Wait = 1m,   // how long to wait for writers after the program has exited
+  settle: Wait = 1s,   // how long the outputs have to stay unchanged
   program: cli.Setting,
   arguments: cli.Rest,
 }
@@ -24,11 +27,12 @@ Options is cli.Cli {
   contract as "--contract FILE"
   timeout as "--timeout DURATION"
   linger as "--linger DURATION"
+  settle as "--settle DURATION"
   program as "PROGRAM"
   arguments as "ARGUMENT"
 }
 
-type Wait = Duration where it >= 0s, "can't be negative"
+type Wait = Duration where it > 0s, "has to be more than 0s"
 
 table Outcome | exit_code: u8 {
   accepted    | 0
@@ -38,7 +42,14 @@ table Outcome | exit_code: u8 {
 }
 
 // The starting state of a run whose program is ready to start.
-type Start { folder: Folder, lock: io.Lock, contract: Contract, books: Books, baseline: Baseline }
+type Start {
+  folder: Folder,
+  lock: io.Lock,
+  contract: Contract,
+  inputs: List<Capture>,
+  books: Books,
+  baseline: Baseline,
+}
 
 fn read_contract(file: Path) -> Contract {
   contracts.parse(io.read_text(file)) catch contracts.Mistake(e) {
@@ -58,9 +69,8 @@ fn prepare(contract_file: Path, program: Program) -> Start {
   }
 
   var books = Books.new(contract), found = List<Finding>()
-  for input in workspace.read_all(folder, contract, :input, edit found) {
-    books.add(input.file, edit found)
-  }
+  inputs = writers.read_inputs(folder, contract, edit found)
+  for input in inputs { books.add(input.file, edit found) }
 
   if found.is_empty() and books.rows(contracts.sheets).is_empty() {
     found.push(Finding { text: "the time sheets have no workers" })
@@ -77,13 +87,14 @@ fn prepare(contract_file: Path, program: Program) -> Start {
   }
 
   baseline = freshness.begin(folder, earlier)
-  Start { folder, lock, contract, books, baseline }
+  Start { folder, lock, contract, inputs, books, baseline }
 }
 
-fn run_and_judge(take start: Start, program: Program) -> Outcome {
+fn run_and_judge(take start: Start, program: Program, patience: Patience) -> Outcome {
   var observed = List<Finding>()
   if program.run() is some(finding) { observed.push(finding) }
-  outputs = workspace.read_all(start.folder, start.contract, :output, edit observed)
+  outputs = writers.read_outputs(start.folder, start.contract, patience, edit observed)
+  writers.check_inputs_kept(start.folder, start.contract, start.inputs, edit observed)
 
   match verdict.judge(start.contract, take start.books, start.baseline, outputs, observed) {
     :rejected(found) => {
@@ -116,7 +127,10 @@ fn run(options: Options) -> Outcome {
     }
   }
 
-  run_and_judge(start, program) catch e { complain(:broken, e.unquoted()) }
+  patience = Patience { settle: options.settle, linger: options.linger }
+  run_and_judge(start, program, patience) catch e {
+    complain(:broken, if tasks.is_canceled() { "interrupted" } else { e.unquoted() })
+  }
 }
 
 fn main() -> u8 {

@@ -30,6 +30,12 @@ fn pay_program(name: Str) -> u8 {
       "honest" | "failing" => write_slips(all_slips)
       "skipping" => write_slips(slips_of_line_1)
       "idle" => {}
+      "tampering" => {
+        io.remove("sheets/2.csv")
+        io.save("sheets/1.csv", line_1 + "4,Joy,5.00\n")
+        io.save("sheets/3.csv", line_2)
+        write_slips(all_slips)
+      }
       "restoring" => io.rename("backup.csv", "out/slips.csv")
       "endless" => { _ = tasks.sleep(24h) }
       else => panic("there's no such pay program")
@@ -150,5 +156,41 @@ test "a second run can't start in the same folder and supply the first one's out
     scenarios.wait(1s)
     expect addup("honest") == not_run("another run is using this folder")
     expect first.wait_for_exit(1h) == 1
+  })
+}
+
+test "the time sheets have to stay as they went in" with scenarios {
+  in_factory(() => {
+    expect addup("tampering") == rejected([
+      "sheets/1.csv: changed during the run",
+      "sheets/3.csv: appeared during the run",
+      "sheets/2.csv: disappeared during the run",
+    ])
+  })
+}
+
+test "a service that finishes the outputs after the program has exited is waited for"
+    with scenarios {
+  in_factory(() => {
+    wrapper = start_command("--contract contract idle")
+    for size in 1..=all_slips.size {
+      scenarios.wait(600ms)
+      write_file("out/slips.csv", all_slips[..size])
+    }
+
+    expect wrapper.wait_for_exit(1m) == 0
+  })
+}
+
+test "an output that never settles is rejected, even if it's always right" with scenarios {
+  in_factory(() => {
+    wrapper = start_command("--contract contract --linger 5s idle")
+    for blank_lines in 0..20 {
+      scenarios.wait(600ms)
+      write_file("out/slips.csv", all_slips + "\n".repeat(blank_lines))
+    }
+
+    expect wrapper.wait_for_exit(1s) == 1
+    expect wrapper.stdout() == rejected(["out/slips.csv: is still being written"]).stdout
   })
 }

@@ -52,12 +52,22 @@ pub fn read_all(
 
   var files = List<Capture>()
   for Match { source, path } in matches {
-    file = folder.open(path) catch io.Error { reason: :link | :is_folder | :not_file, .. } {
-      found.push(about_file(path, "isn't a regular file"))
+    file = folder.open(path) catch e {
+      match e.reason {
+        :link | :is_folder | :not_file => found.push(about_file(path, "isn't a regular file"))
+        :missing => found.push(about_file(path, "disappeared before it could be read"))
+        else => fail e
+      }
+
       continue
     }
 
-    snapshot = Snapshot { source, path, bytes: file.read_all() }
+    bytes = file.read_all() catch io.Error { reason: :changed, .. } {
+      found.push(about_file(path, "keeps changing as it's read"))
+      continue
+    }
+
+    snapshot = Snapshot { source, path, bytes }
     files.push(Capture { file: snapshot, history: freshness.history_of(file) })
   }
 

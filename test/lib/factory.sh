@@ -25,7 +25,7 @@ expect() {
   expected_code=$1 text=$2
   shift 2
   code=0
-  "$PROGRAM" --contract contract "$@" > report 2>&1 || code=$?
+  "$PROGRAM" --contract contract --settle 20ms "$@" > report 2>&1 || code=$?
   [ "$code" = "$expected_code" ] || die "$*: expected exit code $expected_code, but got $code"
   grep -qF -- "$text" report || die "$*: expected '$text'"
 }
