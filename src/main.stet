@@ -1,4 +1,4 @@
-// addup --contract FILE PROGRAM [ARGUMENT...]
+// addup --contract FILE --release FOLDER PROGRAM [ARGUMENT...]
 import cli
 import io { Folder }
 import sockets
@@ -8,6 +8,7 @@ import ./contracts { Contract }
 import ./findings { Finding, Obstacle }
 import ./runner { Program }
 import ./freshness { Baseline }
+import ./release
 import ./report
 import ./verdict
 import ./workspace { Capture }
@@ -16,6 +17,7 @@ import ./writers { Patience }
 // Runs a pay program, and accepts its success only if its outputs add up.
 data Options {
   contract: cli.File,  // names the files, and how they have to agree
+  release: cli.File,   // the new folder that gets the outputs if they add up
   timeout: Wait?,      // stop the program after this long
   linger: Wait = 1m,   // how long to wait for writers after the program has exited
   settle: Wait = 1s,   // how long the outputs have to stay unchanged
@@ -25,6 +27,7 @@ data Options {
 
 Options is cli.Cli {
   contract as "--contract FILE"
+  release as "--release FOLDER"
   timeout as "--timeout DURATION"
   linger as "--linger DURATION"
   settle as "--settle DURATION"
@@ -58,7 +61,7 @@ fn read_contract(file: Path) -> Contract {
   }
 }
 
-fn prepare(contract_file: Path, program: Program) -> Start {
+fn prepare(contract_file: Path, destination: Path, program: Program) -> Start {
   contract = read_contract(contract_file)
   program.check_exists()
   folder = Folder.open_to_edit(".")
@@ -67,6 +70,8 @@ fn prepare(contract_file: Path, program: Program) -> Start {
   lock = folder.lock(0s) catch io.Error { reason: :busy, .. } {
     fail Obstacle { message: "another run is using this folder" }
   }
+
+  release.check_available(destination)
 
   var books = Books.new(contract), found = List<Finding>()
   inputs = writers.read_inputs(folder, contract, edit found)
@@ -90,7 +95,12 @@ fn prepare(contract_file: Path, program: Program) -> Start {
   Start { folder, lock, contract, inputs, books, baseline }
 }
 
-fn run_and_judge(take start: Start, program: Program, patience: Patience) -> Outcome {
+fn run_and_judge(
+  take start: Start,
+  program: Program,
+  patience: Patience,
+  destination: Path,
+) -> Outcome {
   var observed = List<Finding>()
   if program.run() is some(finding) { observed.push(finding) }
   outputs = writers.read_outputs(start.folder, start.contract, patience, edit observed)
@@ -102,7 +112,19 @@ fn run_and_judge(take start: Start, program: Program, patience: Patience) -> Out
       :rejected
     }
     :accepted(approval) => {
-      io.write_stdout(report.acceptance(start.contract, approval.books))
+      summary = report.acceptance(start.contract, approval.books)
+      receipt = summary + report.checksums(start.inputs, approval.outputs)
+      release.publish(destination, approval, receipt) catch e {
+        return complain(
+          :broken,
+          "the run adds up, but releasing it failed: {release.reason_for(e)}",
+        )
+      }
+
+      io.write_stdout(summary + report.released_to(destination.display())) catch e {
+        return complain(:broken, "the outputs were released, but the report was lost: {e.reason}")
+      }
+
       :accepted
     }
   }
@@ -120,7 +142,7 @@ fn run(options: Options) -> Outcome {
     options.timeout else forever,
     options.linger,
   )
-  start = prepare(options.contract.path(), program) catch e {
+  start = prepare(options.contract.path(), options.release.path(), program) catch e {
     return match e {
       Obstacle(obstacle) => complain(:not_run, obstacle.message, obstacle.found)
       io.Error(failure) => complain(:not_run, failure.unquoted())
@@ -128,7 +150,7 @@ fn run(options: Options) -> Outcome {
   }
 
   patience = Patience { settle: options.settle, linger: options.linger }
-  run_and_judge(start, program, patience) catch e {
+  run_and_judge(start, program, patience, options.release.path()) catch e {
     complain(:broken, if tasks.is_canceled() { "interrupted" } else { e.unquoted() })
   }
 }

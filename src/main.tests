@@ -1,7 +1,10 @@
 // These tests run the real main on a simulated machine. The scripts in test/ use real processes.
 import io
 import tasks
-import server/scenarios { CommandResult, read_file, run_command, start_command, write_file }
+import server/scenarios {
+  CommandResult, check_concurrent, main_host, power_loss, read_file, run_command, start_command,
+  write_file,
+}
 
 const contract_text = """
   input sheets sheets/*.csv
@@ -57,7 +60,9 @@ fn in_factory(scene: fn()) {
   )
 }
 
-fn addup(arguments: Str) -> CommandResult { run_command("--contract contract {arguments}") }
+fn addup(arguments: Str) -> CommandResult {
+  run_command("--contract contract --release jan {arguments}")
+}
 
 fn rejected(lines: [Str]) -> CommandResult {
   stdout = "REJECTED: nothing was released\n" + lines.map(line => "  {line}\n").join("")
@@ -69,7 +74,20 @@ fn not_run(message: Str) -> CommandResult {
 }
 
 test "a run that adds up is accepted" with scenarios {
-  in_factory(() => { expect addup("honest") == CommandResult { stdout: accepted } })
+  in_factory(() => {
+    expect addup("honest") == CommandResult { stdout: accepted + "Released to jan\n" }
+    expect read_file("jan/outputs/out/slips.csv") == all_slips
+    expect read_file("jan/RECEIPT.txt") == accepted + """
+    
+      SHA-256 of the inputs:
+      2d2bf298b7844f787e651b9e45c87e850d2fb525306fe69106c27ea4f785c387  sheets/1.csv
+      c1b22ad57fe99aa98f79aa13c0aa5e3808a3f04bbb0328d973b4dac80b96168a  sheets/2.csv
+    
+      SHA-256 of the outputs:
+      ae66cfd745f853d16e2bb8a80caacf4f90c9a5881d672f279f7702d21e9664bf  out/slips.csv
+    
+      """
+  })
 }
 
 test "a program that exits happily after skipping a sewing line is rejected" with scenarios {
@@ -110,14 +128,15 @@ test "the program isn't run on a bad contract or bad time sheets" with scenarios
     expect addup("honest") == not_run("the inputs can't be used\n  shets/*.csv: is missing")
     write_file("contract", contract_text + "\ntotal bank.pay = 1")
     expect addup("honest") == not_run("contract:5: no line above declares `bank`")
-    expect run_command("--contract other honest") == not_run("other: no such file or folder")
+    expect run_command("--contract other --release jan honest")
+      == not_run("other: no such file or folder")
     expect Exec.calls.is_empty()
   })
 }
 
 test "an earlier run's outputs are kept, but never accepted" with scenarios {
   in_factory(() => {
-    expect addup("honest").exit_code == 0
+    expect run_command("--contract contract --release dec honest").exit_code == 0
     result = addup("idle")
     expect result.exit_code == 1
       and result.stdout.contains("out/slips.csv: wasn't written by this run")
@@ -152,7 +171,7 @@ test "the contract is never moved as an earlier output" with scenarios {
 test "a second run can't start in the same folder and supply the first one's outputs"
     with scenarios {
   in_factory(() => {
-    first = start_command("--contract contract --timeout 1m endless")
+    first = start_command("--contract contract --release jan --timeout 1m endless")
     scenarios.wait(1s)
     expect addup("honest") == not_run("another run is using this folder")
     expect first.wait_for_exit(1h) == 1
@@ -172,7 +191,7 @@ test "the time sheets have to stay as they went in" with scenarios {
 test "a service that finishes the outputs after the program has exited is waited for"
     with scenarios {
   in_factory(() => {
-    wrapper = start_command("--contract contract idle")
+    wrapper = start_command("--contract contract --release jan idle")
     for size in 1..=all_slips.size {
       scenarios.wait(600ms)
       write_file("out/slips.csv", all_slips[..size])
@@ -184,7 +203,7 @@ test "a service that finishes the outputs after the program has exited is waited
 
 test "an output that never settles is rejected, even if it's always right" with scenarios {
   in_factory(() => {
-    wrapper = start_command("--contract contract --linger 5s idle")
+    wrapper = start_command("--contract contract --release jan --linger 5s idle")
     for blank_lines in 0..20 {
       scenarios.wait(600ms)
       write_file("out/slips.csv", all_slips + "\n".repeat(blank_lines))
@@ -192,5 +211,63 @@ test "an output that never settles is rejected, even if it's always right" with 
 
     expect wrapper.wait_for_exit(1s) == 1
     expect wrapper.stdout() == rejected(["out/slips.csv: is still being written"]).stdout
+  })
+}
+
+test "a rejected run releases nothing" with scenarios {
+  in_factory(() => {
+    expect addup(each("skipping", "failing", "idle", "tampering")).exit_code == 1
+    expect not main_host().run_function(() => io.exists("jan") catch _ { true })
+  })
+}
+
+test "an earlier release is never replaced" with scenarios {
+  in_factory(() => {
+    write_file("jan/RECEIPT.txt", "the first")
+    expect addup("honest")
+      == not_run("can't release to jan: it exists already, and a release is never replaced")
+    expect read_file("jan/RECEIPT.txt") == "the first" and Exec.calls.is_empty()
+  })
+}
+
+test "Ctrl-C stops the program, and releases nothing" with scenarios {
+  in_factory(() => {
+    wrapper = start_command("--contract contract --release jan endless")
+    scenarios.wait(1s)
+    write_file("out/slips.csv", all_slips)
+    wrapper.signal(:int)
+    expect wrapper.wait_for_exit(1m) == 130
+    expect wrapper.stderr() == "addup: interrupted\n" and read_file("jan/RECEIPT.txt") is none
+  })
+}
+
+test "of two runs at once, each is judged by its own outputs" with scenarios {
+  in_factory(
+    () => check_concurrent(
+      "--contract contract --release jan {each("idle", "honest")}",
+      "--contract contract --release feb honest",
+      busy: ["another run is using this folder"],
+    )
+  )
+}
+
+test "whatever fails, a release is whole or absent, and the earlier output is kept" with scenarios {
+  in_factory(() => {
+    earlier = "worker,pay\n1,9.00\n"
+    write_file("out/slips.csv", earlier)
+    result = simulate(() => addup("honest"))
+    power_loss()
+
+    is_released = main_host().run_function(() => io.exists("jan") catch e { panic("{e}") })
+    expect is_released or result.exit_code != 0
+    if is_released {
+      expect read_file("jan/outputs/out/slips.csv") == all_slips
+      expect read_file("jan/RECEIPT.txt") is some(text) and text.ends_with("  out/slips.csv\n")
+    } else {
+      expect addup("honest").exit_code == 0
+    }
+
+    expect read_file(".addup/earlier-1/out/slips.csv") == earlier
+      or read_file(".addup/earlier-2/out/slips.csv") == earlier
   })
 }

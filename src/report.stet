@@ -1,8 +1,11 @@
 // What the clerks read at the end of a run.
+import codec
 import printf
+import sha256
 import ./books { Books }
 import ./contracts { Contract, exceptions, sheets, slips }
 import ./findings { Finding }
+import ./workspace { Capture }
 
 // A name or a cell could hold a line break or a terminal's escape, and so pass for a line of ours.
 fn join_safely(lines: [Text]) -> Text {
@@ -25,3 +28,19 @@ pub fn acceptance(contract: Contract, books: Books) -> Text {
       + contract.rules.map(rule => "  `{rule.written}` holds")
   )
 }
+
+// Ties a release to the exact records that went in and came out.
+pub fn checksums(inputs: [Capture], outputs: [Capture]) -> Text {
+  join_safely(
+    ["", "SHA-256 of the inputs:"]
+      + inputs.map(checksum_line)
+      + ["", "SHA-256 of the outputs:"]
+      + outputs.map(checksum_line)
+  )
+}
+
+fn checksum_line(capture: Capture) -> Text {
+  "{codec.hex(sha256.sha256(capture.file.bytes))}  {capture.file.path}"
+}
+
+pub fn released_to(folder: Str) -> Text { join_safely(["Released to {folder}"]) }

@@ -1,4 +1,5 @@
 // Finds and reads the contract's files in the working folder. No link is followed there.
+import file_details
 import io { Folder }
 import ./books { Snapshot }
 import ./contracts { Contract, Role, Source }
@@ -33,7 +34,7 @@ pub fn find(folder: Folder, contract: Contract, role: Role) -> List<Match> {
 }
 
 // A file's bytes and its history, which come from one open handle and so are of the same file.
-pub data Capture { file: Snapshot, history: History }
+pub data Capture { file: Snapshot, history: History, mode: Int }
 
 // Reads the contract's inputs or outputs, and reports those that are missing or aren't files.
 pub fn read_all(
@@ -68,7 +69,11 @@ pub fn read_all(
     }
 
     snapshot = Snapshot { source, path, bytes }
-    files.push(Capture { file: snapshot, history: freshness.history_of(file) })
+    files.push(Capture {
+      file: snapshot,
+      history: freshness.history_of(file),
+      mode: file_details.metadata_of(file).mode,
+    })
   }
 
   files

@@ -20,12 +20,19 @@ die() {
   exit 1
 }
 
-# expect CODE TEXT ARGUMENT... runs addup, and checks its exit code and that it printed TEXT.
+# expect CODE TEXT ARGUMENT... runs addup, and checks its exit code, that it printed TEXT, and that
+# it released the slips only if it accepted them.
 expect() {
   expected_code=$1 text=$2
   shift 2
   code=0
-  "$PROGRAM" --contract contract --settle 20ms "$@" > report 2>&1 || code=$?
+  rm -rf released
+  "$PROGRAM" --contract contract --release released --settle 20ms "$@" > report 2>&1 || code=$?
   [ "$code" = "$expected_code" ] || die "$*: expected exit code $expected_code, but got $code"
   grep -qF -- "$text" report || die "$*: expected '$text'"
+  if [ "$code" = 0 ]; then
+    cmp out/slips.csv released/outputs/out/slips.csv
+  elif [ -e released ]; then
+    die "$*: something was released"
+  fi
 }
