@@ -18,6 +18,9 @@ pub spec fn accounts_for_everyone(books: Books) -> Bool {
 
 pub fn check(contract: Contract, books: Books) -> List<Finding> {
   claim if result.is_empty() { accounts_for_everyone(books) }
+  claim if result.is_empty() {
+    every rule in contract.rules { checks.adds_up(rule, books) }
+  }
 
   gaps = roster.find_gaps(books.workers(sheets), books.workers(slips) + books.workers(exceptions))
   (names, missing) = (books.names(), Set.of(gaps.missing))

@@ -6,9 +6,25 @@ import ./findings { Finding }
 import ./sums { Entry, Mismatch, Side }
 import ./tables { Field, Row }
 
+spec fn is_balanced(balance: Balance, books: Books) -> Bool {
+  left = side(books, balance.left, balance.decimals) else return false
+  right = side(books, balance.right, balance.decimals) else return false
+  match balance.scope {
+    :total => sums.compare_totals(left, balance.comparison, right) is none
+    :each_worker => sums.compare_each(left, balance.comparison, right).is_empty()
+  }
+}
+
+// True of any rule but a `total` or an `each` whose sums disagree, or can't be read.
+pub spec fn adds_up(rule: Rule, books: Books) -> Bool {
+  if rule.check is :balance(balance) { is_balanced(balance, books) } else { true }
+}
+
 // Returns none if the rule holds. The `missing` workers have been listed already, so it only counts
 // them.
 pub fn check(rule: Rule, books: Books, names: Names, missing: Set<Text>) -> Finding? {
+  claim if result is none { adds_up(rule, books) }
+
   unchecked = Finding { text: "can't check `{rule.written}`, as some of its cells can't be read" }
   details = match rule.check {
     :same(columns) => different_texts(books, columns) else return unchecked
@@ -57,6 +73,8 @@ fn different_texts(books: Books, columns: [Column]) -> List<Text>? {
 
 // Describes each way in which the two sides disagree. Returns none if a cell can't be read.
 fn mismatches(books: Books, balance: Balance, names: Names, missing: Set<Text>) -> List<Text>? {
+  claim (result is some(listed) and listed.is_empty()) == is_balanced(balance, books)
+
   left = try side(books, balance.left, balance.decimals)
   right = try side(books, balance.right, balance.decimals)
   if balance.scope is :total {

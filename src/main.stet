@@ -14,6 +14,25 @@ import ./verdict
 import ./workspace { Capture }
 import ./writers { Patience }
 
+// Nothing is released unless the program succeeded, and these very outputs were approved.
+claim before release.publish(_, approval, _) {
+  last Program.run returned none
+    and last verdict.judge returned :accepted(approved)
+    and identical(approved, approval)
+}
+
+// Apart from what the program does, the only changes on disk are noting the starting state, which
+// sets earlier outputs aside, and making the release.
+claim never uses files except [
+  files.read,
+  Folder.open_to_edit,
+  Folder.lock,
+  freshness.begin,
+  Program.run,
+  release.check_available,
+  release.publish,
+]
+
 // Runs a pay program, and accepts its success only if its outputs add up.
 data Options {
   contract: cli.File,  // names the files, and how they have to agree
@@ -136,6 +155,10 @@ fn complain(outcome: Outcome, message: Str, found: [Finding] = []) -> Outcome {
 }
 
 fn run(options: Options) -> Outcome {
+  claim if result is :accepted { release.publish returned _ }
+  claim if result is :rejected | :not_run { release.publish never called }
+  claim if result is :not_run { Program.run never called }
+
   program = Program.new(
     options.program.setting(),
     options.arguments.texts(),

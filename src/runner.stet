@@ -27,6 +27,10 @@ pub fn Program.check_exists(self) {
 // Returns once the program and every process that it started have ended, even those that left its
 // session. The result is none if the program claims success, and none of them had to be killed.
 pub fn Program.run(self) -> Finding? {
+  claim if result is none {
+    any exec.run returned ended { ended.status is :exited(0) and ended.complete }
+  }
+
   options = exec.Start {
     // A tree runs in the background of the terminal, where a read would stop it.
     input: if Terminal.is_terminal(:input) { :discard } else { :inherit },
@@ -38,11 +42,15 @@ pub fn Program.run(self) -> Finding? {
   outcome = exec.run(@command, options, timeout: @timeout, stop: exec.StopOptions {
     grace,
   }) catch e {
-    e.result
+    return @describe(e.result.status)
   }
 
-  problem = match outcome.status {
-    :exited(0) if outcome.complete => return none
+  if outcome.status is :exited(0) and outcome.complete { none } else { @describe(outcome.status) }
+}
+
+// Says why a run that ended this way wasn't a success.
+fn Program.describe(self, status: exec.ExitStatus) -> Finding {
+  problem = match status {
     :exited(0) => "left processes that were still running after {@linger}, and they were killed"
     :exited(code) => "exited with status {code}"
     :killed(signal) => "was killed by signal {signal}"

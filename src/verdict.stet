@@ -1,6 +1,7 @@
 // Decides whether a run is accepted, from what was seen of it. It uses no ports.
 import ./audit
 import ./books { Books }
+import ./checks
 import ./contracts { Contract }
 import ./findings { Finding, about_file }
 import ./freshness { Baseline }
@@ -27,6 +28,10 @@ pub fn judge(
 
   claim if result is :accepted(approval) {
     every output in approval.outputs { baseline.is_fresh(output.history) }
+  }
+
+  claim if result is :accepted(approval) {
+    every rule in contract.rules { checks.adds_up(rule, approval.books) }
   }
 
   claim if result is :rejected(reasons) { not reasons.is_empty() }
