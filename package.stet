@@ -4,6 +4,7 @@ stet 55 sha384:26ddffcae810c9e652173bd82c143449b901fbec22662ef3d37be99e9c436ea6b
 limits src/main.stet
   may read $--contract
   may edit ., $--release
-  may run $1 *
+  // `$1 *` would refuse a pay program that's kept in the working folder, as most are.
+  may run anything
   only src/runner may use programs
   only src/runner may use exec.any_program

@@ -10,6 +10,11 @@ expect 1 'everyone in sheets/2.csv' sh -c "$line_1 > out/slips.csv"
 expect 1 'was killed by signal 9' sh -c "$all_slips > out/slips.csv; kill -9 \$\$"
 expect 2 "can't run \`no-such-payroll\`" no-such-payroll
 
+# The program may be kept in the working folder.
+printf '#!/bin/sh\n%s > out/slips.csv\n' "$all_slips" > payroll
+chmod +x payroll
+expect 0 ACCEPTED ./payroll
+
 # The program gets its own options and the wrapper's input.
 sh -c "$all_slips" | expect 0 ACCEPTED -- sh -c '[ "$1" = --linger ] && cat > out/slips.csv' sh --linger
 
