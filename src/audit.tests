@@ -79,19 +79,22 @@ test "an exception's time sheets aren't payable" {
   expect audit_run(rules, right_slips, "4\n") == []
   expect audit_run("total rows(slips) = workers(payable)", right_slips, "4\n") == []
   expect audit_run("total rows(slips) = rows(payable)", right_slips, "4\n")
-    == ["`total rows(slips) = rows(payable)` doesn't hold", "  3 against 4, 1 short"]
+    == ["`total rows(slips) = rows(payable)` doesn't hold", "  3 against 4, a difference of 1"]
 }
 
 test "a total that's off by the smallest unit is refused" {
   expect audit_run("total slips.hours = payable.hours", "1,12,Jan\n2,7.51,Jan\n3,6,Jan\n", "4\n")
-    == ["`total slips.hours = payable.hours` doesn't hold", "  25.51 against 25.50, 0.01 over"]
+    == [
+      "`total slips.hours = payable.hours` doesn't hold",
+      "  25.51 against 25.50, a difference of 0.01",
+    ]
 }
 
 test "a rule for each worker names those who break it, and only counts the missing" {
   expect audit_run("each slips.hours = payable.hours", "1,8,Jan\n2,7.5,Jan\n", "4\n").last_items(3)
     == [
       "`each slips.hours = payable.hours` doesn't hold",
-      "  1 (Rina): 8.00 against 12.00, 4.00 short",
+      "  1 (Rina): 8.00 against 12.00, a difference of 4.00",
       "  1 of the missing workers",
     ]
 }
@@ -99,16 +102,16 @@ test "a rule for each worker names those who break it, and only counts the missi
 test "the bank file has to pay the workers who have slips, and nobody else" {
   expect audit_run("each rows(bank) = rows(slips)", right_slips, "4\n", "1\n1\n4\n2\n") == [
     "`each rows(bank) = rows(slips)` doesn't hold",
-    "  1 (Rina): 2 against 1, 1 over",
-    "  4: 1 against 0, 1 over",
-    "  3 (Mou): 0 against 1, 1 short",
+    "  1 (Rina): 2 against 1, a difference of 1",
+    "  4: 1 against 0, a difference of 1",
+    "  3 (Mou): 0 against 1, a difference of 1",
   ]
 }
 
 test "the contract can limit the exceptions" {
   expect audit_run("total rows(exceptions) <= 1", right_slips, "4\n") == []
   expect audit_run("total rows(exceptions) <= 1", "1,12,Jan\n2,7.5,Jan\n", "3\n4\n")
-    == ["`total rows(exceptions) <= 1` doesn't hold", "  2 against 1, 1 over"]
+    == ["`total rows(exceptions) <= 1` doesn't hold", "  2 against 1, a difference of 1"]
 }
 
 test "slips for another period are refused" {

@@ -97,8 +97,7 @@ fn mismatches(books: Books, balance: Balance, names: Names, missing: Set<Text>) 
 
 fn describe(found: Mismatch, decimals: amounts.Decimals) -> Text {
   gap = amounts.show((found.left - found.right).abs(), decimals)
-  direction = if found.left < found.right { "short" } else { "over" }
-  "{amounts.show(found.left, decimals)} against {amounts.show(found.right, decimals)}, {gap} {direction}"
+  "{amounts.show(found.left, decimals)} against {amounts.show(found.right, decimals)}, a difference of {gap}"
 }
 
 fn side(books: Books, terms: [Term], decimals: amounts.Decimals) -> Side? {
