@@ -4,7 +4,10 @@
 - **Who declares the exceptions?** The spec doesn't say. The contract may take them from a file that
   the clerks write, from one that the pay program writes, or from both.
 - **Is a new copy of an old file "left from an earlier run"?** Linux can't tell it from new work, and
-  an honest second run writes the same bytes too. So it's judged by its contents.
+  an honest second run writes the same bytes too. So it's judged by its contents, and a `same` rule on
+  the pay period is what catches last month's.
+- **May a program add to its earlier output,** such as a year-to-date file? Not if the contract names
+  that file, since it's moved aside first. Leave such a file out of the contract.
 
 ## Rules that must always hold
 1. Nobody is left out or paid twice: every worker on the time sheets appears exactly once among the
@@ -16,3 +19,26 @@
    is just what was checked, and it appears whole or not at all.
 6. A refusal names everyone and everything that's missing.
 7. No time sheet, earlier output or earlier release is ever changed or deleted by the wrapper.
+
+## Other rules
+- Worker numbers are compared as text, so 007 isn't 7. Spaces around any cell are dropped.
+- An exception needs no reason, and there's no limit on them unless the contract sets one.
+- Every output is required, so with no exceptions their file still needs its heading row.
+- An output table has to end with a line break, or it counts as cut short. An input needn't.
+- CSV is UTF-8 with commas. Blank rows are skipped, and a damaged row is refused.
+- An amount is digits, with an optional minus and point, and fits in 64 bits of its smallest unit. A
+  blank, a thousands separator or anything that would need rounding is refused. Sums may be larger.
+- Time sheets with no workers at all are refused, and so is one that's open for writing.
+- A `*` skips hidden files and folders, and can't notice that a time sheet never arrived. To require
+  each sewing line's, name them one by one.
+- No symbolic link is followed to an input or an output, and no two lines may match the same file.
+- Outputs have to be on the same disk as the working folder, so that they can be moved aside.
+- A rejected run's outputs stay where they are until the next run. Clearing out .addup is up to the
+  clerks, and each earlier-N in it is private to the user who made it.
+- A copy that keeps its old time, as from `cp -p`, is stale. On a disk that records no time of
+  creation, an old file that's moved in from elsewhere and then touched isn't noticed.
+- Linux can't tell if another user's file, or one on a network disk, is open. There only `--settle`
+  waits for a writer that the program didn't start.
+- The release folder's parent has to exist. Its files are as private as the most private output.
+- The program shares addup's output and input, but can't use the terminal, so it can't ask questions.
+- Ctrl-C, SIGTERM or SIGHUP stops the program and all its processes, and addup ends by that signal.
