@@ -29,7 +29,7 @@
 - An amount is digits, with an optional minus and point, and fits in 64 bits of its smallest unit. A
   blank, a thousands separator or anything that would need rounding is refused. Sums may be larger.
 - Time sheets with no workers at all are refused, and so is one that's open for writing.
-- A `*` skips hidden files and folders, and can't notice that a time sheet never arrived. To require
+- A `*` skips folders and hidden files, and can't notice that a time sheet never arrived. To require
   each sewing line's, name them one by one.
 - No symbolic link is followed to an input or an output, and no two lines may match the same file.
 - Outputs have to be on the same disk as the working folder, so that they can be moved aside.

@@ -33,6 +33,11 @@ fn pay_program(name: Str) -> u8 {
       "honest" | "failing" => write_slips(all_slips)
       "skipping" => write_slips(slips_of_line_1)
       "idle" => {}
+      "printing" | "jamming" => {
+        write_slips(all_slips)
+        io.save("out/1.pdf", "%PDF")
+        io.save("out/2.pdf", if name == "jamming" { "" } else { "%PDF" })
+      }
       "tampering" => {
         io.remove("sheets/2.csv")
         io.save("sheets/1.csv", line_1 + "4,Joy,5.00\n")
@@ -269,5 +274,32 @@ test "whatever fails, a release is whole or absent, and the earlier output is ke
 
     expect read_file(".addup/earlier-1/out/slips.csv") == earlier
       or read_file(".addup/earlier-2/out/slips.csv") == earlier
+  })
+}
+
+test "documents have to be written too, and only this run's are released" with scenarios {
+  in_factory(() => {
+    write_file("contract", contract_text + "\ndocument out/*.pdf")
+    write_file("out/9.pdf", "%PDF of a worker who has left")
+    expect addup("honest").stdout == rejected(["out/*.pdf: wasn't written by this run"]).stdout
+    expect addup("jamming").stdout == rejected(["out/2.pdf: is empty"]).stdout
+    expect addup("printing").exit_code == 0
+    expect read_file("jan/outputs/out/2.pdf") == "%PDF"
+      and read_file("jan/outputs/out/9.pdf") is none
+  })
+}
+
+test "the clerks can declare exceptions beforehand" with scenarios {
+  in_factory(() => {
+    write_file(
+      "contract",
+      contract_text.replace("sheets.pay", "payable.pay")
+        + "\ninput exceptions held.csv\nworker exceptions.card",
+    )
+    write_file("held.csv", "card\n3")
+    expect addup("honest").stdout.contains("3 (Mou), at out/slips.csv:4 and held.csv:2")
+    expect addup("skipping").stdout.starts_with(
+      "ACCEPTED: 3 workers, 2 slips, 1 exception\n  no slip for 3 (Mou), as declared at held.csv:2\n"
+    )
   })
 }
