@@ -20,6 +20,13 @@ pub fn Baseline.is_fresh(self, file: History) -> Bool {
   claim if result { not @earlier_outputs.has(file.id) and file.modified > @time }
   claim if result and file.created is some(created) { created > @time }
 
+  // Nothing else makes a file stale, so a run's own work is never refused as old.
+  claim if not result {
+    @earlier_outputs.has(file.id)
+      or file.modified <= @time
+      or (file.created is some(created) and created <= @time)
+  }
+
   not @earlier_outputs.has(file.id) and min(file.created else file.modified, file.modified) > @time
 }
 
