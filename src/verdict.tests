@@ -1,0 +1,299 @@
+// Compares `judge` with a plain model, on generated contracts and files. The model is written from
+// README.md, and calls none of the tool's code.
+import system { FileTime }
+import ./books { Snapshot }
+import ./freshness { FileId, History }
+
+// With so few values, generated runs are often right, or nearly right.
+type Worker = Int where 1 <= it <= 3
+type Cents = Int where -2 <= it <= 2
+type Month = jan | dec
+data Line { worker: Worker, pay: Cents, bonus: Cents }
+data Record { worker: Int, pay: Int, bonus: Int, month: Month = :jan }
+
+type Output = slips | exceptions | bank
+
+type Fault =
+  | drop(Output)
+  | repeat(Output)
+  | reassign(Output, Worker)
+  | adjust(Output, Cents)
+  | misdate(Output)
+  | leave_stale(Output)
+
+type View = sheets | payable | slips | exceptions | bank
+type Amount = pay(View) | bonus(View) | rows(View) | workers(View) | number(Cents)
+data Part { is_minus: Bool, amount: Amount }
+data Sum { first: Amount, rest: Parts }
+type Parts = List<Part> where it.size <= 2
+type Sign = equal | at_most | at_least
+type Clause = total(Sum, Sign, Sum) | each_worker(Sum, Sign, Sum) | same(View, View)
+
+type Lines = List<Line> where 1 <= it.size <= 6
+type Faults = List<Fault> where it.size <= 2
+type Clauses = List<Clause> where it.size <= 2
+
+data Factory { sheets: List<Record>, outputs: Map<Output, List<Record>>, stale: Set<Output> }
+
+// What an honest program writes, with each of these faults then made in it.
+fn factory_after(lines: [Line], excused: Worker?, faults: [Fault]) -> Factory {
+  sheets = lines.map(line => Record { worker: line.worker, pay: line.pay, bonus: line.bonus })
+  var outputs = Map.of(Output.all, output => (output, List<Record>())), stale = Set<Output>()
+  for worker in 1..=3 {
+    own = sheets.filter(row => row.worker == worker)
+    if own.is_empty() { continue }
+    record = Record { worker, pay: own.sum(row => row.pay), bonus: own.sum(row => row.bonus) }
+    if excused == worker {
+      outputs[:exceptions].push(record)
+    } else {
+      for output in [Output.slips, :bank] { outputs[output].push(record) }
+    }
+  }
+
+  for fault in faults {
+    match fault {
+      :drop(output) => { _ = outputs[output].pop() }
+      :repeat(output) => if outputs[output].first() is some(row) { outputs[output].push(row) }
+      :reassign(output, worker) => for edit row in outputs[output] { row.worker = worker }
+      :adjust(output, cents) => if edit outputs[output].last() is some(row) { row.pay += cents }
+      :misdate(output) => for edit row in outputs[output] { row.month = :dec }
+      :leave_stale(output) => { stale.add(output) }
+    }
+  }
+
+  Factory { sheets, outputs, stale }
+}
+
+fn Factory.written(self, output: Output) -> List<Record> {
+  if @stale.has(output) { [] } else { @outputs[output] }
+}
+
+fn Factory.rows(self, view: View) -> List<Record> {
+  match view {
+    :sheets => @sheets
+    :payable => @sheets.filter(row => @count(:exceptions, row.worker) == 0)
+    :slips => @written(:slips)
+    :exceptions => @written(:exceptions)
+    :bank => @written(:bank)
+  }
+}
+
+fn Factory.count(self, view: View, worker: Int) -> Int {
+  @rows(view).count(row => row.worker == worker)
+}
+
+fn Sum.parts(self) -> List<Part> { [Part { is_minus: false, amount: @first }] + @rest }
+
+fn views_in(left: Sum, right: Sum) -> List<View> {
+  (left.parts() + right.parts()).filter_map(part => match part.amount {
+    :pay(view) | :bonus(view) | :rows(view) | :workers(view) => some(view)
+    :number(_) => none
+  })
+}
+
+// Works out a sum over these workers' rows.
+fn Factory.value(self, sum: Sum, workers: [Int]) -> Int {
+  sum.parts().sum(part => {
+    value = match part.amount {
+      :pay(view) => @rows(view).filter(row => workers.has(row.worker)).sum(row => row.pay)
+      :bonus(view) => @rows(view).filter(row => workers.has(row.worker)).sum(row => row.bonus)
+      :rows(view) => workers.sum(worker => @count(view, worker))
+      :workers(view) => workers.count(worker => @count(view, worker) > 0)
+      :number(cents) => Int(cents)
+    }
+
+    if part.is_minus { -value } else { value }
+  })
+}
+
+fn Factory.agrees(self, left: Sum, sign: Sign, right: Sum, workers: [Int]) -> Bool {
+  gap = @value(left, workers) - @value(right, workers)
+  gap == 0 or (gap < 0 and sign is :at_most) or (gap > 0 and sign is :at_least)
+}
+
+fn Factory.breakers(self, left: Sum, sign: Sign, right: Sum) -> List<Int> {
+  [1, 2, 3].filter(worker => {
+    views_in(left, right).any(view => @count(view, worker) > 0)
+      and not @agrees(left, sign, right, [worker])
+  })
+}
+
+fn Factory.keeps(self, clause: Clause) -> Bool {
+  match clause {
+    :total(left, sign, right) => @agrees(left, sign, right, [1, 2, 3])
+    :each_worker(left, sign, right) => @breakers(left, sign, right).is_empty()
+    :same(a, b) => Set.of((@rows(a) + @rows(b)).map(row => row.month)).size <= 1
+  }
+}
+
+// The line of the contract, or none if it wouldn't be allowed. The amounts are whole numbers, so a
+// rule means the same whether or not it counts.
+fn Clause.text(self) -> Text? {
+  match self {
+    :total(left, sign, right) => balance_text("total", left, sign, right)
+    :each_worker(left, sign, right) => balance_text("each", left, sign, right)
+    :same(a, b) => "same {a.name}.month {b.name}.month"
+  }
+}
+
+fn balance_text(keyword: Str, left: Sum, sign: Sign, right: Sum) -> Text? {
+  if views_in(left, right).is_empty() { return none }
+  "{keyword} {left.text()} {["=", "<=", ">="][Int(sign)]} {right.text()}"
+}
+
+fn Sum.text(self) -> Text {
+  @first.text()
+    + @rest.map(part => " {if part.is_minus { "-" } else { "+" }} {part.amount.text()}").join("")
+}
+
+fn Amount.text(self) -> Text {
+  match self {
+    :pay(view) => "{view.name}.pay"
+    :bonus(view) => "{view.name}.bonus"
+    :rows(view) => "rows({view.name})"
+    :workers(view) => "workers({view.name})"
+    :number(cents) => "{cents}"
+  }
+}
+
+// The baseline's time is 100.
+fn capture(contract: Contract, path: Str, rows: [Record], time: Int) -> Capture {
+  source = contract.sources.first_where(source => source.pattern.matches(path))
+    else panic("the contract names the file")
+  text = "bonus,month,worker,pay\n"
+    + rows.map(row => "{row.bonus},{row.month.name},{row.worker},{row.pay}\n").join("")
+  modified = FileTime.from_seconds(time)
+  Capture {
+    file: Snapshot { source, path, bytes: text.bytes },
+    history: History { id: FileId { device: 1, inode: 1 }, created: modified, modified },
+    mode: 0o644,
+  }
+}
+
+const declarations = """
+  input sheets line-*
+  output slips slips
+  output exceptions exceptions
+  output bank bank
+  """
+
+// Returns the findings, of which there are none if the run is accepted.
+fn Factory.judged(self, clauses: [Clause]) -> List<Finding> {
+  rules = clauses.filter_map(clause => clause.text()).join("\n")
+  contract = contracts.parse("{declarations}\n{rules}") catch e { panic("{e.message}") }
+
+  var inputs = Books.new(contract), damage = List<Finding>()
+  for at, rows in @sheets.chunks(2).list() {
+    inputs.add(capture(contract, "line-{at}", rows, 50).file, edit damage)
+  }
+
+  outputs = @outputs.map((output, rows) => {
+    capture(contract, output.name, rows, if @stale.has(output) { 50 } else { 150 })
+  })
+
+  baseline = Baseline { time: FileTime.from_seconds(100), earlier_outputs: Set() }
+  match judge(contract, inputs, baseline, outputs, damage) {
+    :accepted(_) => []
+    :rejected(found) => found
+  }
+}
+
+// The worker numbers that begin the lines below the finding which ends with these words.
+fn named_under(found: [Finding], words: Str) -> Set<Int> {
+  Set.of(
+    found
+      .filter(finding => finding.text.ends_with(words))
+      .flat_map(finding => finding.details)
+      .filter_map(line => line.trim().split_in(ascii_set(",:")).first()?.to_int())
+  )
+}
+
+fn compare_with_model(factory: Factory, clauses: [Clause]) {
+  found = factory.judged(clauses)
+  var missing = Set<Int>(), repeated = Set<Int>(), unknown = Set<Int>()
+  for worker in 1..=3 {
+    times = factory.count(:slips, worker) + factory.count(:exceptions, worker)
+    has_worked = factory.count(:sheets, worker) > 0
+    if has_worked and times == 0 { missing.add(worker) }
+    if times > 1 { repeated.add(worker) }
+    if not has_worked and times > 0 { unknown.add(worker) }
+  }
+
+  expect named_under(found, "with no slip and no exception") == missing
+  expect named_under(found, "with more than one slip or exception") == repeated
+  expect named_under(found, "not on the time sheets") == unknown
+
+  // Each thing that's wrong has one finding, and there are no others.
+  var wrongs = [missing, repeated, unknown].count(workers => workers.size > 0) + factory.stale.size
+  for output in factory.stale {
+    expect found.has(Finding { text: "{output.name}: is left from before this run" })
+  }
+
+  for clause in clauses {
+    heading = "`{clause.text() else continue}` doesn't hold"
+    expect found.any(finding => finding.text == heading) == not factory.keeps(clause)
+    if not factory.keeps(clause) { wrongs += 1 }
+    if clause is :each_worker(left, sign, right) {
+      breakers = Set.of(factory.breakers(left, sign, right))
+      expect named_under(found, heading) == breakers.difference(missing)
+    }
+  }
+
+  expect found.size == wrongs
+}
+
+test "the verdict and its reasons agree with the model, for any contract" (
+  lines: Lines,
+  excused: Worker?,
+  faults: Faults,
+  clauses: Clauses,
+) {
+  compare_with_model(factory_after(lines, excused, faults), clauses)
+}
+
+fn only(first: Amount) -> Sum { Sum { first, rest: [] } }
+
+// Generated rules seldom hold with `=`, so these are ones that an honest run keeps.
+fn usual_clauses() -> List<Clause> {
+  held = Part { is_minus: true, amount: :pay(:exceptions) }
+  [
+    :same(:sheets, :slips),
+    :each_worker(only(:pay(:slips)), :equal, only(:pay(:payable))),
+    :each_worker(only(:rows(:bank)), :equal, only(:workers(:payable))),
+    :total(Sum { first: :pay(:sheets), rest: [held] }, :equal, only(:pay(:bank))),
+  ]
+}
+
+test "an honest run is accepted, and a faulty one agrees with the model" (
+  lines: Lines,
+  excused: Worker?,
+  faults: Faults,
+) {
+  expect factory_after(lines, excused, []).judged(usual_clauses()) == []
+  compare_with_model(factory_after(lines, excused, faults), usual_clauses())
+}
+
+test "every two-term sum agrees with the model" {
+  lines = [
+    Line { worker: 1, pay: 2, bonus: 1 },
+    Line { worker: 2, pay: 1, bonus: -1 },
+    Line { worker: 1, pay: 1, bonus: 0 },
+  ]
+  (factory, is_minus) = (factory_after(lines, 2, []), each(false, true))
+  amounts: List<Amount> = [
+    :pay(:sheets),
+    :bonus(:payable),
+    :rows(:payable),
+    :workers(:sheets),
+    :number(1),
+  ]
+  for first in amounts {
+    for amount in amounts {
+      left = Sum { first, rest: [Part { is_minus, amount }] }
+      for sign in Sign.all {
+        right = only(:pay(:slips))
+        compare_with_model(factory, [:total(left, sign, right), :each_worker(left, sign, right)])
+      }
+    }
+  }
+}
