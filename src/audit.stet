@@ -1,7 +1,7 @@
 // Checks the books against the contract, and says who and what is wrong.
 import ./books { Books, Names }
 import ./checks
-import ./contracts { Contract, exceptions, sheets, slips }
+import ./contracts { exceptions, sheets, slips }
 import ./findings { Finding }
 import ./roster { Gaps }
 import ./tables { Row }
@@ -16,16 +16,16 @@ pub spec fn accounts_for_everyone(books: Books) -> Bool {
   }
 }
 
-pub fn check(contract: Contract, books: Books) -> List<Finding> {
+pub fn check(books: Books) -> List<Finding> {
   claim if result.is_empty() { accounts_for_everyone(books) }
   claim if result.is_empty() {
-    every rule in contract.rules { checks.adds_up(rule, books) }
+    every rule in books.contract.rules { checks.adds_up(rule, books) }
   }
 
   gaps = roster.find_gaps(books.workers(sheets), books.workers(slips) + books.workers(exceptions))
   (names, missing) = (books.names(), Set.of(gaps.missing))
   describe_gaps(books, names, gaps)
-    + contract.rules.filter_map(rule => checks.check(rule, books, names, missing))
+    + books.contract.rules.filter_map(rule => checks.check(rule, books, names, missing))
 }
 
 fn describe_gaps(books: Books, names: Names, gaps: Gaps) -> List<Finding> {

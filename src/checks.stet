@@ -4,7 +4,7 @@ import ./books { Books, Names }
 import ./contracts { Balance, Column, Quantity, Rule, Term }
 import ./findings { Finding }
 import ./sums { Entry, Mismatch, Side }
-import ./tables { Field, Row }
+import ./tables { Field, Layout, Row }
 
 spec fn is_balanced(balance: Balance, books: Books) -> Bool {
   left = side(books, balance.left, balance.decimals) else return false
@@ -44,7 +44,7 @@ fn each_row(books: Books, table: Str, visit: fn(Row)) {
 }
 
 fn position_of(books: Books, table: Str, field: Field) -> Size {
-  books.table(contracts.stored_table(table)).position_of(field)
+  Layout(books.contract, contracts.stored_table(table)).position_of(field)
 }
 
 data Sighting { first_place: Text, count: Int = 0 }

@@ -125,13 +125,13 @@ fn run_and_judge(
   outputs = writers.read_outputs(start.folder, start.contract, patience, edit observed)
   writers.check_inputs_kept(start.folder, start.contract, start.inputs, edit observed)
 
-  match verdict.judge(start.contract, take start.books, start.baseline, outputs, observed) {
+  match verdict.judge(take start.books, start.baseline, outputs, observed) {
     :rejected(found) => {
       io.write_stdout(report.refusal("REJECTED: nothing was released", found))
       :rejected
     }
     :accepted(approval) => {
-      summary = report.acceptance(start.contract, approval.books)
+      summary = report.acceptance(approval.books)
       receipt = summary + report.checksums(start.inputs, approval.outputs)
       release.publish(destination, approval, receipt) catch e {
         return complain(

@@ -3,7 +3,7 @@ import codec
 import printf
 import sha256
 import ./books { Books }
-import ./contracts { Contract, exceptions, sheets, slips }
+import ./contracts { exceptions, sheets, slips }
 import ./findings { Finding }
 import ./workspace { Capture }
 
@@ -17,7 +17,7 @@ pub fn refusal(headline: Str, found: [Finding]) -> Text {
 }
 
 // Lists the exceptions by name, since those workers get no slip although the run adds up.
-pub fn acceptance(contract: Contract, books: Books) -> Text {
+pub fn acceptance(books: Books) -> Text {
   names = books.names()
   workers = Set.of(books.workers(sheets)).size.with_noun("worker", "workers")
   slip_count = books.rows(slips).size.with_noun("slip", "slips")
@@ -25,7 +25,7 @@ pub fn acceptance(contract: Contract, books: Books) -> Text {
   join_safely(
     ["ACCEPTED: {workers}, {slip_count}, {excused.size.with_noun("exception", "exceptions")}"]
       + excused.map(row => "  no slip for {names.of(row.worker)}, as declared at {row.place()}")
-      + contract.rules.map(rule => "  `{rule.written}` holds")
+      + books.contract.rules.map(rule => "  `{rule.written}` holds")
   )
 }
 

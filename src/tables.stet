@@ -20,11 +20,14 @@ pub data Row { file: Text, line: Int, worker: Text, cells: List<Cell> }
 
 pub fn Row.place(self) -> Text { "{@file}:{@line}" }
 
-// Each row has a cell for each of `fields`.
-pub data Table { worker_column: Text?, fields: List<Field>, rows: List<Row> = [] }
+// What's kept of a table's rows. Each has a cell for each of `fields`.
+pub data Layout { worker_column: Text?, fields: List<Field> }
 
-// Returns a table with no rows yet, which will keep what the contract needs of it.
-pub fn Table.for_contract(contract: Contract, name: Str) -> Table {
+// The rows of one file, and what's wrong with that file by itself.
+pub data Reading { rows: List<Row> = [], found: List<Finding> = [] }
+
+// Keeps what the contract needs of the table with this name.
+pub fn Layout.new(contract: Contract, name: Str) -> Layout {
   var fields = List<Field>()
   var has_workers = name == contracts.sheets
     or name == contracts.slips
@@ -51,20 +54,20 @@ pub fn Table.for_contract(contract: Contract, name: Str) -> Table {
     }
   }
 
-  Table { worker_column: if has_workers { contract.worker_column(name) } else { none }, fields }
+  Layout { worker_column: if has_workers { contract.worker_column(name) } else { none }, fields }
 }
 
 // Returns where a field's cell is in each row.
-pub fn Table.position_of(self, field: Field) -> Size {
+pub fn Layout.position_of(self, field: Field) -> Size {
   @fields.find(field) else panic("a table keeps every column that the contract uses")
 }
 
 // Where a table's columns are in one file. They may be in another order in the next.
 data Header { worker_at: Size?, fields_at: List<Size?> }
 
-// Adds a file's rows, and reports what's wrong with it. It reads on after a damaged row, so that
-// the workers below that one aren't reported as missing.
-pub fn Table.add_file(edit self, path: Str, bytes: [u8], edit found: List<Finding>) {
+// It reads on after a damaged row, so that the workers below that one aren't reported as missing.
+pub fn Layout.read(self, path: Str, bytes: [u8]) -> Reading {
+  var rows = List<Row>(), found = List<Finding>()
   var reader = csv.line_reader(','), header: Header? = none, names = List<Text>(), start: Size = 0
   reader.max_row_bytes = system.no_limit
   while start < bytes.size or reader.is_mid_row() {
@@ -73,14 +76,16 @@ pub fn Table.add_file(edit self, path: Str, bytes: [u8], edit found: List<Findin
     start = end
     if step is :invalid(reason) {
       found.push(about_file("{path}:{reader.line}", "{reason.message()}"))
-      if header is none { return }
+      if header is none { return Reading { found } }
     }
 
     // A spreadsheet writes a row that was cleared as a line of commas.
     if step is not :row or reader.row.all(cell => cell.is_blank()) { continue }
     if header is some(known) {
       if reader.row.size == names.size {
-        @add_row(known, path, reader.line, reader.row, edit found)
+        if @read_row(known, path, reader.line, reader.row, edit found) is some(row) {
+          rows.push(row)
+        }
       } else {
         problem =
           "has {reader.row.size.with_noun("cell", "cells")}, but the heading has {names.size}"
@@ -88,15 +93,16 @@ pub fn Table.add_file(edit self, path: Str, bytes: [u8], edit found: List<Findin
       }
     } else {
       names = reader.row.map(name => copy name.trim())
-      header = @read_header(path, names, edit found) else return
+      header = @read_header(path, names, edit found) else return Reading { found }
     }
   }
 
   if header is none { found.push(about_file(path, "has no heading row")) }
+  Reading { rows, found }
 }
 
 // Returns none if the rows can't be used, because nothing says whose they are.
-fn Table.read_header(self, path: Str, names: [Text], edit found: List<Finding>) -> Header? {
+fn Layout.read_header(self, path: Str, names: [Text], edit found: List<Finding>) -> Header? {
   var worker_at: Size? = none
   if @worker_column is some(name) { worker_at = try find_column(path, names, name, edit found) }
   Header {
@@ -114,18 +120,19 @@ fn find_column(path: Str, names: [Text], name: Str, edit found: List<Finding>) -
   none
 }
 
-fn Table.add_row(
-  edit self,
+fn Layout.read_row(
+  self,
   header: Header,
   path: Str,
   line: Int,
   texts: [Text],
   edit found: List<Finding>,
-) {
+) -> Row? {
   worker = if header.worker_at is some(at) { texts[at].trim() } else { "" }
   var row = Row { file: path, line, worker, cells: [] }
   if header.worker_at is not none and worker.is_empty() {
-    return found.push(about_file(row.place(), "has no worker number"))
+    found.push(about_file(row.place(), "has no worker number"))
+    return none
   }
 
   for index, field in @fields {
@@ -138,7 +145,7 @@ fn Table.add_row(
     row.cells.push(cell)
   }
 
-  @rows.push(row)
+  row
 }
 
 fn read_cell(row: Row, field: Field, text: Str, edit found: List<Finding>) -> Cell {

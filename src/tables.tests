@@ -8,10 +8,9 @@ const contract_text = """
 // Returns the rows as "line worker cells", and then the findings.
 fn read_as(name: Str, bytes: [u8]) -> List<Text> {
   contract = contracts.parse(contract_text) catch e { panic("{e.message}") }
-  var table = Table.for_contract(contract, name), found = List<Finding>()
-  table.add_file("f", bytes, edit found)
-  table.rows.map(row => "{row.line} {row.worker} {row.cells.map(describe).join(" ")}")
-    + found.map(finding => finding.text)
+  reading = Layout(contract, name).read("f", bytes)
+  reading.rows.map(row => "{row.line} {row.worker} {row.cells.map(describe).join(" ")}")
+    + reading.found.map(finding => finding.text)
 }
 
 fn describe(cell: Cell) -> Text {
@@ -56,4 +55,36 @@ test "a damaged file never loses a row silently" (position: u8, new_byte: u8) {
   bytes[Int(position) % bytes.size] = new_byte
   lines = read_as("slips", bytes)
   expect lines.size == 3 or lines.any(line => line.starts_with("f:"))
+}
+
+// How a spreadsheet might write one row, and what it might leave before it.
+type Gap = nothing | blank_line | cleared_row
+type Note = plain | comma | quotes | line_break
+type Cents = Int where 0 <= it <= 99_999
+data Written { worker: u8, cents: Cents, gap: Gap, note: Note, is_padded: Bool }
+
+test "every row is read back, with its own worker, amount and line" (
+  written: List<Written>,
+  is_windows: Bool,
+  is_reversed: Bool,
+) {
+  var lines: List<List<Text>> = [["worker", "note", "net"]], expected = List<Text>(), number = 1
+  for row in written {
+    if row.gap is not :nothing {
+      lines.push(if row.gap is :blank_line { [] } else { ["", " ", ""] })
+      number += 1
+    }
+
+    pad = if row.is_padded { " " } else { "" }
+    note = ["a", `"1,2"`, `"a ""b"""`, "\"9,a,9\n9\""][Int(row.note)]
+    net = "{pad}{row.cents / 100}.{(row.cents % 100).zero_pad(2)}"
+    lines.push(["{pad}{row.worker}{pad}", note, net])
+    expected.push("{number + 1} {row.worker} {row.cents}")
+    number += if row.note is :line_break { 2 } else { 1 }
+  }
+
+  text = lines
+    .map(cells => (if is_reversed { cells.reversed() } else { cells }).join(","))
+    .join(if is_windows { "\r\n" } else { "\n" })
+  expect read_as("slips", text) == expected
 }

@@ -2,7 +2,6 @@
 import ./audit
 import ./books { Books }
 import ./checks
-import ./contracts { Contract }
 import ./findings { Finding, about_file }
 import ./freshness { Baseline }
 import ./workspace { Capture }
@@ -14,7 +13,6 @@ pub type Verdict = accepted(Approval) | rejected(List<Finding>)
 
 // `inputs` holds the records that went in, and `observed` is what's known to be wrong already.
 pub fn judge(
-  contract: Contract,
   take inputs: Books,
   baseline: Baseline,
   take outputs: List<Capture>,
@@ -31,7 +29,7 @@ pub fn judge(
   }
 
   claim if result is :accepted(approval) {
-    every rule in contract.rules { checks.adds_up(rule, approval.books) }
+    every rule in approval.books.contract.rules { checks.adds_up(rule, approval.books) }
   }
 
   claim if result is :rejected(reasons) { not reasons.is_empty() }
@@ -47,6 +45,6 @@ pub fn judge(
     if baseline.is_fresh(output.history) { books.add(output.file, edit damage) }
   }
 
-  found = observed + stale + damage + audit.check(contract, books)
+  found = observed + stale + damage + audit.check(books)
   if found.is_empty() { :accepted(Approval { outputs, books }) } else { :rejected(found) }
 }

@@ -2,6 +2,7 @@
 // README.md, and calls none of the tool's code.
 import system { FileTime }
 import ./books { Snapshot }
+import ./contracts { Contract }
 import ./freshness { FileId, History }
 
 // With so few values, generated runs are often right, or nearly right.
@@ -192,7 +193,7 @@ fn Factory.judged(self, clauses: [Clause]) -> List<Finding> {
   })
 
   baseline = Baseline { time: FileTime.from_seconds(100), earlier_outputs: Set() }
-  match judge(contract, inputs, baseline, outputs, damage) {
+  match judge(inputs, baseline, outputs, damage) {
     :accepted(_) => []
     :rejected(found) => found
   }
