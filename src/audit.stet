@@ -1,5 +1,5 @@
 // Checks the books against the contract, and says who and what is wrong.
-import ./books { Books, Names }
+import ./books { Books, Names, Records }
 import ./checks
 import ./contracts { exceptions, sheets, slips }
 import ./findings { Finding }
@@ -9,15 +9,15 @@ import ./tables { Row }
 spec fn rows_for(worker: Text, rows: [Row]) -> Int { rows.count(row => row.worker == worker) }
 
 // Whoever has a time sheet has exactly one slip or exception, and nobody else has any.
-pub spec fn accounts_for_everyone(books: Books) -> Bool {
+pub spec fn accounts_for_everyone(records: Records) -> Bool {
   every worker: Text {
-    rows_for(worker, books.rows(slips)) + rows_for(worker, books.rows(exceptions))
-      == if rows_for(worker, books.rows(sheets)) > 0 { 1 } else { 0 }
+    rows_for(worker, records.rows(slips)) + rows_for(worker, records.rows(exceptions))
+      == if rows_for(worker, records.rows(sheets)) > 0 { 1 } else { 0 }
   }
 }
 
 pub fn check(books: Books) -> List<Finding> {
-  claim if result.is_empty() { accounts_for_everyone(books) }
+  claim if result.is_empty() { accounts_for_everyone(books.records()) }
   claim if result.is_empty() {
     every rule in books.contract.rules { checks.adds_up(rule, books) }
   }

@@ -23,14 +23,56 @@ fn read_file(contract: Contract, file: Snapshot) -> Reading {
   reading
 }
 
-pub type Books { pub readonly contract: Contract, tables: Map<Text, List<Row>> }
+// The claims about a run are about these, and not about the tables that the code builds from them.
+pub spec data Records { contract: Contract, files: List<Snapshot> }
 
-pub fn Books.new(contract: Contract) -> Books { Books { contract, tables: Map() } }
+// For claims. To a proof this is none if `read_file` doesn't return, as when memory runs out.
+fn reading_of(contract: Contract, file: Snapshot) -> Reading? { read_file(contract, file) }
+
+spec fn rows_in(contract: Contract, file: Snapshot, name: Text) -> [Row] {
+  if file.source.table == name and reading_of(contract, file) is some(reading) {
+    reading.rows
+  } else {
+    []
+  }
+}
+
+// Every row of every file that belongs to this table, in order.
+pub spec fn Records.rows(self, name: Text) -> [Row] {
+  @files.flat_map(file => rows_in(@contract, file, name))
+}
+
+// What's wrong with a file by itself.
+pub spec fn damage_in(contract: Contract, file: Snapshot) -> [Finding] {
+  if reading_of(contract, file) is some(reading) { reading.found } else { [] }
+}
+
+pub type Books {
+  pub readonly contract: Contract,
+  pub readonly files: ProofOnly<List<Snapshot>> = proof_only([]),
+  tables: Map<Text, List<Row>> = Map(),
+}
+  // No row is lost, repeated, changed or put in the wrong table.
+  claim every name: Text {
+    (@tables.get(name) else []) == Records { contract: @contract, files: @files }.rows(name)
+  }
+
+pub spec fn Books.records(self) -> Records { Records { contract: @contract, files: @files } }
+
+pub fn Books.new(contract: Contract) -> Books {
+  claim identical(result.contract, contract) and result.files.is_empty()
+
+  Books { contract }
+}
 
 // Adds a file's rows to its table, and reports what's wrong with the file by itself.
 pub fn Books.add(edit self, file: Snapshot, edit found: List<Finding>) {
+  claim identical(@contract, old @contract) and @files == old @files + [file]
+  claim found == old found + damage_in(@contract, file)
+
   reading = read_file(@contract, file)
   found.extend(reading.found)
+  @files = proof_only(@files + [file])
   name = file.source.table else return
   if edit @tables.get(name) is some(rows) {
     rows.append(take reading.rows)
@@ -40,7 +82,11 @@ pub fn Books.add(edit self, file: Snapshot, edit found: List<Finding>) {
 }
 
 // A table with no files has no rows, as when the contract declares no exceptions.
-pub fn Books.rows(self, name: Str) -> [Row] { @tables.get(name) else [] }
+pub fn Books.rows(self, name: Str) -> [Row] {
+  claim result == @records().rows(name)
+
+  @tables.get(name) else []
+}
 
 pub fn Books.workers(self, name: Str) -> List<Text> { @rows(name).map(row => row.worker) }
 

@@ -11,7 +11,7 @@ import ./freshness { Baseline }
 import ./release
 import ./report
 import ./verdict
-import ./workspace { Capture }
+import ./workspace { Capture, files_of }
 import ./writers { Patience }
 
 // Nothing is released unless the program succeeded, and these very outputs were approved.
@@ -19,6 +19,16 @@ claim before release.publish(_, approval, _) {
   last Program.run returned none
     and last verdict.judge returned :accepted(approved)
     and identical(approved, approval)
+}
+
+// What was approved is the contract that was read, on just the inputs that were read for this run
+// and the outputs that are released.
+claim before release.publish(_, approval, _) {
+  last read_contract returned contract
+    and identical(approval.books.contract, contract)
+    and any writers.read_inputs returned inputs {
+      approval.books.files == files_of(inputs) + files_of(approval.outputs)
+    }
 }
 
 // Apart from what the program does, the only changes on disk are noting the starting state, which
@@ -94,7 +104,11 @@ fn prepare(contract_file: Path, destination: Path, program: Program) -> Start {
 
   var books = Books.new(contract), found = List<Finding>()
   inputs = writers.read_inputs(folder, contract, edit found)
-  for input in inputs { books.add(input.file, edit found) }
+  for at, input in inputs {
+    invariant identical(books.contract, contract) and books.files == files_of(inputs[..at])
+
+    books.add(input.file, edit found)
+  }
 
   if found.is_empty() and books.rows(contracts.sheets).is_empty() {
     found.push(Finding { text: "the time sheets have no workers" })

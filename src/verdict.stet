@@ -1,15 +1,19 @@
 // Decides whether a run is accepted, from what was seen of it. It uses no ports.
 import ./audit
-import ./books { Books }
+import ./books { Books, Snapshot }
 import ./checks
 import ./findings { Finding, about_file }
 import ./freshness { Baseline }
-import ./workspace { Capture }
+import ./workspace { Capture, files_of }
 
 // The outputs of a run that adds up. Only `judge` can make one.
 pub type Approval { pub readonly outputs: List<Capture>, pub readonly books: Books }
 
 pub type Verdict = accepted(Approval) | rejected(List<Finding>)
+
+spec fn fresh_files(baseline: Baseline, outputs: [Capture]) -> [Snapshot] {
+  files_of(outputs.filter(output => baseline.is_fresh(output.history)))
+}
 
 // `inputs` holds the records that went in, and `observed` is what's known to be wrong already.
 pub fn judge(
@@ -21,7 +25,13 @@ pub fn judge(
   claim if result is :accepted(approval) {
     observed.is_empty()
       and approval.outputs == old outputs
-      and audit.accounts_for_everyone(approval.books)
+      and audit.accounts_for_everyone(approval.books.records())
+  }
+
+  // The books that were judged are those of the files that went in, and of all that are approved.
+  claim if result is :accepted(approval) {
+    identical(approval.books.contract, (old inputs).contract)
+      and approval.books.files == (old inputs).files + files_of(approval.outputs)
   }
 
   claim if result is :accepted(approval) {
@@ -41,7 +51,10 @@ pub fn judge(
 
   // A stale file's rows don't count, so its workers are listed as missing.
   var books = take inputs, damage = List<Finding>()
-  for output in outputs {
+  for at, output in outputs {
+    invariant identical(books.contract, (old inputs).contract)
+    invariant books.files == (old inputs).files + fresh_files(baseline, outputs[..at])
+
     if baseline.is_fresh(output.history) { books.add(output.file, edit damage) }
   }
 

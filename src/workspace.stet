@@ -36,6 +36,8 @@ pub fn find(folder: Folder, contract: Contract, role: Role) -> List<Match> {
 // A file's bytes and its history, which come from one open handle and so are of the same file.
 pub data Capture { file: Snapshot, history: History, mode: Int }
 
+pub spec fn files_of(captures: [Capture]) -> [Snapshot] { captures.map(capture => capture.file) }
+
 // Reads the contract's inputs or outputs, and reports those that are missing or aren't files.
 pub fn read_all(
   folder: Folder,
