@@ -3,6 +3,7 @@ import ./books { Books, Names, Records }
 import ./checks
 import ./contracts { exceptions, sheets, slips }
 import ./findings { Finding }
+import ./meaning
 import ./roster { Gaps }
 import ./tables { Row }
 
@@ -19,7 +20,7 @@ pub spec fn accounts_for_everyone(records: Records) -> Bool {
 pub fn check(books: Books) -> List<Finding> {
   claim if result.is_empty() { accounts_for_everyone(books.records()) }
   claim if result.is_empty() {
-    every rule in books.contract.rules { checks.adds_up(rule, books) }
+    every rule in books.contract.rules { meaning.adds_up(books.records(), rule) }
   }
 
   gaps = roster.find_gaps(books.workers(sheets), books.workers(slips) + books.workers(exceptions))

@@ -83,6 +83,7 @@ pub fn Books.add(edit self, file: Snapshot, edit found: List<Finding>) {
 
 // A table with no files has no rows, as when the contract declares no exceptions.
 pub fn Books.rows(self, name: Str) -> [Row] {
+  from self
   claim result == @records().rows(name)
 
   @tables.get(name) else []
@@ -90,12 +91,16 @@ pub fn Books.rows(self, name: Str) -> [Row] {
 
 pub fn Books.workers(self, name: Str) -> List<Text> { @rows(name).map(row => row.worker) }
 
+pub fn Books.position_of(self, name: Str, field: Field) -> Size {
+  tables.position_of(@contract, name, field)
+    else panic("a table keeps every column that the contract uses")
+}
+
 // How a report names each worker on the time sheets, as in "1042 (Rina Akter, Line 3)".
 pub type Names { by_worker: Map<Text, Text> }
 
 pub fn Books.names(self) -> Names {
-  layout = Layout(@contract, contracts.sheets)
-  positions = @contract.labels.map(label => layout.position_of(Field { name: label }))
+  positions = @contract.labels.map(label => @position_of(contracts.sheets, Field { name: label }))
   var by_worker = Map<Text, Text>()
   for row in @rows(contracts.sheets) {
     if by_worker.has(row.worker) { continue }

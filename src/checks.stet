@@ -1,29 +1,16 @@
 // Works out one of the contract's rules on the books.
 import ./amounts
-import ./books { Books, Names }
+import ./books { Books, Names, Records }
 import ./contracts { Balance, Column, Quantity, Rule, Term }
 import ./findings { Finding }
+import ./meaning { has_row_for }
 import ./sums { Entry, Mismatch, Side }
-import ./tables { Field, Layout, Row }
-
-spec fn is_balanced(balance: Balance, books: Books) -> Bool {
-  left = side(books, balance.left, balance.decimals) else return false
-  right = side(books, balance.right, balance.decimals) else return false
-  match balance.scope {
-    :total => sums.compare_totals(left, balance.comparison, right) is none
-    :each_worker => sums.compare_each(left, balance.comparison, right).is_empty()
-  }
-}
-
-// True of any rule but a `total` or an `each` whose sums disagree, or can't be read.
-pub spec fn adds_up(rule: Rule, books: Books) -> Bool {
-  if rule.check is :balance(balance) { is_balanced(balance, books) } else { true }
-}
+import ./tables { Field, Row }
 
 // Returns none if the rule holds. The `missing` workers have been listed already, so it only counts
 // them.
 pub fn check(rule: Rule, books: Books, names: Names, missing: Set<Text>) -> Finding? {
-  claim if result is none { adds_up(rule, books) }
+  claim if result is none { meaning.adds_up(books.records(), rule) }
 
   unchecked = Finding { text: "can't check `{rule.written}`, as some of its cells can't be read" }
   details = match rule.check {
@@ -34,17 +21,26 @@ pub fn check(rule: Rule, books: Books, names: Names, missing: Set<Text>) -> Find
   if details.is_empty() { none } else { Finding { text: "`{rule.written}` doesn't hold", details } }
 }
 
-// Calls `visit` with each row of a table, which may be `payable`.
-fn each_row(books: Books, table: Str, visit: fn(Row)) {
+// Returns the rows of a table, which may be `payable`.
+fn rows_of(books: Books, table: Str) -> List<read Row> {
+  from books
+  claim result == meaning.rows_of(books.records(), table)
+
   left_out =
     Set.of(if table == contracts.payable { books.workers(contracts.exceptions) } else { [] })
-  for row in books.rows(contracts.stored_table(table)) {
-    if not left_out.has(row.worker) { visit(row) }
+  stored = books.rows(contracts.stored_table(table))
+  var rows = List<read Row>()
+  for at, row in stored {
+    invariant rows == stored[..at].filter(each => not left_out.has(each.worker))
+
+    if not left_out.has(row.worker) { rows.push(row) }
   }
+
+  rows
 }
 
 fn position_of(books: Books, table: Str, field: Field) -> Size {
-  Layout(books.contract, contracts.stored_table(table)).position_of(field)
+  books.position_of(contracts.stored_table(table), field)
 }
 
 data Sighting { first_place: Text, count: Int = 0 }
@@ -55,13 +51,13 @@ fn different_texts(books: Books, columns: [Column]) -> List<Text>? {
   var sightings = Map<Text, Sighting>(), is_readable = true
   for column in columns {
     at = position_of(books, column.table, Field { name: column.name })
-    each_row(books, column.table, row => {
+    for row in rows_of(books, column.table) {
       if row.cells[at] is :text(text) {
         sightings.get_or_insert_by(text, () => Sighting { first_place: row.place() }).count += 1
       } else {
         is_readable = false
       }
-    })
+    }
   }
 
   if not is_readable { return none }
@@ -73,7 +69,8 @@ fn different_texts(books: Books, columns: [Column]) -> List<Text>? {
 
 // Describes each way in which the two sides disagree. Returns none if a cell can't be read.
 fn mismatches(books: Books, balance: Balance, names: Names, missing: Set<Text>) -> List<Text>? {
-  claim (result is some(listed) and listed.is_empty()) == is_balanced(balance, books)
+  claim (result is some(listed) and listed.is_empty())
+    == meaning.is_balanced(books.records(), balance)
 
   left = try side(books, balance.left, balance.decimals)
   right = try side(books, balance.right, balance.decimals)
@@ -101,41 +98,97 @@ fn describe(found: Mismatch, decimals: amounts.Decimals) -> Text {
 }
 
 fn side(books: Books, terms: [Term], decimals: amounts.Decimals) -> Side? {
+  spec records = books.records()
+  claim (result is not none) == meaning.can_add(records, terms, decimals)
+  claim if result is some(sum) { is_side_of(records, terms, decimals, sum) }
+
   var sum = Side { entries: [] }
-  for term in terms {
-    sign = if term.is_subtracted { -1 } else { 1 }
-    if term.quantity is :number(units) { sum.constant += sign * units }
-    for entry in take (try entries(books, term.quantity, decimals)) {
-      sum.entries.push(Entry { worker: entry.worker, units: sign * entry.units })
-    }
+  for at, term in terms {
+    invariant meaning.can_add(records, terms[..at], decimals)
+    invariant is_side_of(records, terms[..at], decimals, sum)
+
+    sum.add(try part(books, term.quantity, decimals), term.is_subtracted)
   }
 
   sum
 }
 
-// Returns each row's part in a quantity, or none if a cell can't be read.
-fn entries(books: Books, quantity: Quantity, decimals: amounts.Decimals) -> List<Entry>? {
-  var parts = List<Entry>(), is_readable = true
-  match quantity {
-    :number(_) => {}
-    :rows(table) =>
-      each_row(books, table, row => parts.push(Entry { worker: row.worker, units: 1 }))
-    :workers(table) => {
-      var workers = Set<Text>()
-      each_row(books, table, row => { workers.add(row.worker) })
-      parts = workers.map(worker => Entry { worker, units: 1 })
-    }
-    :column(column) => {
-      at = position_of(books, column.table, Field { name: column.name, decimals })
-      each_row(books, column.table, row => {
-        if row.cells[at] is :amount(units) {
-          parts.push(Entry { worker: row.worker, units })
-        } else {
-          is_readable = false
-        }
-      })
+spec fn is_side_of(records: Records, terms: [Term], decimals: amounts.Decimals, sum: Side) -> Bool {
+  sums.exact_total(sum) == meaning.total_sum(records, terms, decimals) and every worker: Text {
+    sums.worker_sum(sum, worker) == meaning.worker_sum(records, terms, decimals, worker)
+      and sums.has_worker(sum.entries, worker) == meaning.mentions(records, terms, worker)
+  }
+}
+
+// Returns one quantity as a sum, or none if a cell can't be read.
+fn part(books: Books, quantity: Quantity, decimals: amounts.Decimals) -> Side? {
+  spec records = books.records()
+  claim (result is not none) == meaning.is_readable(records, quantity, decimals)
+  claim if result is some(sum) {
+    sums.exact_total(sum) == meaning.total_of(records, quantity, decimals)
+  }
+
+  claim if result is some(sum) {
+    every worker: Text {
+      sums.worker_sum(sum, worker) == meaning.share_of(records, quantity, decimals, worker)
     }
   }
 
-  if is_readable { parts } else { none }
+  claim if result is some(sum) {
+    every worker: Text {
+      sums.has_worker(sum.entries, worker) == meaning.involves(records, quantity, worker)
+    }
+  }
+
+  match quantity {
+    :number(units) => Side { entries: [], constant: units }
+    :rows(table) => Side {
+      entries: rows_of(books, table).map(row => Entry { worker: row.worker, units: 1 }),
+    }
+    :workers(table) => Side { entries: one_for_each_worker(rows_of(books, table)) }
+    :column(column) => Side { entries: try amounts_in(books, column, decimals) }
+  }
+}
+
+fn one_for_each_worker(rows: [read Row]) -> List<Entry> {
+  claim result.sum(entry => entry.units) == meaning.different_workers(rows)
+  claim every worker: Text { sums.has_worker(result, worker) == has_row_for(rows, worker) }
+  claim every worker: Text {
+    sums.exact_share(result, worker) == if has_row_for(rows, worker) { 1 } else { 0 }
+  }
+
+  var seen = Set<Text>(), entries = List<Entry>()
+  for at, row in rows {
+    invariant entries.sum(entry => entry.units) == meaning.different_workers(rows[..at])
+    invariant every worker: Text { seen.has(worker) == has_row_for(rows[..at], worker) }
+    invariant every worker: Text { seen.has(worker) == sums.has_worker(entries, worker) }
+    invariant every worker: Text {
+      sums.exact_share(entries, worker) == if seen.has(worker) { 1 } else { 0 }
+    }
+
+    if seen.add(row.worker) { entries.push(Entry { worker: row.worker, units: 1 }) }
+  }
+
+  entries
+}
+
+fn amounts_in(books: Books, column: Column, decimals: amounts.Decimals) -> List<Entry>? {
+  spec records = books.records()
+  spec rows = meaning.rows_of(records, column.table)
+  claim (result is not none) == meaning.is_readable(records, :column(column), decimals)
+  claim if result is some(entries) {
+    entries.size == rows.size and every i, row in rows {
+      entries[i].worker == row.worker
+        and entries[i].units == meaning.units_in(meaning.cell_of(records, column, decimals, row))
+    }
+  }
+
+  at = position_of(books, column.table, Field { name: column.name, decimals })
+  var entries = List<Entry>()
+  for row in rows_of(books, column.table) {
+    :amount(units) = row.cells[at] else return none
+    entries.push(Entry { worker: row.worker, units })
+  }
+
+  entries
 }

@@ -16,7 +16,7 @@ pub data Side { entries: List<Entry>, constant: i128 = 0 }
 // The two sums of a comparison that doesn't hold.
 pub data Mismatch { left: i128, right: i128 }
 
-spec fn holds(left: Int, comparison: Comparison, right: Int) -> Bool {
+pub spec fn holds(left: Int, comparison: Comparison, right: Int) -> Bool {
   match comparison {
     :equal => left == right
     :at_most => left <= right
@@ -24,13 +24,15 @@ spec fn holds(left: Int, comparison: Comparison, right: Int) -> Bool {
   }
 }
 
-spec fn exact_total(side: Side) -> Int { side.constant + side.entries.sum(entry => entry.units) }
+pub spec fn exact_total(side: Side) -> Int {
+  side.constant + side.entries.sum(entry => entry.units)
+}
 
-spec fn exact_share(entries: [Entry], worker: Text) -> Int {
+pub spec fn exact_share(entries: [Entry], worker: Text) -> Int {
   entries.sum(entry => if entry.worker == worker { entry.units } else { 0 })
 }
 
-spec fn has_worker(entries: [Entry], worker: Text) -> Bool {
+pub spec fn has_worker(entries: [Entry], worker: Text) -> Bool {
   entries.any(entry => entry.worker == worker)
 }
 
@@ -76,8 +78,29 @@ fn shares(entries: [Entry]) -> Map<Text, i128> {
   by_worker
 }
 
-spec fn worker_sum(side: Side, worker: Text) -> Int {
+pub spec fn worker_sum(side: Side, worker: Text) -> Int {
   side.constant + exact_share(side.entries, worker)
+}
+
+// Adds another sum to this one, or takes it away.
+pub fn Side.add(edit self, take other: Side, is_subtracted: Bool) {
+  spec sign_of_other = if is_subtracted { -1 } else { 1 }
+  claim exact_total(self) == exact_total(old self) + sign_of_other * exact_total(old other)
+  claim every worker: Text {
+    worker_sum(self, worker)
+      == worker_sum(old self, worker) + sign_of_other * worker_sum(old other, worker)
+  }
+
+  claim every worker: Text {
+    has_worker(@entries, worker)
+      == (has_worker(old @entries, worker) or has_worker((old other).entries, worker))
+  }
+
+  sign = if is_subtracted { -1 } else { 1 }
+  @constant += sign * other.constant
+  for entry in take other.entries {
+    @entries.push(Entry { worker: entry.worker, units: sign * entry.units })
+  }
 }
 
 // Compares the sums of each worker who is on either side. One who is on only one side has nothing

@@ -57,9 +57,9 @@ pub fn Layout.new(contract: Contract, name: Str) -> Layout {
   Layout { worker_column: if has_workers { contract.worker_column(name) } else { none }, fields }
 }
 
-// Returns where a field's cell is in each row.
-pub fn Layout.position_of(self, field: Field) -> Size {
-  @fields.find(field) else panic("a table keeps every column that the contract uses")
+// Returns where a field's cell is in each row of a table, or none if no rule reads it.
+pub fn position_of(contract: Contract, table: Str, field: Field) -> Size? {
+  Layout(contract, table).fields.find(field)
 }
 
 // Where a table's columns are in one file. They may be in another order in the next.

@@ -1,9 +1,9 @@
 // Decides whether a run is accepted, from what was seen of it. It uses no ports.
 import ./audit
 import ./books { Books, Snapshot }
-import ./checks
 import ./findings { Finding, about_file }
 import ./freshness { Baseline }
+import ./meaning
 import ./workspace { Capture, files_of }
 
 // The outputs of a run that adds up. Only `judge` can make one.
@@ -39,7 +39,7 @@ pub fn judge(
   }
 
   claim if result is :accepted(approval) {
-    every rule in approval.books.contract.rules { checks.adds_up(rule, approval.books) }
+    every rule in approval.books.contract.rules { meaning.adds_up(approval.books.records(), rule) }
   }
 
   claim if result is :rejected(reasons) { not reasons.is_empty() }

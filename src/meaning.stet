@@ -1,0 +1,128 @@
+// What a contract's rules mean, as README.md puts it. It's only for claims, and is kept apart from
+// the code in checks, so that one slip can't change both.
+import ./amounts { Decimals }
+import ./books { Records }
+import ./contracts { Balance, Column, Quantity, Rule, Term }
+import ./sums
+import ./tables { Cell, Field, Row }
+
+pub spec fn has_row_for(rows: [Row], worker: Text) -> Bool { rows.any(row => row.worker == worker) }
+
+// The rows that a rule means by this name.
+pub spec fn rows_of(records: Records, table: Text) -> [Row] {
+  if table != "payable" { return records.rows(table) }
+  records.rows("sheets").filter(row => not has_row_for(records.rows("exceptions"), row.worker))
+}
+
+// A row's cell in a column, which is read as an amount if there are `decimals`.
+pub spec fn cell_of(records: Records, column: Column, decimals: Decimals?, row: Row) -> Cell {
+  table = if column.table == "payable" { "sheets" } else { column.table }
+  at = tables.position_of(records.contract, table, Field { name: column.name, decimals })
+    else return :unreadable
+  row.cells.get(at) else :unreadable
+}
+
+pub spec fn units_in(cell: Cell) -> Int {
+  if cell is :amount(units) { units } else { 0 }
+}
+
+pub spec fn is_readable(records: Records, quantity: Quantity, decimals: Decimals) -> Bool {
+  :column(column) = quantity else return true
+  every row in rows_of(records, column.table) {
+    cell_of(records, column, decimals, row) is :amount(_)
+  }
+}
+
+pub spec fn different_workers(rows: [Row]) -> Int {
+  last = rows.last() else return 0
+  earlier = rows[..rows.size - 1]
+  different_workers(earlier) + if has_row_for(earlier, last.worker) { 0 } else { 1 }
+}
+
+// A quantity, over all the rows.
+pub spec fn total_of(records: Records, quantity: Quantity, decimals: Decimals) -> Int {
+  match quantity {
+    :number(units) => units
+    :rows(table) => rows_of(records, table).size
+    :workers(table) => different_workers(rows_of(records, table))
+    :column(column) =>
+      rows_of(records, column.table).sum(row => units_in(cell_of(records, column, decimals, row)))
+  }
+}
+
+// A quantity, over one worker's rows.
+pub spec fn share_of(
+  records: Records,
+  quantity: Quantity,
+  decimals: Decimals,
+  worker: Text,
+) -> Int {
+  match quantity {
+    :number(units) => units
+    :rows(table) => rows_of(records, table).count(row => row.worker == worker)
+    :workers(table) => if has_row_for(rows_of(records, table), worker) { 1 } else { 0 }
+    :column(column) => rows_of(records, column.table).sum(row => {
+      if row.worker == worker { units_in(cell_of(records, column, decimals, row)) } else { 0 }
+    })
+  }
+}
+
+// Whether the worker is in the quantity's table.
+pub spec fn involves(records: Records, quantity: Quantity, worker: Text) -> Bool {
+  match quantity {
+    :number(_) => false
+    :rows(table) | :workers(table) => has_row_for(rows_of(records, table), worker)
+    :column(column) => has_row_for(rows_of(records, column.table), worker)
+  }
+}
+
+pub spec fn signed(term: Term, value: Int) -> Int {
+  if term.is_subtracted { -value } else { value }
+}
+
+pub spec fn can_add(records: Records, terms: [Term], decimals: Decimals) -> Bool {
+  every term in terms { is_readable(records, term.quantity, decimals) }
+}
+
+pub spec fn total_sum(records: Records, terms: [Term], decimals: Decimals) -> Int {
+  terms.sum(term => signed(term, total_of(records, term.quantity, decimals)))
+}
+
+pub spec fn worker_sum(records: Records, terms: [Term], decimals: Decimals, worker: Text) -> Int {
+  terms.sum(term => signed(term, share_of(records, term.quantity, decimals, worker)))
+}
+
+pub spec fn mentions(records: Records, terms: [Term], worker: Text) -> Bool {
+  terms.any(term => involves(records, term.quantity, worker))
+}
+
+// Whether an `each` rule is about this worker, and the worker's own sums break it.
+pub spec fn is_broken_for(records: Records, balance: Balance, worker: Text) -> Bool {
+  (mentions(records, balance.left, worker) or mentions(records, balance.right, worker))
+    and not sums.holds(
+      worker_sum(records, balance.left, balance.decimals, worker),
+      balance.comparison,
+      worker_sum(records, balance.right, balance.decimals, worker),
+    )
+}
+
+pub spec fn can_compare(records: Records, balance: Balance) -> Bool {
+  can_add(records, balance.left, balance.decimals)
+    and can_add(records, balance.right, balance.decimals)
+}
+
+pub spec fn is_balanced(records: Records, balance: Balance) -> Bool {
+  can_compare(records, balance) and match balance.scope {
+    :total => sums.holds(
+      total_sum(records, balance.left, balance.decimals),
+      balance.comparison,
+      total_sum(records, balance.right, balance.decimals),
+    )
+    :each_worker => every worker: Text { not is_broken_for(records, balance, worker) }
+  }
+}
+
+// True of any rule but a `total` or an `each` whose sums disagree, or can't be read.
+pub spec fn adds_up(records: Records, rule: Rule) -> Bool {
+  if rule.check is :balance(balance) { is_balanced(records, balance) } else { true }
+}
