@@ -20,7 +20,7 @@ pub spec fn accounts_for_everyone(records: Records) -> Bool {
 pub fn check(books: Books) -> List<Finding> {
   claim if result.is_empty() { accounts_for_everyone(books.records()) }
   claim if result.is_empty() {
-    every rule in books.contract.rules { meaning.adds_up(books.records(), rule) }
+    every rule in books.contract.rules { meaning.holds(books.records(), rule) }
   }
 
   gaps = roster.find_gaps(books.workers(sheets), books.workers(slips) + books.workers(exceptions))

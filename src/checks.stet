@@ -5,12 +5,12 @@ import ./contracts { Balance, Column, Quantity, Rule, Term }
 import ./findings { Finding }
 import ./meaning { has_row_for }
 import ./sums { Entry, Mismatch, Side }
-import ./tables { Field, Row }
+import ./tables { Cell, Field, Row }
 
 // Returns none if the rule holds. The `missing` workers have been listed already, so it only counts
 // them.
 pub fn check(rule: Rule, books: Books, names: Names, missing: Set<Text>) -> Finding? {
-  claim if result is none { meaning.adds_up(books.records(), rule) }
+  claim (result is none) == meaning.holds(books.records(), rule)
 
   unchecked = Finding { text: "can't check `{rule.written}`, as some of its cells can't be read" }
   details = match rule.check {
@@ -45,23 +45,41 @@ fn position_of(books: Books, table: Str, field: Field) -> Size {
 
 data Sighting { first_place: Text, count: Int = 0 }
 
+spec fn has_texts_of(sightings: Map<Text, Sighting>, cells: [Cell]) -> Bool {
+  (every cell in cells { cell is :text(text) and sightings.has(text) })
+    and every text, _ in sightings {
+      any cell in cells { cell is :text(other) and other == text }
+    }
+}
+
 // Describes each text in the columns, unless they're all the same. Returns none if a cell can't be
 // read.
 fn different_texts(books: Books, columns: [Column]) -> List<Text>? {
-  var sightings = Map<Text, Sighting>(), is_readable = true
-  for column in columns {
+  spec records = books.records()
+  claim (result is some(listed) and listed.is_empty())
+    == meaning.are_all_same(meaning.cells_in(records, columns))
+
+  var sightings = Map<Text, Sighting>()
+  for done, column in columns {
+    spec earlier = meaning.cells_in(records, columns[..done])
+
+    invariant has_texts_of(sightings, earlier)
+
     at = position_of(books, column.table, Field { name: column.name })
-    for row in rows_of(books, column.table) {
-      if row.cells[at] is :text(text) {
-        sightings.get_or_insert_by(text, () => Sighting { first_place: row.place() }).count += 1
-      } else {
-        is_readable = false
-      }
+    rows = rows_of(books, column.table)
+    spec cells =
+      meaning.rows_of(records, column.table).map(row => meaning.cell_of(records, column, none, row))
+    for index, row in rows {
+      invariant has_texts_of(sightings, meaning.cells_in(records, columns[..done]) + cells[..index])
+
+      :text(text) = row.cells[at] else return none
+      sightings.get_or_insert_by(text, () => Sighting { first_place: row.place() }).count += 1
     }
   }
 
-  if not is_readable { return none }
   if sightings.size <= 1 { return [] }
+  spec texts = sightings.keys()
+  prove texts[0] != texts[1] and sightings.has(texts[0]) and sightings.has(texts[1])
   sightings.map(
     (text, seen) => "`{text}` in {seen.count.with_noun("cell", "cells")}, from {seen.first_place}"
   )

@@ -45,6 +45,7 @@ fn pay_program(name: Str) -> u8 {
         write_slips(all_slips)
       }
       "restoring" => io.rename("backup.csv", "out/slips.csv")
+      "copying" => write_slips(io.read_text("backup.csv"))
       "endless" => { _ = tasks.sleep(24h) }
       else => panic("there's no such pay program")
     }
@@ -301,5 +302,20 @@ test "the clerks can declare exceptions beforehand" with scenarios {
     expect addup("skipping").stdout.starts_with(
       "ACCEPTED: 3 workers, 2 slips, 1 exception\n  no slip for 3 (Mou), as declared at held.csv:2\n"
     )
+  })
+}
+
+test "a new copy of last month's slips is caught by its period, though the pay is the same"
+    with scenarios {
+  in_factory(() => {
+    write_file("contract", contract_text + "\nsame sheets.period slips.period")
+    write_file("sheets/1.csv", "worker,name,pay,period\n")
+    write_file("sheets/2.csv", "worker,name,pay,period\n3,Mou,30.00,Jan\n")
+    write_file("backup.csv", "worker,pay,period\n3,30.00,Dec\n")
+    expect addup("copying") == rejected([
+      "`same sheets.period slips.period` doesn't hold",
+      "  `Jan` in 1 cell, from sheets/2.csv:2",
+      "  `Dec` in 1 cell, from out/slips.csv:2",
+    ])
   })
 }

@@ -122,7 +122,32 @@ pub spec fn is_balanced(records: Records, balance: Balance) -> Bool {
   }
 }
 
-// True of any rule but a `total` or an `each` whose sums disagree, or can't be read.
-pub spec fn adds_up(records: Records, rule: Rule) -> Bool {
-  if rule.check is :balance(balance) { is_balanced(records, balance) } else { true }
+// Every cell in these columns, read as text.
+pub spec fn cells_in(records: Records, columns: [Column]) -> [Cell] {
+  columns.flat_map(
+    column => rows_of(records, column.table).map(row => cell_of(records, column, none, row))
+  )
+}
+
+pub spec fn are_all_same(cells: [Cell]) -> Bool {
+  every cell in cells { cell is :text(_) and cell == cells[0] }
+}
+
+pub spec fn holds(records: Records, rule: Rule) -> Bool {
+  match rule.check {
+    :balance(balance) => is_balanced(records, balance)
+    :same(columns) => are_all_same(cells_in(records, columns))
+  }
+}
+
+// The harm that a `same` rule is there to stop: if it names the time sheets' period and the slips',
+// no slip is for another period than any time sheet, as in a new copy of last month's.
+pub proof fn same_columns_agree(records: Records, columns: [Column], a: Column, b: Column) {
+  require are_all_same(cells_in(records, columns)), columns.has(a), columns.has(b)
+
+  claim every sheet in rows_of(records, a.table) {
+    every slip in rows_of(records, b.table) {
+      cell_of(records, a, none, sheet) == cell_of(records, b, none, slip)
+    }
+  }
 }

@@ -39,7 +39,7 @@ pub fn judge(
   }
 
   claim if result is :accepted(approval) {
-    every rule in approval.books.contract.rules { meaning.adds_up(approval.books.records(), rule) }
+    every rule in approval.books.contract.rules { meaning.holds(approval.books.records(), rule) }
   }
 
   claim if result is :rejected(reasons) { not reasons.is_empty() }
