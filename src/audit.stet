@@ -17,16 +17,41 @@ pub spec fn accounts_for_everyone(records: Records) -> Bool {
   }
 }
 
+pub spec fn adds_up(records: Records) -> Bool {
+  accounts_for_everyone(records)
+    and every rule in records.contract.rules { meaning.holds(records, rule) }
+}
+
 pub fn check(books: Books) -> List<Finding> {
-  claim if result.is_empty() { accounts_for_everyone(books.records()) }
-  claim if result.is_empty() {
-    every rule in books.contract.rules { meaning.holds(books.records(), rule) }
+  claim result.is_empty() == adds_up(books.records())
+
+  gaps = find_gaps(books)
+  (names, missing) = (books.names(), Set.of(gaps.missing))
+  describe_gaps(books, names, gaps) + check_rules(books, names, missing)
+}
+
+fn find_gaps(books: Books) -> Gaps {
+  claim result.is_empty() == accounts_for_everyone(books.records())
+
+  (worked, accounted) = (books.workers(sheets), books.workers(slips) + books.workers(exceptions))
+  spec records = books.records()
+  prove every worker: Text {
+    worked.has(worker) == (rows_for(worker, records.rows(sheets)) > 0)
   }
 
-  gaps = roster.find_gaps(books.workers(sheets), books.workers(slips) + books.workers(exceptions))
-  (names, missing) = (books.names(), Set.of(gaps.missing))
-  describe_gaps(books, names, gaps)
-    + books.contract.rules.filter_map(rule => checks.check(rule, books, names, missing))
+  prove every worker: Text {
+    roster.times(worker, accounted)
+      == rows_for(worker, records.rows(slips)) + rows_for(worker, records.rows(exceptions))
+  }
+
+  roster.find_gaps(worked, accounted)
+}
+
+fn check_rules(books: Books, names: Names, missing: Set<Text>) -> List<Finding> {
+  claim result.is_empty()
+    == every rule in books.contract.rules { meaning.holds(books.records(), rule) }
+
+  books.contract.rules.filter_map(rule => checks.check(rule, books, names, missing))
 }
 
 fn describe_gaps(books: Books, names: Names, gaps: Gaps) -> List<Finding> {

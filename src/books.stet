@@ -42,9 +42,17 @@ pub spec fn Records.rows(self, name: Text) -> [Row] {
   @files.flat_map(file => rows_in(@contract, file, name))
 }
 
-// What's wrong with a file by itself.
-pub spec fn damage_in(contract: Contract, file: Snapshot) -> [Finding] {
-  if reading_of(contract, file) is some(reading) { reading.found } else { [] }
+pub spec fn Records.with_files(self, more: [Snapshot]) -> Records {
+  Records { ..self, files: @files + more }
+}
+
+// What's wrong with each of these files by itself.
+pub spec fn damage_in(contract: Contract, files: [Snapshot]) -> [Finding] {
+  files.flat_map(file => if reading_of(contract, file) is some(reading) {
+    reading.found
+  } else {
+    []
+  })
 }
 
 pub type Books {
@@ -68,7 +76,7 @@ pub fn Books.new(contract: Contract) -> Books {
 // Adds a file's rows to its table, and reports what's wrong with the file by itself.
 pub fn Books.add(edit self, file: Snapshot, edit found: List<Finding>) {
   claim identical(@contract, old @contract) and @files == old @files + [file]
-  claim found == old found + damage_in(@contract, file)
+  claim found == old found + damage_in(@contract, [file])
 
   reading = read_file(@contract, file)
   found.extend(reading.found)

@@ -173,6 +173,10 @@ fn run(options: Options) -> Outcome {
   claim if result is :rejected | :not_run { release.publish never called }
   claim if result is :not_run { Program.run never called }
 
+  // A run that adds up is released and accepted, unless the release or the report can't be written.
+  claim after verdict.judge returned :accepted(_) { release.publish called }
+  claim if release.publish returned _ and io.write_stdout never failed { result is :accepted }
+
   program = Program.new(
     options.program.setting(),
     options.arguments.texts(),

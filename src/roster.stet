@@ -11,7 +11,7 @@ pub fn Gaps.is_empty(self) -> Bool {
   @missing.is_empty() and @repeated.is_empty() and @unknown.is_empty()
 }
 
-spec fn times(worker: Text, workers: [Text]) -> Int { workers.count(other => other == worker) }
+pub spec fn times(worker: Text, workers: [Text]) -> Int { workers.count(other => other == worker) }
 
 // `worked` has the worker number of each row of the time sheets, and `accounted` that of each slip
 // and each exception.
@@ -28,11 +28,10 @@ pub fn find_gaps(worked: [Text], accounted: [Text]) -> Gaps {
     result.unknown.has(worker) == (accounted.has(worker) and not worked.has(worker))
   }
 
-  // With no gaps, nobody who worked is left out or paid twice, and no stranger is paid.
-  claim if result.is_empty() {
-    every worker: Text {
-      times(worker, accounted) == if worked.has(worker) { 1 } else { 0 }
-    }
+  // There are no gaps just when nobody who worked is left out or paid twice, and no stranger is
+  // paid.
+  claim result.is_empty() == every worker: Text {
+    times(worker, accounted) == if worked.has(worker) { 1 } else { 0 }
   }
 
   on_sheets = Set.of(worked)

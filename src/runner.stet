@@ -31,6 +31,10 @@ pub fn Program.run(self) -> Finding? {
     any exec.run returned ended { ended.status is :exited(0) and ended.complete }
   }
 
+  claim if result is not none {
+    every exec.run returned ended { ended.status is not :exited(0) or not ended.complete }
+  }
+
   options = exec.Start {
     // A tree runs in the background of the terminal, where a read would stop it.
     input: if Terminal.is_terminal(:input) { :discard } else { :inherit },

@@ -1,6 +1,6 @@
 // Decides whether a run is accepted, from what was seen of it. It uses no ports.
 import ./audit
-import ./books { Books, Snapshot }
+import ./books { Books, Snapshot, damage_in }
 import ./findings { Finding, about_file }
 import ./freshness { Baseline }
 import ./meaning
@@ -42,6 +42,13 @@ pub fn judge(
     every rule in approval.books.contract.rules { meaning.holds(approval.books.records(), rule) }
   }
 
+  // A run is accepted if, and only if, nothing is wrong with it.
+  claim (result is :accepted(_))
+    == (observed.is_empty()
+      and (every output in old outputs { baseline.is_fresh(output.history) })
+      and damage_in((old inputs).contract, files_of(old outputs)).is_empty()
+      and audit.adds_up((old inputs).records().with_files(files_of(old outputs))))
+
   claim if result is :rejected(reasons) { not reasons.is_empty() }
 
   stale = outputs.filter_map(output => {
@@ -54,6 +61,7 @@ pub fn judge(
   for at, output in outputs {
     invariant identical(books.contract, (old inputs).contract)
     invariant books.files == (old inputs).files + fresh_files(baseline, outputs[..at])
+    invariant damage == damage_in(books.contract, fresh_files(baseline, outputs[..at]))
 
     if baseline.is_fresh(output.history) { books.add(output.file, edit damage) }
   }
