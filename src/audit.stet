@@ -2,7 +2,7 @@
 import ./books { Books, Names, Records }
 import ./checks
 import ./contracts { exceptions, sheets, slips }
-import ./findings { Finding }
+import ./findings { Finding, names_worker }
 import ./meaning
 import ./roster { Gaps }
 import ./tables { Row }
@@ -22,8 +22,29 @@ pub spec fn adds_up(records: Records) -> Bool {
     and every rule in records.contract.rules { meaning.holds(records, rule) }
 }
 
+// Whether the worker is named under a heading that ends with this problem.
+spec fn is_listed(found: [Finding], worker: Text, problem: [u8]) -> Bool {
+  any finding in found {
+    finding.text.ends_with(problem) and names_worker(finding.details, worker)
+  }
+}
+
+// Each worker who is left out, paid twice or a stranger is named, under the heading that says so.
+pub spec fn names_everyone(found: [Finding], records: Records) -> Bool {
+  every worker: Text {
+    has_worked = rows_for(worker, records.rows(sheets)) > 0
+    times = rows_for(worker, records.rows(slips)) + rows_for(worker, records.rows(exceptions))
+    (if has_worked and times == 0 { is_listed(found, worker, "with no slip and no exception") })
+      and (if times > 1 {
+        is_listed(found, worker, "with more than one slip or exception")
+      })
+      and (if times > 0 and not has_worked { is_listed(found, worker, "not on the time sheets") })
+  }
+}
+
 pub fn check(books: Books) -> List<Finding> {
   claim result.is_empty() == adds_up(books.records())
+  claim names_everyone(result, books.records())
 
   gaps = find_gaps(books)
   (names, missing) = (books.names(), Set.of(gaps.missing))
@@ -32,6 +53,14 @@ pub fn check(books: Books) -> List<Finding> {
 
 fn find_gaps(books: Books) -> Gaps {
   claim result.is_empty() == accounts_for_everyone(books.records())
+  claim every worker: Text {
+    has_worked = rows_for(worker, books.records().rows(sheets)) > 0
+    times = rows_for(worker, books.records().rows(slips))
+      + rows_for(worker, books.records().rows(exceptions))
+    result.missing.has(worker) == (has_worked and times == 0)
+      and result.repeated.has(worker) == (times > 1)
+      and result.unknown.has(worker) == (times > 0 and not has_worked)
+  }
 
   (worked, accounted) = (books.workers(sheets), books.workers(slips) + books.workers(exceptions))
   spec records = books.records()
@@ -56,6 +85,17 @@ fn check_rules(books: Books, names: Names, missing: Set<Text>) -> List<Finding> 
 
 fn describe_gaps(books: Books, names: Names, gaps: Gaps) -> List<Finding> {
   claim result.is_empty() == gaps.is_empty()
+  claim every worker in gaps.missing {
+    if rows_for(worker, books.records().rows(sheets)) > 0 {
+      is_listed(result, worker, "with no slip and no exception")
+    }
+  }
+
+  claim every worker in gaps.repeated {
+    is_listed(result, worker, "with more than one slip or exception")
+  }
+
+  claim every worker in gaps.unknown { is_listed(result, worker, "not on the time sheets") }
 
   var found = List<Finding>()
   if not gaps.missing.is_empty() { found.push(describe_missing(books, names, gaps.missing)) }
@@ -72,34 +112,71 @@ fn describe_gaps(books: Books, names: Names, gaps: Gaps) -> List<Finding> {
 
 // Lists the missing workers by time sheet, so that a sewing line that was skipped stands out.
 fn describe_missing(books: Books, names: Names, workers: [Text]) -> Finding {
+  claim result.text.ends_with("with no slip and no exception")
+  claim every row in books.records().rows(sheets) {
+    if workers.has(row.worker) { names_worker(result.details, row.worker) }
+  }
+
   missing = Set.of(workers)
   var first_lines = Map<Text, Map<Text, Int>>()
-  for row in books.rows(sheets) {
+  rows = books.rows(sheets)
+  for at, row in rows {
+    invariant every done in rows[..at] {
+      first_lines.get(done.file) is some(lines) and lines.has(done.worker)
+    }
+
     _ = first_lines.get_or_insert(row.file, Map()).get_or_insert(row.worker, row.line)
   }
 
   var details = List<Text>()
   for file, by_worker in first_lines {
-    listed = by_worker.filter_map((worker, line) => {
-      if missing.has(worker) { some("  {names.of(worker)}, at {file}:{line}") } else { none }
-    })
-
-    if listed.is_empty() { continue }
-    share = if listed.size == by_worker.size {
-      "everyone"
-    } else {
-      "{listed.size} of the {by_worker.size}"
+    invariant every done, lines in first_lines {
+      _rest.has(done) or every worker, _ in lines {
+        if missing.has(worker) { names_worker(details, worker) }
+      }
     }
 
-    details.push("{share} in {file}:")
-    details.append(listed)
+    details.append(missing_from_sheet(file, by_worker, names, missing))
   }
 
   Finding { text: "{count_workers(workers.size)} with no slip and no exception", details }
 }
 
+// `first_lines` has the line on which each of the time sheet's workers first appears.
+fn missing_from_sheet(
+  file: Str,
+  first_lines: Map<Text, Int>,
+  names: Names,
+  missing: Set<Text>,
+) -> List<Text> {
+  claim every worker, _ in first_lines {
+    if missing.has(worker) { names_worker(result, worker) }
+  }
+
+  var listed = List<Text>()
+  for worker, line in first_lines {
+    invariant every done, _ in first_lines {
+      _rest.has(done) or not missing.has(done) or names_worker(listed, done)
+    }
+
+    if missing.has(worker) { listed.push("  {names.of(worker)}, at {file}:{line}") }
+  }
+
+  if listed.is_empty() { return [] }
+  share = if listed.size == first_lines.size {
+    "everyone"
+  } else {
+    "{listed.size} of the {first_lines.size}"
+  }
+
+  ["{share} in {file}:"] + listed
+}
+
 // Lists each of these workers with the slips and exceptions that have their number.
 fn locate(books: Books, names: Names, workers: [Text], problem: Str) -> Finding {
+  claim result.text.ends_with(problem)
+  claim every worker in workers { names_worker(result.details, worker) }
+
   var places = Map.of(workers, worker => (worker, List<Text>()))
   for table in [slips, exceptions] {
     for row in books.rows(table) {

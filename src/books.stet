@@ -106,6 +106,7 @@ pub fn Books.position_of(self, name: Str, field: Field) -> Size {
 
 // How a report names each worker on the time sheets, as in "1042 (Rina Akter, Line 3)".
 pub type Names { by_worker: Map<Text, Text> }
+  claim every worker, name in @by_worker { name.starts_with(worker + " (") }
 
 pub fn Books.names(self) -> Names {
   positions = @contract.labels.map(label => @position_of(contracts.sheets, Field { name: label }))
@@ -120,4 +121,8 @@ pub fn Books.names(self) -> Names {
   Names { by_worker }
 }
 
-pub fn Names.of(self, worker: Str) -> Text { @by_worker.get(worker) else worker }
+pub fn Names.of(self, worker: Str) -> Text {
+  claim result == worker or result.starts_with(worker + " (")
+
+  @by_worker.get(worker) else worker
+}

@@ -7,5 +7,19 @@ pub fn about_file(path: Str, problem: Str) -> Finding { Finding { text: "{path}:
 
 pub fn Finding.lines(self) -> List<Text> { [@text] + @details.map(detail => "  {detail}") }
 
+// The number is followed by a name or a colon or a comma, so a line for 12 won't do for 1.
+pub spec fn is_line_for(line: [u8], worker: [u8]) -> Bool {
+  line.starts_with(worker + " (")
+    or line.starts_with(worker + ",")
+    or line.starts_with(worker + ":")
+}
+
+// Whether one of these lines begins with the worker's number, after any indent.
+pub spec fn names_worker(lines: [Text], worker: Text) -> Bool {
+  any line in lines {
+    is_line_for(line, worker) or is_line_for(line, "  " + worker)
+  }
+}
+
 // Why the program can't be run at all.
 pub data Obstacle { message: Text, found: List<Finding> = [] }

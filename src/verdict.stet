@@ -51,6 +51,10 @@ pub fn judge(
 
   claim if result is :rejected(reasons) { not reasons.is_empty() }
 
+  // A refusal leaves nothing out. A stale file's rows don't count.
+  spec records = (old inputs).records().with_files(fresh_files(baseline, old outputs))
+  claim if result is :rejected(reasons) { audit.names_everyone(reasons, records) }
+
   stale = outputs.filter_map(output => {
     if baseline.is_fresh(output.history) { return none }
     some(about_file(output.file.path, "is left from before this run"))
