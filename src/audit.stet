@@ -42,9 +42,18 @@ pub spec fn names_everyone(found: [Finding], records: Records) -> Bool {
   }
 }
 
+// Each rule that's broken is quoted, with the workers who break it. Those with no slip and no
+// exception are left to `names_everyone`.
+pub spec fn names_every_rule(found: [Finding], records: Records) -> Bool {
+  every rule in records.contract.rules {
+    meaning.holds(records, rule) or any finding in found { checks.explains(finding, rule, records) }
+  }
+}
+
 pub fn check(books: Books) -> List<Finding> {
   claim result.is_empty() == adds_up(books.records())
   claim names_everyone(result, books.records())
+  claim names_every_rule(result, books.records())
 
   gaps = find_gaps(books)
   (names, missing) = (books.names(), Set.of(gaps.missing))
@@ -77,6 +86,8 @@ fn find_gaps(books: Books) -> Gaps {
 }
 
 fn check_rules(books: Books, names: Names, missing: Set<Text>) -> List<Finding> {
+  proved require every worker in missing { meaning.is_left_out(books.records(), worker) }
+  claim names_every_rule(result, books.records())
   claim result.is_empty()
     == every rule in books.contract.rules { meaning.holds(books.records(), rule) }
 

@@ -2,15 +2,37 @@
 import ./amounts
 import ./books { Books, Names, Records }
 import ./contracts { Balance, Column, Quantity, Rule, Term }
-import ./findings { Finding }
+import ./findings { Finding, names_worker }
 import ./meaning { has_row_for }
 import ./sums { Entry, Mismatch, Side }
 import ./tables { Cell, Field, Row }
 
+// Whether the finding quotes the rule, and names all who break an `each`, apart from those who
+// have no slip and no exception.
+pub spec fn explains(finding: Finding, rule: Rule, records: Records) -> Bool {
+  quoted = "`" + rule.written + "`"
+  (finding.text.starts_with(quoted) or finding.text.starts_with("can't check " + quoted))
+    and if rule.check is :balance(balance) {
+      names_breakers(finding.details, balance, records)
+    } else {
+      true
+    }
+}
+
+spec fn names_breakers(lines: [Text], balance: Balance, records: Records) -> Bool {
+  balance.scope is :total or not meaning.can_compare(records, balance) or every worker: Text {
+    if meaning.is_broken_for(records, balance, worker) {
+      meaning.is_left_out(records, worker) or names_worker(lines, worker)
+    }
+  }
+}
+
 // Returns none if the rule holds. The `missing` workers have been listed already, so it only counts
 // them.
 pub fn check(rule: Rule, books: Books, names: Names, missing: Set<Text>) -> Finding? {
+  proved require every worker in missing { meaning.is_left_out(books.records(), worker) }
   claim (result is none) == meaning.holds(books.records(), rule)
+  claim if result is some(finding) { explains(finding, rule, books.records()) }
 
   unchecked = Finding { text: "can't check `{rule.written}`, as some of its cells can't be read" }
   details = match rule.check {
@@ -87,8 +109,11 @@ fn different_texts(books: Books, columns: [Column]) -> List<Text>? {
 
 // Describes each way in which the two sides disagree. Returns none if a cell can't be read.
 fn mismatches(books: Books, balance: Balance, names: Names, missing: Set<Text>) -> List<Text>? {
+  proved require every worker in missing { meaning.is_left_out(books.records(), worker) }
   claim (result is some(listed) and listed.is_empty())
     == meaning.is_balanced(books.records(), balance)
+  claim (result is not none) == meaning.can_compare(books.records(), balance)
+  claim if result is some(listed) { names_breakers(listed, balance, books.records()) }
 
   left = try side(books, balance.left, balance.decimals)
   right = try side(books, balance.right, balance.decimals)
@@ -100,6 +125,12 @@ fn mismatches(books: Books, balance: Balance, names: Names, missing: Set<Text>) 
   by_worker = sums.compare_each(left, balance.comparison, right)
   var lines = List<Text>()
   for worker, found in by_worker {
+    invariant every done, _ in by_worker {
+      _rest.has(done) or missing.has(done) or names_worker(lines, done)
+    }
+
+    invariant lines.size <= by_worker.size
+
     if not missing.has(worker) {
       lines.push("{names.of(worker)}: {describe(found, balance.decimals)}")
     }

@@ -21,5 +21,14 @@ pub spec fn names_worker(lines: [Text], worker: Text) -> Bool {
   }
 }
 
+// Whether one of the findings says this of the file.
+pub spec fn says_of_file(found: [Finding], path: [u8], problem: [u8]) -> Bool {
+  any finding in found { finding.text == path + ": " + problem }
+}
+
+pub spec fn includes(found: [Finding], part: [Finding]) -> Bool {
+  every finding in part { found.has(finding) }
+}
+
 // Why the program can't be run at all.
 pub data Obstacle { message: Text, found: List<Finding> = [] }

@@ -8,6 +8,13 @@ import ./tables { Cell, Field, Row }
 
 pub spec fn has_row_for(rows: [Row], worker: Text) -> Bool { rows.any(row => row.worker == worker) }
 
+// Whether the worker has a time sheet, but no slip and no exception.
+pub spec fn is_left_out(records: Records, worker: Text) -> Bool {
+  has_row_for(records.rows("sheets"), worker)
+    and not has_row_for(records.rows("slips"), worker)
+    and not has_row_for(records.rows("exceptions"), worker)
+}
+
 // The rows that a rule means by this name.
 pub spec fn rows_of(records: Records, table: Text) -> [Row] {
   if table != "payable" { return records.rows(table) }

@@ -1,7 +1,7 @@
 // Decides whether a run is accepted, from what was seen of it. It uses no ports.
 import ./audit
 import ./books { Books, Snapshot, damage_in }
-import ./findings { Finding, about_file }
+import ./findings { Finding, about_file, includes, says_of_file }
 import ./freshness { Baseline }
 import ./meaning
 import ./workspace { Capture, files_of }
@@ -54,6 +54,18 @@ pub fn judge(
   // A refusal leaves nothing out. A stale file's rows don't count.
   spec records = (old inputs).records().with_files(fresh_files(baseline, old outputs))
   claim if result is :rejected(reasons) { audit.names_everyone(reasons, records) }
+  claim if result is :rejected(reasons) { audit.names_every_rule(reasons, records) }
+  claim if result is :rejected(reasons) {
+    includes(reasons, observed)
+      and includes(reasons, damage_in(records.contract, fresh_files(baseline, old outputs)))
+  }
+
+  claim if result is :rejected(reasons) {
+    every output in old outputs {
+      baseline.is_fresh(output.history)
+        or says_of_file(reasons, output.file.path, "is left from before this run")
+    }
+  }
 
   stale = outputs.filter_map(output => {
     if baseline.is_fresh(output.history) { return none }
