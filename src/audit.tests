@@ -21,7 +21,9 @@ fn audit_files(rules: Str, files: [(Str, Str)]) -> List<Text> {
     ledger.add(Snapshot { source, path, bytes: text.bytes }, edit found)
   }
 
-  (found + check(ledger)).flat_map(finding => finding.lines())
+  (found + check(ledger)).flat_map(
+    finding => [finding.text] + finding.details.map(detail => "  {detail}")
+  )
 }
 
 const line_1 = "worker,name,hours,period\n1,Rina,8,Jan\n2,Lal,7.5,Jan\n1,Rina,4,Jan\n"

@@ -5,8 +5,6 @@ pub data Finding { text: Text, details: List<Text> = [] }
 
 pub fn about_file(path: Str, problem: Str) -> Finding { Finding { text: "{path}: {problem}" } }
 
-pub fn Finding.lines(self) -> List<Text> { [@text] + @details.map(detail => "  {detail}") }
-
 // The number is followed by a name or a colon or a comma, so a line for 12 won't do for 1.
 pub spec fn is_line_for(line: [u8], worker: [u8]) -> Bool {
   line.starts_with(worker + " (")

@@ -73,6 +73,8 @@ table Outcome | exit_code: u8 {
   broken      | 3
 }
 
+const rejection = "REJECTED: nothing was released"
+
 // The starting state of a run whose program is ready to start.
 type Start {
   folder: Folder,
@@ -141,7 +143,7 @@ fn run_and_judge(
 
   match verdict.judge(take start.books, start.baseline, outputs, observed) {
     :rejected(found) => {
-      io.write_stdout(report.refusal("REJECTED: nothing was released", found))
+      io.write_stdout(report.refusal(rejection, found))
       :rejected
     }
     :accepted(approval) => {
@@ -176,6 +178,13 @@ fn run(options: Options) -> Outcome {
   // A run that adds up is released and accepted, unless the release or the report can't be written.
   claim after verdict.judge returned :accepted(_) { release.publish called }
   claim if release.publish returned _ and io.write_stdout never failed { result is :accepted }
+
+  // A rejected run has printed all the reasons that `judge` gave.
+  claim if result is :rejected {
+    last verdict.judge returned :rejected(found)
+      and last io.write_stdout(text) returned _
+      and text == report.refusal(rejection, found)
+  }
 
   program = Program.new(
     options.program.setting(),

@@ -8,12 +8,56 @@ import ./findings { Finding }
 import ./workspace { Capture }
 
 // A name or a cell could hold a line break or a terminal's escape, and so pass for a line of ours.
-fn join_safely(lines: [Text]) -> Text {
-  lines.map(line => printf.replace_control_chars(line) + "\n").join("")
+fn printed_line(indent: Str, text: Str) -> Text {
+  claim result == indent + text + "\n" or text.chars.remaining().any(c => c.is_unsafe_to_print())
+
+  "{indent}{printf.replace_control_chars(text)}\n"
 }
 
+fn join_safely(lines: [Text]) -> Text { lines.map(line => printed_line("", line)).join("") }
+
 pub fn refusal(headline: Str, found: [Finding]) -> Text {
-  join_safely(["{headline}"] + found.flat_map(finding => finding.lines()).map(line => "  {line}"))
+  // Every line of every finding is in the report, however many there are.
+  claim every finding in found { result.contains(printed_line("  ", finding.text)) }
+  claim every finding in found {
+    every detail in finding.details { result.contains(printed_line("    ", detail)) }
+  }
+
+  var report = printed_line("", headline)
+  for at, finding in found {
+    invariant every done in found[..at] { report.contains(printed_line("  ", done.text)) }
+    invariant every done in found[..at] {
+      every detail in done.details { report.contains(printed_line("    ", detail)) }
+    }
+
+    add_part(edit report, describe(finding))
+  }
+
+  report
+}
+
+fn describe(finding: Finding) -> Text {
+  claim result.contains(printed_line("  ", finding.text))
+  claim every detail in finding.details { result.contains(printed_line("    ", detail)) }
+
+  var text = printed_line("  ", finding.text)
+  for at, detail in finding.details {
+    invariant text.contains(printed_line("  ", finding.text))
+    invariant every done in finding.details[..at] { text.contains(printed_line("    ", done)) }
+
+    add_part(edit text, printed_line("    ", detail))
+  }
+
+  text
+}
+
+fn add_part(edit text: Text, part: Str) {
+  claim text.contains(part)
+  claim every line: Text {
+    if (old text).contains(line) or part.contains(line) { text.contains(line) }
+  }
+
+  text.add(part)
 }
 
 // Lists the exceptions by name, since those workers get no slip although the run adds up.
