@@ -1,5 +1,6 @@
 // These tests run the real main on a simulated machine. The scripts in test/ use real processes.
 import io
+import sim
 import tasks
 import server/scenarios {
   CommandResult, check_concurrent, main_host, power_loss, read_file, run_command, start_command,
@@ -317,5 +318,26 @@ test "a new copy of last month's slips is caught by its period, though the pay i
       "  `Jan` in 1 cell, from sheets/2.csv:2",
       "  `Dec` in 1 cell, from out/slips.csv:2",
     ])
+  })
+}
+
+test "a spooler's scratch file that comes and goes is never released" with scenarios {
+  in_factory(() => {
+    write_file("contract", contract_text + "\ndocument out/*.pdf")
+    operation = each(1..=300)
+    (code, removal) = sim.pause_at_file_operation(
+      operation,
+      1m,
+      () => {
+        wrapper = start_command("--contract contract --release jan --linger 1s printing")
+        scenarios.wait(500ms)
+        write_file("out/scratch.pdf", "%P")
+        wrapper.wait_for_exit(1m)
+      },
+      _ => scenarios.remove_file("out/scratch.pdf"),
+    )
+
+    if operation == 300 { expect removal is none and code == 1 }  // So no operation was left out.
+    expect read_file("jan/outputs/out/scratch.pdf") is none
   })
 }

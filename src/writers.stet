@@ -39,7 +39,12 @@ fn read_since(
   edit found: List<Finding>,
 ) -> List<Capture> {
   files = workspace.read_all(folder, contract, role, edit found)
-  for path in unsettled(before, survey(folder, contract, role)) {
+  after = survey(folder, contract, role)
+
+  // A scratch file may have come and gone between the two surveys, and been read half written.
+  fleeting =
+    files.map(each => each.file.path).filter(path => not before.has(path) and not after.has(path))
+  for path in unsettled(before, after) + fleeting {
     found.push(about_file(path, "is still being written"))
   }
 
