@@ -27,7 +27,7 @@ claim before release.publish(_, approval, _) {
   last read_contract returned contract
     and identical(approval.books.contract, contract)
     and any writers.read_inputs returned inputs {
-      approval.books.files == files_of(inputs) + files_of(approval.outputs)
+      approval.books.files == files_of(inputs.files) + files_of(approval.outputs)
     }
 }
 
@@ -104,8 +104,9 @@ fn prepare(contract_file: Path, destination: Path, program: Program) -> Start {
 
   release.check_available(destination)
 
-  var books = Books.new(contract), found = List<Finding>()
-  inputs = writers.read_inputs(folder, contract, edit found)
+  collected = writers.read_inputs(folder, contract)
+  inputs = take collected.files
+  var books = Books.new(contract), found = take collected.found
   for at, input in inputs {
     invariant identical(books.contract, contract) and books.files == files_of(inputs[..at])
 
@@ -138,10 +139,11 @@ fn run_and_judge(
 ) -> Outcome {
   var observed = List<Finding>()
   if program.run() is some(finding) { observed.push(finding) }
-  outputs = writers.read_outputs(start.folder, start.contract, patience, edit observed)
-  writers.check_inputs_kept(start.folder, start.contract, start.inputs, edit observed)
+  outputs = writers.read_outputs(start.folder, start.contract, patience)
+  observed.extend(outputs.found)
+  observed.append(writers.check_inputs_kept(start.folder, start.contract, start.inputs))
 
-  match verdict.judge(take start.books, start.baseline, outputs, observed) {
+  match verdict.judge(take start.books, start.baseline, take outputs.files, observed) {
     :rejected(found) => {
       io.write_stdout(report.refusal(rejection, found))
       :rejected

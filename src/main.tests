@@ -341,3 +341,13 @@ test "a spooler's scratch file that comes and goes is never released" with scena
     expect read_file("jan/outputs/out/scratch.pdf") is none
   })
 }
+
+test "Ctrl-C ends the wait for the outputs to settle, and releases nothing" with scenarios {
+  in_factory(() => {
+    wrapper = start_command("--contract contract --release jan --settle 1h honest")
+    scenarios.wait(1m)
+    wrapper.signal(:int)
+    expect wrapper.wait_for_exit(1s) == 130
+    expect wrapper.stderr() == "addup: interrupted\n" and read_file("jan/RECEIPT.txt") is none
+  })
+}

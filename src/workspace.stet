@@ -38,14 +38,13 @@ pub data Capture { file: Snapshot, history: History, mode: Int }
 
 pub spec fn files_of(captures: [Capture]) -> [Snapshot] { captures.map(capture => capture.file) }
 
+// The files that were read, and what was wrong with them or with those that couldn't be.
+pub data Collected { files: List<Capture>, found: List<Finding> }
+
 // Reads the contract's inputs or outputs, and reports those that are missing or aren't files.
-pub fn read_all(
-  folder: Folder,
-  contract: Contract,
-  role: Role,
-  edit found: List<Finding>,
-) -> List<Capture> {
+pub fn read_all(folder: Folder, contract: Contract, role: Role) -> Collected {
   matches = find(folder, contract, role)
+  var found = List<Finding>()
   for source in contract.sources {
     if source.role == role and not matches.any(each => each.source == source) {
       problem = if role is :input { "is missing" } else { "wasn't written by this run" }
@@ -78,5 +77,5 @@ pub fn read_all(
     })
   }
 
-  files
+  Collected { files, found }
 }

@@ -1,9 +1,8 @@
 // Watches for writers that aren't the program's descendants, such as a print spooler or a clerk.
 import io { Folder }
-import tasks
 import ./contracts { Contract, Role }
-import ./findings { Finding, about_file }
-import ./workspace { Capture }
+import ./findings { Finding, about_file, includes }
+import ./workspace { Capture, Collected }
 
 // The outputs have to stay as they are for `settle`, and writers get `linger` to stop.
 pub data Patience { settle: Duration, linger: Duration }
@@ -23,66 +22,119 @@ fn survey(folder: Folder, contract: Contract, role: Role) -> Map<Text, Look> {
   looks
 }
 
+// Whether two surveys found the file just the same, and nobody had it open for writing at the
+// second.
+spec fn has_stayed(path: Text, before: Map<Text, Look>, after: Map<Text, Look>) -> Bool {
+  before.get(path) is some(was)
+    and after.get(path) is some(now)
+    and now.stat == was.stat
+    and not now.is_open
+}
+
 // Returns the files that are open for writing, or have come, gone or changed between two surveys.
 fn unsettled(before: Map<Text, Look>, after: Map<Text, Look>) -> List<Text> {
+  claim every path: Text {
+    result.has(path)
+      == ((before.has(path) or after.has(path)) and not has_stayed(path, before, after))
+  }
+
   after.filter_map((path, look) => {
     if look.is_open or before.get(path)?.stat != look.stat { some(path) } else { none }
   }) + before.keys().filter(path => not after.has(path))
 }
 
-// Reads the files, and reports any that didn't stay as they were in the survey `before`.
-fn read_since(
+// Reports the files that didn't stay as they were while these were read.
+fn find_unfinished(
+  files: [Capture],
   before: Map<Text, Look>,
-  folder: Folder,
-  contract: Contract,
-  role: Role,
-  edit found: List<Finding>,
-) -> List<Capture> {
-  files = workspace.read_all(folder, contract, role, edit found)
-  after = survey(folder, contract, role)
+  after: Map<Text, Look>,
+) -> List<Finding> {
+  claim result.is_empty() == have_stayed(files, before, after)
 
   // A scratch file may have come and gone between the two surveys, and been read half written.
   fleeting =
     files.map(each => each.file.path).filter(path => not before.has(path) and not after.has(path))
-  for path in unsettled(before, after) + fleeting {
-    found.push(about_file(path, "is still being written"))
-  }
-
-  files
+  (unsettled(before, after) + fleeting).map(path => about_file(path, "is still being written"))
 }
 
-pub fn read_inputs(folder: Folder, contract: Contract, edit found: List<Finding>) -> List<Capture> {
-  read_since(survey(folder, contract, :input), folder, contract, :input, edit found)
+// Every file that was read, or that either survey saw, stayed as it was.
+spec fn have_stayed(files: [Capture], before: Map<Text, Look>, after: Map<Text, Look>) -> Bool {
+  (every each in files { has_stayed(each.file.path, before, after) }) and every path: Text {
+    if before.has(path) or after.has(path) { has_stayed(path, before, after) }
+  }
+}
+
+// Reads the files, and reports any that didn't stay as they were in the survey `earlier`.
+fn read_since(
+  earlier: Map<Text, Look>,
+  folder: Folder,
+  contract: Contract,
+  role: Role,
+) -> Collected {
+  claim before survey(_, surveyed, side) {
+    workspace.read_all returned _ and identical(surveyed, contract) and side == role
+  }
+
+  claim if succeeds {
+    last workspace.read_all returned read
+      and last survey returned later
+      and result.files == read.files
+      and includes(result.found, read.found)
+      and result.found.is_empty()
+        == (read.found.is_empty() and have_stayed(read.files, earlier, later))
+  }
+
+  var collected = workspace.read_all(folder, contract, role)
+  collected.found.append(find_unfinished(collected.files, earlier, survey(folder, contract, role)))
+  collected
+}
+
+pub fn read_inputs(folder: Folder, contract: Contract) -> Collected {
+  read_since(survey(folder, contract, :input), folder, contract, :input)
+}
+
+// Returns the outputs as they were before the wait.
+fn survey_and_wait(folder: Folder, contract: Contract, wait: Duration) -> Map<Text, Look> {
+  claim before survey(_, _, role) { role is :output and Timer.sleep never called }
+  claim if succeeds {
+    last survey returned looks
+      and identical(looks, result)
+      and last Timer.sleep(wait) returned :woke
+  }
+
+  looks = survey(folder, contract, :output)
+  if Timer.sleep(wait) is not :woke { fail folder.error("", :canceled) }
+  looks
 }
 
 // Waits for the outputs to settle, or for patience to run out, and then reads them.
-pub fn read_outputs(
-  folder: Folder,
-  contract: Contract,
-  patience: Patience,
-  edit found: List<Finding>,
-) -> List<Capture> {
-  deadline = Clock.monotonic() + patience.linger
-  var before = survey(folder, contract, :output)
-  loop {
-    if tasks.sleep(patience.settle) is not :woke { fail folder.error("", :canceled) }
-    after = survey(folder, contract, :output)
-    if unsettled(before, after).is_empty() or Clock.monotonic() >= deadline { break }
-    before = after
+pub fn read_outputs(folder: Folder, contract: Contract, patience: Patience) -> Collected {
+  // They're compared with a survey from at least `settle` before they were read.
+  claim before read_since(earlier, _, _, role) {
+    last survey_and_wait(_, _, wait) returned looks
+      and identical(looks, earlier)
+      and wait == patience.settle
+      and role is :output
   }
 
-  read_since(before, folder, contract, :output, edit found)
+  claim if succeeds { last read_since returned collected and result == collected }
+
+  deadline = Clock.monotonic() + patience.linger
+  loop {
+    earlier = survey_and_wait(folder, contract, patience.settle)
+    is_settled = unsettled(earlier, survey(folder, contract, :output)).is_empty()
+    if is_settled or Clock.monotonic() >= deadline {
+      return read_since(earlier, folder, contract, :output)
+    }
+  }
 }
 
 // Reports the inputs that aren't what they were. The outputs could agree with only one version.
-pub fn check_inputs_kept(
-  folder: Folder,
-  contract: Contract,
-  inputs: [Capture],
-  edit found: List<Finding>,
-) {
+pub fn check_inputs_kept(folder: Folder, contract: Contract, inputs: [Capture]) -> List<Finding> {
+  now = read_inputs(folder, contract)
+  var found = copy now.found
   var at_start = Map.of(inputs, input => (input.file.path, input.file.bytes[..]))
-  for input in read_inputs(folder, contract, edit found) {
+  for input in now.files {
     path = input.file.path
     if at_start.swap_remove(path) is some(bytes) {
       if bytes != input.file.bytes { found.push(about_file(path, "changed during the run")) }
@@ -92,4 +144,5 @@ pub fn check_inputs_kept(
   }
 
   for path in at_start.keys() { found.push(about_file(path, "disappeared during the run")) }
+  found
 }
