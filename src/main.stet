@@ -3,7 +3,8 @@ import cli
 import io { Folder }
 import sockets
 import tasks
-import ./books { Books }
+import ./audit
+import ./books { Books, Records, damage_in }
 import ./contracts { Contract }
 import ./findings { Finding, Obstacle }
 import ./runner { Program }
@@ -14,6 +15,46 @@ import ./verdict
 import ./workspace { Capture, files_of }
 import ./writers { Patience }
 
+// The start is noted under the folder's lock, and before the program runs.
+claim before freshness.begin(_, _) { Folder.lock returned _ and Program.run never called }
+
+// The program runs once, and only when every input has been read, with no damaged row left out.
+claim before Program.run(_) {
+  freshness.begin returned _
+    and Program.run never called
+    and last read_contract returned contract
+    and last writers.read_inputs returned inputs
+    and inputs.found.is_empty()
+    and damage_in(contract, files_of(inputs.files)).is_empty()
+}
+
+// Only the contract that was read says which files to read.
+claim before workspace.read_all(_, named_by, _) {
+  last read_contract returned contract and identical(named_by, contract)
+}
+
+// The outputs are read once the program has ended. Then the inputs are compared with what went in.
+claim before writers.read_outputs(_, _, _) { Program.run returned _ }
+
+claim before writers.check_inputs_kept(_, _, kept) {
+  writers.read_outputs returned _
+    and last writers.read_inputs returned inputs
+    and kept == inputs.files
+}
+
+// `judge` gets the starting state, the outputs, and all that those steps found and nothing else.
+claim before verdict.judge(books, baseline, outputs, observed) {
+  last freshness.begin returned noted
+    and last Program.run returned failure
+    and last writers.read_outputs returned written
+    and last writers.check_inputs_kept(_, _, inputs) returned changes
+    and identical(baseline, noted)
+    and books.files == files_of(inputs)
+    and outputs == written.files
+    and observed
+      == (if failure is some(finding) { [finding] } else { [] }) + written.found + changes
+}
+
 // Nothing is released unless the program succeeded, and these very outputs were approved.
 claim before release.publish(_, approval, _) {
   last Program.run returned none
@@ -21,14 +62,18 @@ claim before release.publish(_, approval, _) {
     and identical(approved, approval)
 }
 
-// What was approved is the contract that was read, on just the inputs that were read for this run
-// and the outputs that are released.
+// What's released had settled and is fresh, and adds up with the inputs, which haven't changed.
 claim before release.publish(_, approval, _) {
   last read_contract returned contract
-    and identical(approval.books.contract, contract)
-    and any writers.read_inputs returned inputs {
-      approval.books.files == files_of(inputs.files) + files_of(approval.outputs)
-    }
+    and last freshness.begin returned baseline
+    and last writers.read_outputs returned written
+    and last writers.check_inputs_kept(_, _, inputs) returned changes
+    and written.found.is_empty()
+    and changes.is_empty()
+    and approval.outputs == written.files
+    and (every output in approval.outputs { baseline.is_fresh(output.history) })
+    and damage_in(contract, files_of(approval.outputs)).is_empty()
+    and audit.adds_up(Records { contract, files: files_of(inputs) + files_of(approval.outputs) })
 }
 
 // Apart from what the program does, the only changes on disk are noting the starting state, which
@@ -107,8 +152,10 @@ fn prepare(contract_file: Path, destination: Path, program: Program) -> Start {
   collected = writers.read_inputs(folder, contract)
   inputs = take collected.files
   var books = Books.new(contract), found = take collected.found
+  spec unread = found
   for at, input in inputs {
     invariant identical(books.contract, contract) and books.files == files_of(inputs[..at])
+    invariant found == unread + damage_in(contract, files_of(inputs[..at]))
 
     books.add(input.file, edit found)
   }
@@ -176,6 +223,8 @@ fn run(options: Options) -> Outcome {
   claim if result is :accepted { release.publish returned _ }
   claim if result is :rejected | :not_run { release.publish never called }
   claim if result is :not_run { Program.run never called }
+
+  claim before writers.read_outputs(_, _, patience) { patience.settle == options.settle }
 
   // A run that adds up is released and accepted, unless the release or the report can't be written.
   claim after verdict.judge returned :accepted(_) { release.publish called }

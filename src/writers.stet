@@ -84,12 +84,23 @@ fn read_since(
         == (read.found.is_empty() and have_stayed(read.files, earlier, later))
   }
 
+  claim before workspace.read_all(_, _, side) { side == role }
+
   var collected = workspace.read_all(folder, contract, role)
   collected.found.append(find_unfinished(collected.files, earlier, survey(folder, contract, role)))
   collected
 }
 
 pub fn read_inputs(folder: Folder, contract: Contract) -> Collected {
+  claim before read_since(earlier, _, _, role) {
+    last survey(_, _, side) returned looks
+      and identical(looks, earlier)
+      and side is :input
+      and role is :input
+  }
+
+  claim if succeeds { last read_since returned collected and result == collected }
+
   read_since(survey(folder, contract, :input), folder, contract, :input)
 }
 
