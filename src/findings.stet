@@ -19,6 +19,10 @@ pub spec fn names_worker(lines: [Text], worker: Text) -> Bool {
   }
 }
 
+pub spec fn is_about(found: [Finding], path: [u8]) -> Bool {
+  any finding in found { finding.text.starts_with(path + ": ") }
+}
+
 // Whether one of the findings says this of the file.
 pub spec fn says_of_file(found: [Finding], path: [u8], problem: [u8]) -> Bool {
   any finding in found { finding.text == path + ": " + problem }

@@ -47,6 +47,11 @@ fn pay_program(name: Str) -> u8 {
       }
       "restoring" => io.rename("backup.csv", "out/slips.csv")
       "copying" => write_slips(io.read_text("backup.csv"))
+      "bungling" => {
+        write_slips("worker,pay\n1,10.01\n2\n")
+        io.make_folders("out/bank.csv")
+        io.save("sheets/2.csv", line_2 + "\n")
+      }
       "endless" => { _ = tasks.sleep(24h) }
       else => panic("there's no such pay program")
     }
@@ -54,7 +59,7 @@ fn pay_program(name: Str) -> u8 {
     return 70
   }
 
-  if name == "failing" { 5 } else { 0 }
+  if name is "failing" | "bungling" { 5 } else { 0 }
 }
 
 fn in_factory(scene: fn()) {
@@ -349,5 +354,49 @@ test "Ctrl-C ends the wait for the outputs to settle, and releases nothing" with
     wrapper.signal(:int)
     expect wrapper.wait_for_exit(1s) == 130
     expect wrapper.stderr() == "addup: interrupted\n" and read_file("jan/RECEIPT.txt") is none
+  })
+}
+
+test "whenever someone cuts the slips short or removes them, only whole ones are released"
+    with scenarios {
+  in_factory(() => {
+    (operation, is_removed) = (each(1..=320), each(false, true))
+    (result, meddling) = sim.pause_at_file_operation(
+      operation,
+      1m,
+      () => addup("honest"),
+      _ => {
+        if not is_removed {
+          write_file("out/slips.csv", slips_of_line_1)
+        } else if read_file("out/slips.csv") is not none {
+          scenarios.remove_file("out/slips.csv")
+        }
+      },
+    )
+
+    if operation == 320 { expect meddling is none }  // So no operation was left out.
+    expect read_file("jan/outputs/out/slips.csv")
+      == if result.exit_code == 0 { some(all_slips) } else { none }
+  })
+}
+
+test "a refusal lists every kind of fault at once" with scenarios {
+  in_factory(() => {
+    write_file("contract", contract_text + "\ndocument out/*.pdf\noutput bank out/bank.csv")
+    expect addup("bungling") == rejected([
+      "the program exited with status 5",
+      "out/*.pdf: wasn't written by this run",
+      "out/bank.csv: isn't a regular file",
+      "sheets/2.csv: changed during the run",
+      "out/slips.csv:3: has 1 cell, but the heading has 2",
+      "2 workers with no slip and no exception",
+      "  1 of the 2 in sheets/1.csv:",
+      "    2 (Lal), at sheets/1.csv:3",
+      "  everyone in sheets/2.csv:",
+      "    3 (Mou), at sheets/2.csv:2",
+      "`each slips.pay = sheets.pay` doesn't hold",
+      "  1 (Rina): 10.01 against 10.00, a difference of 0.01",
+      "  2 of the missing workers",
+    ])
   })
 }

@@ -3,7 +3,7 @@ import file_details
 import io { Folder }
 import ./books { Snapshot }
 import ./contracts { Contract, Role, Source }
-import ./findings { Finding, about_file }
+import ./findings { Finding, about_file, is_about }
 import ./freshness { History }
 
 // Something that has a name which the contract lists.
@@ -41,11 +41,35 @@ pub spec fn files_of(captures: [Capture]) -> [Snapshot] { captures.map(capture =
 // The files that were read, and what was wrong with them or with those that couldn't be.
 pub data Collected { files: List<Capture>, found: List<Finding> }
 
+spec fn is_accounted_for(wanted: Match, files: [Capture], found: [Finding]) -> Bool {
+  files.any(each => each.file.source == wanted.source and each.file.path == wanted.path)
+    or is_about(found, wanted.path)
+}
+
 // Reads the contract's inputs or outputs, and reports those that are missing or aren't files.
 pub fn read_all(folder: Folder, contract: Contract, role: Role) -> Collected {
+  // Each line of the contract has a file or is reported, and so does each name that matches a line.
+  claim if succeeds {
+    last find(_, searched, side) returned matches
+      and identical(searched, contract)
+      and side == role
+      and (every source in contract.sources {
+        source.role != role
+          or matches.any(each => each.source == source)
+          or is_about(result.found, source.pattern.written())
+      })
+      and every each in matches { is_accounted_for(each, result.files, result.found) }
+  }
+
   matches = find(folder, contract, role)
   var found = List<Finding>()
-  for source in contract.sources {
+  for at, source in contract.sources {
+    invariant every done in contract.sources[..at] {
+      done.role != role
+        or matches.any(each => each.source == done)
+        or is_about(found, done.pattern.written())
+    }
+
     if source.role == role and not matches.any(each => each.source == source) {
       problem = if role is :input { "is missing" } else { "wasn't written by this run" }
       found.push(about_file(source.pattern.written(), problem))
@@ -53,7 +77,11 @@ pub fn read_all(folder: Folder, contract: Contract, role: Role) -> Collected {
   }
 
   var files = List<Capture>()
-  for Match { source, path } in matches {
+  spec absent = found
+  for at, Match { source, path } in matches {
+    invariant absent.is_prefix_of(found)
+    invariant every done in matches[..at] { is_accounted_for(done, files, found) }
+
     file = folder.open(path) catch e {
       match e.reason {
         :link | :is_folder | :not_file => found.push(about_file(path, "isn't a regular file"))

@@ -1,8 +1,9 @@
 // Watches for writers that aren't the program's descendants, such as a print spooler or a clerk.
 import io { Folder }
+import ./books { Snapshot }
 import ./contracts { Contract, Role }
-import ./findings { Finding, about_file, includes }
-import ./workspace { Capture, Collected }
+import ./findings { Finding, about_file, includes, says_of_file }
+import ./workspace { Capture, Collected, files_of }
 
 // The outputs have to stay as they are for `settle`, and writers get `linger` to stop.
 pub data Patience { settle: Duration, linger: Duration }
@@ -142,18 +143,50 @@ pub fn read_outputs(folder: Folder, contract: Contract, patience: Patience) -> C
 
 // Reports the inputs that aren't what they were. The outputs could agree with only one version.
 pub fn check_inputs_kept(folder: Folder, contract: Contract, inputs: [Capture]) -> List<Finding> {
-  now = read_inputs(folder, contract)
-  var found = copy now.found
-  var at_start = Map.of(inputs, input => (input.file.path, input.file.bytes[..]))
-  for input in now.files {
-    path = input.file.path
-    if at_start.swap_remove(path) is some(bytes) {
-      if bytes != input.file.bytes { found.push(about_file(path, "changed during the run")) }
-    } else {
-      found.push(about_file(path, "appeared during the run"))
-    }
+  claim if succeeds {
+    last read_inputs returned now
+      and last find_changes(first, second) returned changes
+      and first == inputs
+      and second == now.files
+      and result == now.found + changes
   }
 
-  for path in at_start.keys() { found.push(about_file(path, "disappeared during the run")) }
-  found
+  now = read_inputs(folder, contract)
+  now.found + find_changes(inputs, now.files)
+}
+
+spec fn has_path(files: [Capture], path: Text) -> Bool { files.any(each => each.file.path == path) }
+
+spec fn has_same(files: [Capture], file: Snapshot) -> Bool {
+  files.any(each => each.file.path == file.path and each.file.bytes == file.bytes)
+}
+
+fn find_changes(first: [Capture], second: [Capture]) -> List<Finding> {
+  // A file that's new, gone or different by a single byte is named.
+  claim every each in second {
+    has_same(first, each.file)
+      or says_of_file(result, each.file.path, "changed during the run")
+      or says_of_file(result, each.file.path, "appeared during the run")
+  }
+
+  claim every each in first {
+    has_path(second, each.file.path)
+      or says_of_file(result, each.file.path, "disappeared during the run")
+  }
+
+  // Nothing is reported of files that are just as they were.
+  claim if first.all_distinct(each => each.file.path) and files_of(first) == files_of(second) {
+    result.is_empty()
+  }
+
+  at_start = Map.of(first, each => (each.file.path, each.file.bytes[..]))
+  changed = second.filter_map(each => {
+    path = each.file.path
+    bytes = at_start.get(path) else return some(about_file(path, "appeared during the run"))
+    if bytes == each.file.bytes { none } else { some(about_file(path, "changed during the run")) }
+  })
+
+  remaining = Set.of(second.map(each => each.file.path))
+  gone = first.map(each => each.file.path).filter(path => not remaining.has(path))
+  changed + gone.map(path => about_file(path, "disappeared during the run"))
 }
