@@ -2,7 +2,7 @@
 import csv
 import system
 import ./amounts { Decimals, Units }
-import ./contracts { Contract }
+import ./contracts { Balance, Contract, Rule, Term }
 import ./findings { Finding, about_file }
 
 // A column, as a rule reads it: as amounts with these decimals, or else as text.
@@ -26,8 +26,27 @@ pub data Layout { worker_column: Text?, fields: List<Field> }
 // The rows of one file, and what's wrong with that file by itself.
 pub data Reading { rows: List<Row> = [], found: List<Finding> = [] }
 
+spec fn reads_workers(balance: Balance, term: Term, name: Text) -> Bool {
+  table = term.quantity.table() else return false
+  (if table == "payable" { name == "sheets" } else { name == table })
+    and (balance.scope is :each_worker or term.quantity is :workers(_))
+}
+
+spec fn rule_reads_workers(rule: Rule, name: Text) -> Bool {
+  rule.check is :balance(balance)
+    and any term in balance.left + balance.right { reads_workers(balance, term, name) }
+}
+
+spec fn needs_workers(contract: Contract, name: Text) -> Bool {
+  name is "sheets" | "slips" | "exceptions"
+    or contract.rules.any(rule => rule_reads_workers(rule, name))
+}
+
 // Keeps what the contract needs of the table with this name.
 pub fn Layout.new(contract: Contract, name: Str) -> Layout {
+  // Otherwise all its rows would seem to be one worker's, and an `each` would only check the total.
+  claim if needs_workers(contract, name) { result.worker_column == contract.worker_column(name) }
+
   var fields = List<Field>()
   var has_workers = name == contracts.sheets
     or name == contracts.slips
@@ -59,6 +78,8 @@ pub fn Layout.new(contract: Contract, name: Str) -> Layout {
 
 // Returns where a field's cell is in each row of a table, or none if no rule reads it.
 pub fn position_of(contract: Contract, table: Str, field: Field) -> Size? {
+  claim if result is some(at) { Layout(contract, table).fields.get(at) == field }
+
   Layout(contract, table).fields.find(field)
 }
 
@@ -103,6 +124,17 @@ pub fn Layout.read(self, path: Str, bytes: [u8]) -> Reading {
 
 // Returns none if the rows can't be used, because nothing says whose they are.
 fn Layout.read_header(self, path: Str, names: [Text], edit found: List<Finding>) -> Header? {
+  claim if result is none { found.size > old found.size }
+  claim if result is some(header) and @worker_column is some(name) {
+    header.worker_at is some(at) and names.get(at) == name
+  }
+
+  claim if result is some(header) {
+    header.fields_at.size == @fields.size and every index, field in @fields {
+      if header.fields_at[index] is some(at) { names.get(at) == field.name }
+    }
+  }
+
   var worker_at: Size? = none
   if @worker_column is some(name) { worker_at = try find_column(path, names, name, edit found) }
   Header {
@@ -112,12 +144,25 @@ fn Layout.read_header(self, path: Str, names: [Text], edit found: List<Finding>)
 }
 
 fn find_column(path: Str, names: [Text], name: Str, edit found: List<Finding>) -> Size? {
+  claim if result is some(at) { names.get(at) == name } else { found.size > old found.size }
+
   count = names.count(other => other == name)
   if count == 1 { return names.find_where(other => other == name) }
   found.push(
     about_file(path, "has {if count == 0 { "no" } else { "more than one" }} column `{name}`")
   )
   none
+}
+
+spec fn is_cell_for(cell: Cell, field: Field, column: Size?, texts: [Text]) -> Bool {
+  at = column else return cell is :unreadable
+  text = texts.get(at) else return false
+  decimals = field.decimals else return cell is :text(kept) and kept == text.trim()
+  match cell {
+    :amount(units) => amounts.is_exactly(text.trim(), decimals, units)
+    :unreadable => true
+    :text(_) => false
+  }
 }
 
 fn Layout.read_row(
@@ -128,6 +173,18 @@ fn Layout.read_row(
   texts: [Text],
   edit found: List<Finding>,
 ) -> Row? {
+  // A row is never dropped without a word, and its worker and cells come from their own columns.
+  claim if result is none { found.size > old found.size }
+  claim if result is some(row) and header.worker_at is some(at) {
+    texts.get(at) is some(text) and row.worker == text.trim() and not row.worker.is_empty()
+  }
+
+  claim if result is some(row) {
+    row.cells.size == @fields.size and every index, field in @fields {
+      is_cell_for(row.cells[index], field, header.fields_at[index], texts)
+    }
+  }
+
   worker = if header.worker_at is some(at) { texts[at].trim() } else { "" }
   var row = Row { file: path, line, worker, cells: [] }
   if header.worker_at is not none and worker.is_empty() {
