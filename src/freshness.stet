@@ -48,6 +48,26 @@ pub fn history_of(file: File) -> History {
 // Moves the earlier outputs out of the way, and notes the time. If they stayed, a file that the
 // program only touched or added to would look just like one that it wrote again.
 pub fn begin(folder: Folder, earlier_paths: [Text]) -> Baseline {
+  // Each of these files is moved into the wrapper's folder, to a name that's free, and no other is.
+  claim if succeeds {
+    every path in earlier_paths { Folder.rename_new(from: path) returned _ }
+  }
+
+  claim before Folder.rename_new(_, from, to) {
+    earlier_paths.has(from) and to.starts_with(".addup/")
+  }
+
+  // The only file that it writes or deletes is its own clock.
+  claim before Folder.create_new(_, path) { path == ".addup/clock" }
+  claim before Folder.remove(_, path) { path == ".addup/clock" }
+  claim never uses files except [
+    files.read,
+    Folder.make_folders,
+    Folder.rename_new,
+    Folder.create_new,
+    Folder.remove,
+  ]
+
   var earlier_outputs = Set<FileId>()
   for path in earlier_paths {
     stat = folder.stat(path) else continue

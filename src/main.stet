@@ -18,6 +18,15 @@ import ./writers { Patience }
 // The start is noted under the folder's lock, and before the program runs.
 claim before freshness.begin(_, _) { Folder.lock returned _ and Program.run never called }
 
+// What's set aside is just what has an output's name.
+claim before freshness.begin(_, earlier) {
+  last read_contract returned contract
+    and last workspace.find(_, searched, role) returned matches
+    and identical(searched, contract)
+    and role is :output
+    and earlier == matches.map(each => each.path)
+}
+
 // The program runs once, and only when every input has been read, with no damaged row left out.
 claim before Program.run(_) {
   freshness.begin returned _

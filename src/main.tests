@@ -400,3 +400,32 @@ test "a refusal lists every kind of fault at once" with scenarios {
     ])
   })
 }
+
+test "a release folder that appears during the run isn't replaced" with scenarios {
+  in_factory(() => {
+    wrapper = start_command("--contract contract --release jan --settle 1m honest")
+    scenarios.wait(10s)
+    write_file("jan/RECEIPT.txt", "the first")
+    expect wrapper.wait_for_exit(1h) == 3
+    expect wrapper.stderr().contains("it exists already, and a release is never replaced")
+    expect read_file("jan/RECEIPT.txt") == "the first"
+      and read_file("jan/outputs/out/slips.csv") is none
+  })
+}
+
+test "whatever fails, a skipped line is refused, and the time sheets and last release are kept"
+    with scenarios {
+  in_factory(() => {
+    expect run_command("--contract contract --release dec honest").exit_code == 0
+    receipt = read_file("dec/RECEIPT.txt")
+    power_loss()
+    result = simulate(() => addup("skipping"))
+    power_loss()
+
+    expect result.exit_code != 0
+    expect not main_host().run_function(() => io.exists("jan") catch e { panic("{e}") })
+    expect read_file("sheets/1.csv") == line_1 and read_file("sheets/2.csv") == line_2
+    expect read_file("dec/outputs/out/slips.csv") == all_slips
+    expect receipt is not none and read_file("dec/RECEIPT.txt") == receipt
+  })
+}

@@ -1,6 +1,6 @@
 // Publishes the outputs of an accepted run, as a new folder that appears whole or not at all.
 import error
-import file_trees
+import file_trees { TreeWriter }
 import system { TreeOptions }
 import ./findings { Obstacle }
 import ./verdict { Approval }
@@ -8,6 +8,8 @@ import ./verdict { Approval }
 data Rehearsed {}
 
 fn tree_options(mode: Int) -> TreeOptions {
+  claim not result.replace_target
+
   TreeOptions {
     max_total_bytes: Size.largest(),
     max_entries: Size.largest(),
@@ -36,14 +38,34 @@ pub fn reason_for(failure: error.Error) -> Text {
 
 // Writes the bytes that were judged, and not the files, which anyone could have changed since.
 pub fn publish(to: Path, approval: Approval, receipt: Str) {
+  // A release has the receipt and the approved bytes, each under its own name, and nothing else.
+  claim before add_file(_, name, bytes) {
+    (name == "RECEIPT.txt" and bytes == receipt.bytes)
+      or approval.outputs.any(
+        output => name == "outputs/" + output.file.path and bytes == output.file.bytes
+      )
+  }
+
+  claim never uses TreeWriter.add_file except [add_file]
+
   // Pay is confidential, so the release is as private as the most private of the outputs.
   var mode = 0o666
   for output in approval.outputs { mode &= output.mode }
 
   file_trees.save_tree_with(to, tree_options(mode), (edit tree) => {
-    tree.add_file("RECEIPT.txt", fill: add => add(receipt))
+    claim if succeeds {
+      every output in approval.outputs {
+        any add_file(_, name, _) returned _ { name == "outputs/" + output.file.path }
+      }
+    }
+
+    add_file(edit tree, "RECEIPT.txt", receipt)
     for output in approval.outputs {
-      tree.add_file("outputs/{output.file.path}", fill: add => add(output.file.bytes))
+      add_file(edit tree, "outputs/{output.file.path}", output.file.bytes)
     }
   })
+}
+
+fn add_file(edit tree: TreeWriter, name: Str, bytes: [u8]) {
+  tree.add_file(name, fill: add => add(bytes))
 }

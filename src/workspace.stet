@@ -11,6 +11,12 @@ pub data Match { source: Source, path: Text }
 
 // Returns what's there now of the contract's inputs or outputs, in the contract's order.
 pub fn find(folder: Folder, contract: Contract, role: Role) -> List<Match> {
+  claim if succeeds {
+    every each in result {
+      contract.sources.has(each.source) and each.source.role == role
+    }
+  }
+
   var matches = List<Match>()
   for source in contract.sources {
     if source.role != role { continue }
