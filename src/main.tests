@@ -429,3 +429,13 @@ test "whatever fails, a skipped line is refused, and the time sheets and last re
     expect receipt is not none and read_file("dec/RECEIPT.txt") == receipt
   })
 }
+
+test "a * skips folders and hidden files" with scenarios {
+  in_factory(() => {
+    for file in ["sheets/0.csv/old.csv", "sheets/.draft.csv"] {
+      write_file(file, "worker,name,pay\n9,Joy,1\n")
+    }
+
+    expect addup("honest").stdout.starts_with(accepted)
+  })
+}

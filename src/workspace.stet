@@ -5,6 +5,7 @@ import ./books { Snapshot }
 import ./contracts { Contract, Role, Source }
 import ./findings { Finding, about_file, is_about }
 import ./freshness { History }
+import ./patterns { Pattern }
 
 // Something that has a name which the contract lists.
 pub data Match { source: Source, path: Text }
@@ -17,27 +18,52 @@ pub fn find(folder: Folder, contract: Contract, role: Role) -> List<Match> {
     }
   }
 
+  claim if succeeds {
+    every source in contract.sources {
+      source.role != role or any paths_of(_, pattern) returned paths {
+        pattern == source.pattern and every path in paths {
+          result.any(each => each.source == source and each.path == path)
+        }
+      }
+    }
+  }
+
   var matches = List<Match>()
   for source in contract.sources {
     if source.role != role { continue }
-    pattern = source.pattern
-    names = folder.list_names(pattern.folder) catch io.Error {
-      reason: :missing | :not_folder,
-      ..,
-    } {
-      continue
-    }
-
-    for name in names {
-      if not pattern.matches(name) { continue }
-      path = pattern.path_of(name)
-      if pattern.suffix is not none and folder.stat(path)?.kind == :folder { continue }
-      matches.push(Match { source, path })
-    }
+    matches.append(paths_of(folder, source.pattern).map(path => Match { source, path }))
   }
 
   matches
 }
+
+fn paths_of(folder: Folder, pattern: Pattern) -> List<Text> {
+  // No name that matches is passed over, such as one sewing line's, unless it's a folder's.
+  claim if succeeds {
+    after Folder.list_names(_, _) returned names {
+      every name in names {
+        not pattern.matches(name)
+          or result.has(pattern.path_of(name))
+          or is_folder(path: pattern.path_of(name)) returned true
+      }
+    }
+  }
+
+  names = folder.list_names(pattern.folder) catch io.Error { reason: :missing | :not_folder, .. } {
+    return []
+  }
+
+  var paths = List<Text>()
+  for name in names {
+    if not pattern.matches(name) { continue }
+    path = pattern.path_of(name)
+    if pattern.suffix is none or not is_folder(folder, path) { paths.push(path) }
+  }
+
+  paths
+}
+
+fn is_folder(folder: Folder, path: Str) -> Bool { folder.stat(path)?.kind == :folder }
 
 // A file's bytes and its history, which come from one open handle and so are of the same file.
 pub data Capture { file: Snapshot, history: History, mode: Int }
