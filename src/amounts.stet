@@ -40,11 +40,9 @@ pub fn parse(text: Str, decimals: Decimals) -> Units? {
   spec zeros = repeated_byte('0', decimals - significant.size)
   prove significant.size == min(decimals, fraction.size)
   proof digits_are_one_byte(significant)
-  prove padded == significant.bytes + zeros
   proof {
     zeros_are_nothing(decimals - significant.size)
     digits_join(significant, zeros)
-    digits_join(whole, padded)
   }
 
   spec size = value_of_digits(whole.bytes + padded.bytes, 10)
@@ -52,7 +50,6 @@ pub fn parse(text: Str, decimals: Decimals) -> Units? {
     == value_of_digits(whole, 10) * 10.power(decimals)
       + value_of_digits(significant, 10) * 10.power(decimals - significant.size)
   written = "{sign}{whole}{padded}"
-  prove written.bytes[sign.size..] == whole.bytes + padded.bytes
   units = try written.to_int()
   prove units == if text.starts_with("-") { -size } else { size }
   Units.of(units)

@@ -24,14 +24,7 @@ pub fn refusal(headline: Str, found: [Finding]) -> Text {
   }
 
   var report = printed_line("", headline)
-  for at, finding in found {
-    invariant every done in found[..at] { report.contains(printed_line("  ", done.text)) }
-    invariant every done in found[..at] {
-      every detail in done.details { report.contains(printed_line("    ", detail)) }
-    }
-
-    add_part(edit report, describe(finding))
-  }
+  for finding in found { add_part(edit report, describe(finding)) }
 
   report
 }
@@ -41,12 +34,7 @@ fn describe(finding: Finding) -> Text {
   claim every detail in finding.details { result.contains(printed_line("    ", detail)) }
 
   var text = printed_line("  ", finding.text)
-  for at, detail in finding.details {
-    invariant text.contains(printed_line("  ", finding.text))
-    invariant every done in finding.details[..at] { text.contains(printed_line("    ", done)) }
-
-    add_part(edit text, printed_line("    ", detail))
-  }
+  for detail in finding.details { add_part(edit text, printed_line("    ", detail)) }
 
   text
 }

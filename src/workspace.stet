@@ -109,9 +109,7 @@ pub fn read_all(folder: Folder, contract: Contract, role: Role) -> Collected {
   }
 
   var files = List<Capture>()
-  spec absent = found
   for at, Match { source, path } in matches {
-    invariant absent.is_prefix_of(found)
     invariant every done in matches[..at] { is_accounted_for(done, files, found) }
 
     file = folder.open(path) catch e {
