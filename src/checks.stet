@@ -52,6 +52,7 @@ fn rows_of(books: Books, table: Str) -> List<read Row> {
     Set.of(if table == contracts.payable { books.workers(contracts.exceptions) } else { [] })
   stored = books.rows(contracts.stored_table(table))
   var rows = List<read Row>()
+  rows.reserve(stored.size)
   for at, row in stored {
     invariant rows == stored[..at].filter(each => not left_out.has(each.worker))
 
