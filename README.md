@@ -72,17 +72,47 @@ It guards against mistakes, and not against a program that's out to deceive it. 
 memory: 100 MB of time sheets (2.6 million rows) take about 1 GB and 4 seconds.
 
 ## What's proved
-- In an accepted run, every worker in the time sheet rows that were read has exactly one slip or
-  exception, and nobody else has any. The check finds just the missing, repeated and unknown workers.
-- In an accepted run, both sides of every `total` and `each` rule compare as the rule says, exactly.
-- No accepted output has a time of creation or of change from before the noted start, or is one of the
-  earlier outputs that were noted.
-- A release is made only after the program exited with 0 and none of its processes had to be killed,
-  and only from the approval that the check returned. A run counts as accepted only once the release
-  has been written.
+The proofs start from the contract as it was parsed, the rows that each file was split into, and what
+was seen of the files' names, times and writers. Getting those is only tested.
+
+- **Exactly once.** In a released run, every worker in the time sheets that were read has exactly one
+  slip or exception, and nobody else has any. That's of all the rows of those time sheets, of the other
+  inputs and of the very outputs that are released: none is lost or added between reading and judging.
+- **The contract.** In a released run, every `total`, `each` and `same` rule holds of those rows,
+  exactly, and no file was found damaged. [src/meaning.stet](src/meaning.stet) says what a rule means,
+  with its signs, counts and `payable`, apart from the code that checks it. An amount that's accepted
+  is read as exactly the number that's written.
+- **Freshness.** No released output has a time of creation or of change at or before the noted start,
+  or is one of the earlier outputs that were noted. No other file is called stale.
+- **The order.** The inputs are read and the start is noted before the program runs, and it runs once.
+  The outputs are read after it has ended. Each released one had the same size, time and identity
+  before a wait of `--settle` as just after it was read, when it wasn't seen open for writing. Then
+  the inputs are read again, and have to be the same files with the same bytes.
+- **A release** is made only after the program exited with 0 and none of its processes had to be killed.
+  It's given the receipt and the bytes that were checked, and nothing else. A run counts as accepted
+  only once the release has been written.
+- **A good run isn't rejected.** If the program succeeded, its outputs are all there, settled, fresh and
+  undamaged, the inputs are unchanged and everything adds up, the run is released, unless a file can't
+  be read or written or addup is interrupted.
+- **A rejection leaves nothing out.** Its report has the number of each worker who is missing, repeated
+  or unknown, under a heading that says which. It names each output that's missing or stale, and has
+  all the damage that was found. It quotes each broken rule, with each worker who breaks an `each`,
+  unless that worker is listed as missing or one of the rule's cells can't be read.
+- **Earlier files.** Before the program runs, the files that were found under the outputs' names are
+  moved into .addup, without replacing anything, and no others are. Apart from that, addup only writes
+  or deletes its own clock file there, and the release and a trial of it.
 
 ## What's only tested
-Reading the contract, the CSV files and their amounts; choosing the cells for each side of a rule;
-`same` rules; noting the start and reading files' times; waiting for writers; the lock; keeping earlier
-files; and the report's words. So is writing the release, which is tried with a kill, a power cut and a
-failing disk at each step. The scripts in test/ use real processes and files.
+- Parsing the contract, and matching a file's name against its lines.
+- Splitting a CSV file into rows, and noticing that it's damaged or cut short. The steps that take a
+  row's worker and cells from their columns have proofs, but the loop that joins them doesn't.
+- That a good contract and good time sheets get as far as running the program, and that a good amount
+  is accepted.
+- Noting the start by the disk's clock, reading files' times, seeing that a file is open, waiting for
+  the program's processes, and that the lock keeps a second run out.
+- The names, places, counts and amounts in a report, that it blames nobody wrongly, and the receipt.
+  src/verdict.tests compares the verdict, and who is named, with a plain model on generated contracts.
+- That a release appears whole or not at all and never replaces another. That's tried with a kill, a
+  power cut and a failing disk at each step.
+
+The scripts in test/ use real processes and files.
