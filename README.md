@@ -91,9 +91,9 @@ was seen of the files' names, times and writers. Getting those is only tested.
 - **A release** is made only after the program exited with 0 and none of its processes had to be killed.
   It's given the receipt and the bytes that were checked, and nothing else. A run counts as accepted
   only once the release has been written.
-- **A good run isn't rejected.** If the program succeeded, its outputs are all there, settled, fresh and
-  undamaged, the inputs are unchanged and everything adds up, the run is released, unless a file can't
-  be read or written or addup is interrupted.
+- **A run that adds up isn't rejected.** If the program succeeded, the contract holds and no file was
+  found to be missing, unsettled, stale, damaged or changed, the run is released. Only a failure to
+  read or write a file, or an interruption, stops that.
 - **A rejection leaves nothing out.** Its report has the number of each worker who is missing, repeated
   or unknown, under a heading that says which. It names each output that's missing or stale, and has
   all the damage that was found. It quotes each broken rule, with each worker who breaks an `each`,
@@ -106,8 +106,8 @@ was seen of the files' names, times and writers. Getting those is only tested.
 - Parsing the contract, and matching a file's name against its lines.
 - Splitting a CSV file into rows, and noticing that it's damaged or cut short. The steps that take a
   row's worker and cells from their columns have proofs, but the loop that joins them doesn't.
-- That a good contract and good time sheets get as far as running the program, and that a good amount
-  is accepted.
+- That a good contract and good time sheets get as far as running the program, and that a good file
+  or amount isn't reported as missing or damaged.
 - Noting the start by the disk's clock, reading files' times, seeing that a file is open, waiting for
   the program's processes, and that the lock keeps a second run out.
 - The names, places, counts and amounts in a report, that it blames nobody wrongly, and the receipt.

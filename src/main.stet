@@ -239,6 +239,15 @@ fn run(options: Options) -> Outcome {
   claim after verdict.judge returned :accepted(_) { release.publish called }
   claim if release.publish returned _ and io.write_stdout never failed { result is :accepted }
 
+  // It only ends without a verdict if one of these steps failed.
+  claim if result is :not_run { prepare failed _ }
+  claim if result is :broken {
+    writers.read_outputs failed _
+      or writers.check_inputs_kept failed _
+      or release.publish failed _
+      or io.write_stdout failed _
+  }
+
   // A rejected run has printed all the reasons that `judge` gave.
   claim if result is :rejected {
     last verdict.judge returned :rejected(found)

@@ -38,6 +38,8 @@ pub fn reason_for(failure: error.Error) -> Text {
 
 // Writes the bytes that were judged, and not the files, which anyone could have changed since.
 pub fn publish(to: Path, approval: Approval, receipt: Str) {
+  claim if succeeds { file_trees.save_tree_with returned _ }
+
   // A release has the receipt and the approved bytes, each under its own name, and nothing else.
   claim before add_file(_, name, bytes) {
     (name == "RECEIPT.txt" and bytes == receipt.bytes)

@@ -38,6 +38,8 @@ pub fn find(folder: Folder, contract: Contract, role: Role) -> List<Match> {
 }
 
 fn paths_of(folder: Folder, pattern: Pattern) -> List<Text> {
+  claim Folder.list_names(path: pattern.folder) called
+
   // No name that matches is passed over, such as one sewing line's, unless it's a folder's.
   claim if succeeds {
     after Folder.list_names(_, _) returned names {
