@@ -18,6 +18,9 @@ expect 0 ACCEPTED ./payroll
 # The program gets its own options and the wrapper's input.
 sh -c "$all_slips" | expect 0 ACCEPTED -- sh -c '[ "$1" = --linger ] && cat > out/slips.csv' sh --linger
 
+# It gets the wrapper's other open files too, such as the pipe that a shell makes for <(...).
+sh -c "$all_slips" | expect 0 ACCEPTED sh -c 'cat /dev/fd/3 > out/slips.csv' 3<&0 < /dev/null
+
 # A writer that left the session, and doesn't have the file open yet, is waited for.
 expect 0 ACCEPTED sh -c "$line_1 > out/slips.csv; setsid sh -c 'sleep 1; $line_2 >> out/slips.csv' &"
 
