@@ -42,5 +42,6 @@
 - Linux can't tell if another user's file, or one on a network disk, is open. There only `--settle`
   waits for a writer that the program didn't start.
 - The release folder's parent has to exist. Its files are as private as the most private output.
-- The program shares addup's output and input, but can't use the terminal, so it can't ask questions.
+- The program shares addup's output, input and other open files, such as a shell's `<(...)`. It can't
+  use the terminal, so it can't ask questions.
 - Ctrl-C, SIGTERM or SIGHUP stops the program and all its processes, and addup ends by that signal.

@@ -40,6 +40,7 @@ pub fn Program.run(self) -> Finding? {
     input: if Terminal.is_terminal(:input) { :discard } else { :inherit },
     output: :inherit,
     error: :inherit,
+    passes_inherited_fds: true,
     group: :tree(@linger),
   }
 
