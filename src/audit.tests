@@ -76,6 +76,15 @@ test "an output that's empty or cut short is incomplete" {
   expect audit_files("", [("bank.csv", "")]) == ["bank.csv: is empty"]
 }
 
+test "a quote that's left open in one slip doesn't make the workers below it missing" {
+  expect audit_run("", "1,12,\"Jan\n2,7.50,Jan\n3,6,Jan\n", "4\n") == [
+    "slips.csv:2: a quote isn't closed",
+    "1 worker with no slip and no exception",
+    "  1 of the 2 in sheets/1.csv:",
+    "    1 (Rina), at sheets/1.csv:2",
+  ]
+}
+
 test "an exception's time sheets aren't payable" {
   rules = "each slips.hours = payable.hours\ntotal sheets.hours - 9 = slips.hours"
   expect audit_run(rules, right_slips, "4\n") == []
