@@ -59,7 +59,14 @@ test "a damaged file never loses a row silently" (position: u8, new_byte: u8) {
 
 // How a spreadsheet might write one row, and what it might leave before it.
 type Gap = nothing | blank_line | cleared_row
-type Note = plain | comma | quotes | line_break
+
+table Note   | cell: Str {
+  plain      | "a"
+  comma      | `"1,2"`
+  quotes     | `"a ""b"""`
+  line_break | "\"9,a,9\n9\""
+}
+
 type Cents = Int where 0 <= it <= 99_999
 data Written { worker: u8, cents: Cents, gap: Gap, note: Note, is_padded: Bool }
 
@@ -76,9 +83,8 @@ test "every row is read back, with its own worker, amount and line" (
     }
 
     pad = if row.is_padded { " " } else { "" }
-    note = ["a", `"1,2"`, `"a ""b"""`, "\"9,a,9\n9\""][Int(row.note)]
     net = "{pad}{row.cents / 100}.{(row.cents % 100).zero_pad(2)}"
-    lines.push(["{pad}{row.worker}{pad}", note, net])
+    lines.push(["{pad}{row.worker}{pad}", row.note.cell, net])
     expected.push("{number + 1} {row.worker} {row.cents}")
     number += if row.note is :line_break { 2 } else { 1 }
   }
@@ -87,4 +93,40 @@ test "every row is read back, with its own worker, amount and line" (
     .map(cells => (if is_reversed { cells.reversed() } else { cells }).join(","))
     .join(if is_windows { "\r\n" } else { "\n" })
   expect read_as("slips", text) == expected
+}
+
+// The ways in which a program that doesn't know CSV's rules can spoil one cell.
+table Damage      | cell: [u8] {
+  open_quote      | `"Rina`
+  lone_quote      | `"`
+  inner_quote     | `5" zip`
+  after_quote     | `"Rina" Akter`
+  comma           | "Akter, Rina"
+  carriage_return | "a\rb"
+  not_utf8        | [0xe9]
+}
+
+type Notes = List<Note> where it.size <= 6
+
+test "a damaged row is reported at its line, and costs no other row" (
+  above: Notes,
+  damage: Damage,
+  below: Notes,
+) {
+  var bytes = copy "worker,note,net\n".bytes, line = 2, expected = List<Text>(), damaged_line = 0
+  for worker, note in above.map(note => some(note)) + [none] + below.map(note => some(note)) {
+    if note is some(sound) {
+      bytes.extend("{worker},{sound.cell},1\n")
+      expected.push("{line} {worker} 100")
+    } else {
+      bytes.extend(concat(["{worker},", damage.cell, ",1\n"]))
+      damaged_line = line
+    }
+
+    line += if note == :line_break { 2 } else { 1 }
+  }
+
+  lines = read_as("slips", bytes)
+  expect lines.first_items(expected.size) == expected and lines.size == expected.size + 1
+  expect lines[expected.size].starts_with("f:{damaged_line}: ")
 }
