@@ -25,7 +25,8 @@
 - An exception needs no reason, and there's no limit on them unless the contract sets one.
 - Every output is required, so with no exceptions their file still needs its heading row.
 - An output table has to end with a line break, or it counts as cut short. An input needn't.
-- CSV is UTF-8 with commas. Blank rows are skipped, and a damaged row is refused.
+- CSV is UTF-8 with commas. Blank rows are skipped, and a damaged row is refused. Its worker counts
+  as having no row there, and the rows below it are still read.
 - An amount is digits, with an optional minus and point, and fits in 64 bits of its smallest unit. A
   blank, a thousands separator or anything that would need rounding is refused. Sums may be larger.
 - Time sheets with no workers at all are refused, and so is one that's open for writing.

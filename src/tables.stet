@@ -90,11 +90,8 @@ data Header { worker_at: Size?, fields_at: List<Size?> }
 pub fn Layout.read(self, path: Str, bytes: [u8]) -> Reading {
   var rows = List<Row>(), found = List<Finding>()
   var reader = csv.line_reader(','), header: Header? = none, names = List<Text>(), start: Size = 0
-  reader.max_row_bytes = system.no_limit
-  while start < bytes.size or reader.is_mid_row() {
-    end = min(start + bytes[start..].find_or_end('\n') + 1, bytes.size)
-    step = if start < end { reader.add_line(bytes[start..end]) } else { reader.end() }
-    start = end
+  (reader.reread_after_error, reader.max_row_bytes) = (true, system.no_limit)
+  while next_step(edit reader, bytes, edit start) is some(step) {
     if step is :invalid(reason) {
       found.push(about_file("{path}:{reader.line}", "{reason.message()}"))
       if header is none { return Reading { found } }
@@ -120,6 +117,18 @@ pub fn Layout.read(self, path: Str, bytes: [u8]) -> Reading {
 
   if header is none { found.push(about_file(path, "has no heading row")) }
   Reading { rows, found }
+}
+
+// Gives the reader one more line, or returns none at the end. The lines that an open quote took in
+// come first, and then the one at `start`.
+fn next_step(edit reader: csv.LineReader, bytes: [u8], edit start: Size) -> csv.LineResult? {
+  if reader.reread_next() is some(step) { return step }
+  if start >= bytes.size {
+    return if reader.is_mid_row() { reader.end() } else { none }
+  }
+
+  end = min(start + bytes[start..].find_or_end('\n') + 1, bytes.size)
+  reader.add_line(bytes[replace(edit start, end)..end])
 }
 
 // Returns none if the rows can't be used, because nothing says whose they are.
