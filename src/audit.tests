@@ -70,6 +70,17 @@ test "a worker can't have both a slip and an exception, and a stranger can't hav
   ]
 }
 
+test "a no-break space beside a number doesn't make a second worker" {
+  expect audit_files("", [
+    ("sheets/1.csv", "worker,name\n1,Rina\n1\u{a0},Rina\n"),
+    ("slips.csv", "worker\n1\n1\u{a0}\n"),
+  ])
+    == [
+      "1 worker with more than one slip or exception",
+      "  1 (Rina), at slips.csv:2 and slips.csv:3",
+    ]
+}
+
 test "an output that's empty or cut short is incomplete" {
   expect audit_run("", "1,12,Jan\n2,7.50,Jan\n3,6,J", "4\n")
     == ["slips.csv: stops in the middle of a line"]

@@ -22,6 +22,12 @@ test "a spreadsheet's export is read" {
   expect read_as("slips", text) == ["2 7 150", "6 8 200"]
 }
 
+test "every kind of space around a heading, a number or an amount is dropped" {
+  pad = each(" ", "\t", "\u{a0}", "\u{2009}", "\u{202f}", "\u{3000}")
+  expect read_as("slips", "{pad}worker,net{pad}\n{pad}7{pad},{pad}1.50{pad}\n{pad},2\n")
+    == ["2 7 150", "f:3: has no worker number"]
+}
+
 test "a table needs a worker column only if the contract uses it" {
   expect read_as("summary", "net\n3\n") == ["2  300"]
   expect read_as("slips", "net\n3\n") == ["f: has no column `worker`"]
