@@ -21,7 +21,8 @@
 7. No time sheet, earlier output or earlier release is ever changed or deleted by the wrapper.
 
 ## Other rules
-- Worker numbers are compared as text, so 007 isn't 7. Spaces around any cell are dropped.
+- Worker numbers are compared as text, so 007 isn't 7. Spaces of any kind around a cell's text are
+  dropped, but a quoted cell can't have one outside its quotes.
 - An exception needs no reason, and there's no limit on them unless the contract sets one.
 - Every output is required, so with no exceptions their file still needs its heading row.
 - An output table has to end with a line break, or it counts as cut short. An input needn't.

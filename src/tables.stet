@@ -1,6 +1,7 @@
 // Reads CSV files into the tables that a contract speaks of, keeping just the columns that it uses.
 import csv
 import system
+import unicode
 import ./amounts { Decimals, Units }
 import ./contracts { Balance, Contract, Rule, Term }
 import ./findings { Finding, about_file }
@@ -110,7 +111,7 @@ pub fn Layout.read(self, path: Str, bytes: [u8]) -> Reading {
         found.push(about_file("{path}:{reader.line}", problem))
       }
     } else {
-      names = reader.row.map(name => copy name.trim())
+      names = reader.row.map(name => copy unicode.trim(name))
       header = @read_header(path, names, edit found) else return Reading { found }
     }
   }
@@ -166,9 +167,9 @@ fn find_column(path: Str, names: [Text], name: Str, edit found: List<Finding>) -
 spec fn is_cell_for(cell: Cell, field: Field, column: Size?, texts: [Text]) -> Bool {
   at = column else return cell is :unreadable
   text = texts.get(at) else return false
-  decimals = field.decimals else return cell is :text(kept) and kept == text.trim()
+  decimals = field.decimals else return cell is :text(kept) and kept == unicode.trim(text)
   match cell {
-    :amount(units) => amounts.is_exactly(text.trim(), decimals, units)
+    :amount(units) => amounts.is_exactly(unicode.trim(text), decimals, units)
     :unreadable => true
     :text(_) => false
   }
@@ -185,7 +186,7 @@ fn Layout.read_row(
   // A row is never dropped without a word, and its worker and cells come from their own columns.
   claim if result is none { found.size > old found.size }
   claim if result is some(row) and header.worker_at is some(at) {
-    texts.get(at) is some(text) and row.worker == text.trim() and not row.worker.is_empty()
+    texts.get(at) is some(text) and row.worker == unicode.trim(text) and not row.worker.is_empty()
   }
 
   claim if result is some(row) {
@@ -194,7 +195,7 @@ fn Layout.read_row(
     }
   }
 
-  worker = if header.worker_at is some(at) { texts[at].trim() } else { "" }
+  worker = if header.worker_at is some(at) { unicode.trim(texts[at]) } else { "" }
   var row = Row { file: path, line, worker, cells: [] }
   if header.worker_at is not none and worker.is_empty() {
     found.push(about_file(row.place(), "has no worker number"))
@@ -203,7 +204,7 @@ fn Layout.read_row(
 
   for index, field in @fields {
     cell: Cell = if header.fields_at[index] is some(at) {
-      read_cell(row, field, texts[at].trim(), edit found)
+      read_cell(row, field, unicode.trim(texts[at]), edit found)
     } else {
       :unreadable
     }
