@@ -23,6 +23,11 @@ expect 2 "is in an output's place" true
 if [ "$(stat -c %W contract)" != 0 ]; then
   attempt 1 'left from before' 'mv backup.csv out/slips.csv; touch -d tomorrow out/slips.csv'
   attempt 1 'left from before' 'ln backup.csv out/slips.csv; touch out/slips.csv'
+
+  # Once an earlier output is deleted, a disk such as ext4 gives its inode to the next new file.
+  for _ in $(seq 5); do
+    attempt 0 ACCEPTED "rm .addup/earlier-1/out/slips.csv; $all_slips > out/slips.csv"
+  done
 fi
 
 # The same bytes are fresh when they're written again, however soon that is.
