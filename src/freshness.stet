@@ -13,7 +13,13 @@ pub data FileId { device: Int, inode: Int }
 pub data History { id: FileId, created: FileTime?, modified: FileTime }
 
 // What was true when the program started. `time` is by the disk's clock, which stamps the files.
-pub data Baseline { time: FileTime, earlier_outputs: Set<FileId> }
+pub data Baseline { time: FileTime, earlier_outputs: Map<FileId, History> }
+
+// A deleted file's id can go to a new one, and then only their times of creation tell them apart.
+spec fn could_be_earlier_output(baseline: Baseline, file: History) -> Bool {
+  baseline.earlier_outputs.get(file.id) is some(earlier)
+    and not (earlier.created is some(first) and file.created is some(second) and first != second)
+}
 
 // A program can set `modified` to anything, as touch does, but it can't set `created`.
 pub fn Baseline.is_fresh(self, file: History) -> Bool {
@@ -22,7 +28,7 @@ pub fn Baseline.is_fresh(self, file: History) -> Bool {
 
   // Nothing else makes a file stale, so a run's own work is never refused as old.
   claim if not result {
-    @earlier_outputs.has(file.id)
+    could_be_earlier_output(self, file)
       or file.modified <= @time
       or (file.created is some(created) and created <= @time)
   }
@@ -37,7 +43,10 @@ pub fn history_of(file: File) -> History {
     :failed(reason) => fail file.error(reason)
   }
 
-  stat = file.stat()
+  History.new(file.stat(), created)
+}
+
+fn History.new(stat: io.Stat, created: FileTime?) -> History {
   History {
     id: FileId { device: stat.device, inode: stat.inode },
     created,
@@ -68,14 +77,19 @@ pub fn begin(folder: Folder, earlier_paths: [Text]) -> Baseline {
     Folder.remove,
   ]
 
-  var earlier_outputs = Set<FileId>()
+  var earlier_outputs = Map<FileId, History>()
   for path in earlier_paths {
     stat = folder.stat(path) else continue
     if stat.kind is not :file {
       fail Obstacle { message: "{path} is in an output's place, and isn't a regular file" }
     }
 
-    earlier_outputs.add(FileId { device: stat.device, inode: stat.inode })
+    // Another clerk's private file can be moved, but not opened to see when it was made.
+    earlier = history_of(folder.open(path)) catch io.Error { reason: :denied, .. } {
+      History(stat, none)
+    }
+
+    earlier_outputs[earlier.id] = earlier
   }
 
   folder.make_folders(own_folder)
@@ -127,13 +141,14 @@ fn disk_time(folder: Folder) -> FileTime {
 
 fn at(seconds: Int) -> FileTime { FileTime.from_seconds(seconds) }
 
+fn history(inode: Int, created: Int?, modified: Int) -> History {
+  History { id: FileId { device: 1, inode }, created: created.map(at), modified: at(modified) }
+}
+
+// The earlier outputs are from a time when the clock was fast, and 3 couldn't be opened.
 fn is_fresh_after_100(inode: Int, created: Int?, modified: Int) -> Bool {
-  baseline = Baseline { time: at(100), earlier_outputs: Set.of([FileId { device: 1, inode: 1 }]) }
-  baseline.is_fresh(History {
-    id: FileId { device: 1, inode },
-    created: created.map(at),
-    modified: at(modified),
-  })
+  earlier_outputs = Map.of([history(1, 500, 500), history(3, none, 500)], each => (each.id, each))
+  Baseline { time: at(100), earlier_outputs }.is_fresh(history(inode, created, modified))
 }
 
 test "a file that was made and written after the start is fresh" {
@@ -147,5 +162,5 @@ test "a file from the starting tick, a touched one or a backdated copy isn't fre
 }
 
 test "an earlier output that's put back isn't fresh, even if the clock was set back since" {
-  expect not is_fresh_after_100(1, 500, 500)
+  expect not is_fresh_after_100(each(1, 3), each(some(500), none), each(500, 600))
 }

@@ -1,4 +1,5 @@
 // These tests run the real main on a simulated machine. The scripts in test/ use real processes.
+import file_details
 import io
 import sim
 import tasks
@@ -158,6 +159,14 @@ test "an earlier run's outputs are kept, but never accepted" with scenarios {
     expect addup("honest").exit_code == 0
     expect read_file(".addup/earlier-1/out/slips.csv") == all_slips
     expect read_file(".addup/earlier-2/out/slips.csv") == "another"
+  })
+}
+
+test "an earlier output that can't be read is moved aside all the same" with scenarios {
+  in_factory(() => {
+    write_file("out/slips.csv", all_slips)
+    main_host().run_function(() => file_details.chmod("out/slips.csv", 0) catch e { panic("{e}") })
+    expect addup("honest").exit_code == 0
   })
 }
 

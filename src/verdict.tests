@@ -192,7 +192,7 @@ fn Factory.judged(self, clauses: [Clause]) -> List<Finding> {
     capture(contract, output.name, rows, if @stale.has(output) { 50 } else { 150 })
   })
 
-  baseline = Baseline { time: FileTime.from_seconds(100), earlier_outputs: Set() }
+  baseline = Baseline { time: FileTime.from_seconds(100), earlier_outputs: Map() }
   match judge(inputs, baseline, outputs, damage) {
     :accepted(_) => []
     :rejected(found) => found
