@@ -38,7 +38,8 @@
 - A rejected run's outputs stay where they are until the next run. Clearing out .addup is up to the
   clerks, and each earlier-N in it is private to the user who made it.
 - A copy that keeps its old time, as from `cp -p`, is stale. On a disk that records no time of
-  creation, an old file that's moved in from elsewhere and then touched isn't noticed.
+  creation, an old file that's moved in from elsewhere and then touched isn't noticed, and clearing
+  out .addup during a run can make a new output look like an earlier one.
 - A file with an output's name that comes and goes as the outputs are read, such as a spooler's scratch
   file, is still being written. If it was read, the run is rejected.
 - Linux can't tell if another user's file, or one on a network disk, is open. There only `--settle`

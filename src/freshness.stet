@@ -23,7 +23,10 @@ spec fn could_be_earlier_output(baseline: Baseline, file: History) -> Bool {
 
 // A program can set `modified` to anything, as touch does, but it can't set `created`.
 pub fn Baseline.is_fresh(self, file: History) -> Bool {
-  claim if result { not @earlier_outputs.has(file.id) and file.modified > @time }
+  claim if result {
+    not could_be_earlier_output(self, file) and file.modified > @time
+  }
+
   claim if result and file.created is some(created) { created > @time }
 
   // Nothing else makes a file stale, so a run's own work is never refused as old.
@@ -33,7 +36,13 @@ pub fn Baseline.is_fresh(self, file: History) -> Bool {
       or (file.created is some(created) and created <= @time)
   }
 
-  not @earlier_outputs.has(file.id) and min(file.created else file.modified, file.modified) > @time
+  if @earlier_outputs.get(file.id) is some(earlier) {
+    if earlier.created is none or file.created is none or earlier.created == file.created {
+      return false
+    }
+  }
+
+  min(file.created else file.modified, file.modified) > @time
 }
 
 pub fn history_of(file: File) -> History {
@@ -163,4 +172,8 @@ test "a file from the starting tick, a touched one or a backdated copy isn't fre
 
 test "an earlier output that's put back isn't fresh, even if the clock was set back since" {
   expect not is_fresh_after_100(each(1, 3), each(some(500), none), each(500, 600))
+}
+
+test "a new file that got a deleted output's inode is fresh" {
+  expect is_fresh_after_100(1, 101, 101)
 }
