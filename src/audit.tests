@@ -155,6 +155,15 @@ test "a rule with a cell that can't be read never holds" {
   ]
 }
 
+test "one worker's unreadable cell doesn't hide the others who break the rule" {
+  expect audit_run("each slips.hours = payable.hours", "1,,Jan\n2,1,Jan\n3,6,Jan\n", "4\n") == [
+    "slips.csv:2: hours is ``, which isn't a plain number in range, with at most 2 decimals",
+    "`each slips.hours = payable.hours` doesn't hold",
+    "  2 (Lal): 1.00 against 7.50, a difference of 6.50",
+    "  1 worker can't be checked, as some of their cells can't be read",
+  ]
+}
+
 // With so few values, generated runs are often right, or nearly right.
 type Worker = Int where 1 <= it <= 3
 type Cents = Int where -2 <= it <= 2
