@@ -8,7 +8,7 @@ import ./sums { Entry, Mismatch, Side }
 import ./tables { Cell, Field, Row }
 
 // Whether the finding quotes the rule, and names all who break an `each`, apart from those who
-// have no slip and no exception.
+// have no slip and no exception, or whose own cells can't be read.
 pub spec fn explains(finding: Finding, rule: Rule, records: Records) -> Bool {
   quoted = "`" + rule.written + "`"
   (finding.text.starts_with(quoted) or finding.text.starts_with("can't check " + quoted))
@@ -20,8 +20,9 @@ pub spec fn explains(finding: Finding, rule: Rule, records: Records) -> Bool {
 }
 
 spec fn names_breakers(lines: [Text], balance: Balance, records: Records) -> Bool {
-  balance.scope is :total or not meaning.can_compare(records, balance) or every worker: Text {
-    if meaning.is_broken_for(records, balance, worker) {
+  balance.scope is :total or every worker: Text {
+    if meaning.can_compare_for(records, balance, worker)
+        and meaning.is_broken_for(records, balance, worker) {
       meaning.is_left_out(records, worker) or names_worker(lines, worker)
     }
   }

@@ -118,6 +118,25 @@ pub spec fn can_compare(records: Records, balance: Balance) -> Bool {
     and can_add(records, balance.right, balance.decimals)
 }
 
+// Whether this worker's own cell in a quantity's column can't be read.
+pub spec fn is_unreadable_for(
+  records: Records,
+  quantity: Quantity,
+  decimals: Decimals,
+  worker: Text,
+) -> Bool {
+  :column(column) = quantity else return false
+  any row in rows_of(records, column.table) {
+    row.worker == worker and cell_of(records, column, decimals, row) is not :amount(_)
+  }
+}
+
+pub spec fn can_compare_for(records: Records, balance: Balance, worker: Text) -> Bool {
+  every term in balance.left + balance.right {
+    not is_unreadable_for(records, term.quantity, balance.decimals, worker)
+  }
+}
+
 pub spec fn is_balanced(records: Records, balance: Balance) -> Bool {
   can_compare(records, balance) and match balance.scope {
     :total => sums.holds(
