@@ -97,7 +97,7 @@ was seen of the files' names, times and writers. Getting those is only tested.
 - **A rejection leaves nothing out.** Its report has the number of each worker who is missing, repeated
   or unknown, under a heading that says which. It names each output that's missing or stale, and has
   all the damage that was found. It quotes each broken rule, with each worker who breaks an `each`,
-  unless that worker is listed as missing or one of the rule's cells can't be read.
+  unless that worker is listed as missing or has a cell there that can't be read.
 - **Earlier files.** Before the program runs, the files that were found under the outputs' names are
   moved into .addup, without replacing anything, and no others are. Apart from that, addup only writes
   or deletes its own clock file there, and the release and a trial of it.

@@ -109,22 +109,42 @@ fn different_texts(books: Books, columns: [Column]) -> List<Text>? {
   )
 }
 
-// Describes each way in which the two sides disagree. Returns none if a cell can't be read.
+// Describes each way in which the two sides disagree. Returns none if a cell can't be read, and
+// nothing else is known to be wrong.
 fn mismatches(books: Books, balance: Balance, names: Names, missing: Set<Text>) -> List<Text>? {
   proved require every worker in missing { meaning.is_left_out(books.records(), worker) }
   claim (result is some(listed) and listed.is_empty())
     == meaning.is_balanced(books.records(), balance)
-  claim (result is not none) == meaning.can_compare(books.records(), balance)
-  claim if result is some(listed) { names_breakers(listed, balance, books.records()) }
+  claim if result is none { not meaning.can_compare(books.records(), balance) }
+  claim names_breakers(result else [], balance, books.records())
 
-  left = try side(books, balance.left, balance.decimals)
-  right = try side(books, balance.right, balance.decimals)
+  unreadable = unreadable_workers(books, balance)
+  left = side(books, balance.left, balance.decimals)
+  right = side(books, balance.right, balance.decimals)
   if balance.scope is :total {
+    if not unreadable.is_empty() { return none }
     found = sums.compare_totals(left, balance.comparison, right) else return []
     return [describe(found, balance.decimals)]
   }
 
-  by_worker = sums.compare_each(left, balance.comparison, right)
+  var by_worker = sums.compare_each(left, balance.comparison, right)
+  by_worker.retain((worker, _) => not unreadable.has(worker))
+  lines = describe_each(by_worker, balance.decimals, names, missing)
+  if unreadable.is_empty() { return lines }
+  if lines.is_empty() { return none }
+  count = unreadable.size.with_noun("worker", "workers")
+  lines + ["{count} can't be checked, as some of their cells can't be read"]
+}
+
+fn describe_each(
+  by_worker: Map<Text, Mismatch>,
+  decimals: amounts.Decimals,
+  names: Names,
+  missing: Set<Text>,
+) -> List<Text> {
+  claim result.is_empty() == by_worker.is_empty()
+  claim every worker, _ in by_worker { missing.has(worker) or names_worker(result, worker) }
+
   var lines = List<Text>()
   for worker, found in by_worker {
     invariant every done, _ in by_worker {
@@ -134,7 +154,7 @@ fn mismatches(books: Books, balance: Balance, names: Names, missing: Set<Text>) 
     invariant lines.size <= by_worker.size
 
     if not missing.has(worker) {
-      lines.push("{names.of(worker)}: {describe(found, balance.decimals)}")
+      lines.push("{names.of(worker)}: {describe(found, decimals)}")
     }
   }
 
@@ -143,22 +163,44 @@ fn mismatches(books: Books, balance: Balance, names: Names, missing: Set<Text>) 
   lines
 }
 
+// Returns the workers who have a cell that the rule needs, and that can't be read.
+fn unreadable_workers(books: Books, balance: Balance) -> Set<Text> {
+  spec records = books.records()
+  claim result.is_empty() == meaning.can_compare(records, balance)
+  claim every worker: Text {
+    result.has(worker) == not meaning.can_compare_for(records, balance, worker)
+  }
+
+  Set.of(balance.terms().flat_map(term => unreadable_in(books, term.quantity, balance.decimals)))
+}
+
+fn unreadable_in(books: Books, quantity: Quantity, decimals: amounts.Decimals) -> List<Text> {
+  spec records = books.records()
+  claim result.is_empty() == meaning.is_readable(records, quantity, decimals)
+  claim every worker: Text {
+    result.has(worker) == meaning.is_unreadable_for(records, quantity, decimals, worker)
+  }
+
+  :column(column) = quantity else return []
+  at = position_of(books, column.table, Field { name: column.name, decimals })
+  rows_of(books, column.table).filter(row => row.cells[at] is not :amount(_)).map(row => row.worker)
+}
+
 fn describe(found: Mismatch, decimals: amounts.Decimals) -> Text {
   gap = amounts.show((found.left - found.right).abs(), decimals)
   "{amounts.show(found.left, decimals)} against {amounts.show(found.right, decimals)}, a difference of {gap}"
 }
 
-fn side(books: Books, terms: [Term], decimals: amounts.Decimals) -> Side? {
+// A cell that can't be read adds nothing, so the sums of `unreadable_workers` mean nothing.
+fn side(books: Books, terms: [Term], decimals: amounts.Decimals) -> Side {
   spec records = books.records()
-  claim (result is not none) == meaning.can_add(records, terms, decimals)
-  claim if result is some(sum) { is_side_of(records, terms, decimals, sum) }
+  claim is_side_of(records, terms, decimals, result)
 
   var sum = Side { entries: [] }
   for at, term in terms {
-    invariant meaning.can_add(records, terms[..at], decimals)
     invariant is_side_of(records, terms[..at], decimals, sum)
 
-    sum.add(try part(books, term.quantity, decimals), term.is_subtracted)
+    sum.add(part(books, term.quantity, decimals), term.is_subtracted)
   }
 
   sum
@@ -171,24 +213,16 @@ spec fn is_side_of(records: Records, terms: [Term], decimals: amounts.Decimals, 
   }
 }
 
-// Returns one quantity as a sum, or none if a cell can't be read.
-fn part(books: Books, quantity: Quantity, decimals: amounts.Decimals) -> Side? {
+// Returns one quantity as a sum.
+fn part(books: Books, quantity: Quantity, decimals: amounts.Decimals) -> Side {
   spec records = books.records()
-  claim (result is not none) == meaning.is_readable(records, quantity, decimals)
-  claim if result is some(sum) {
-    sums.exact_total(sum) == meaning.total_of(records, quantity, decimals)
+  claim sums.exact_total(result) == meaning.total_of(records, quantity, decimals)
+  claim every worker: Text {
+    sums.worker_sum(result, worker) == meaning.share_of(records, quantity, decimals, worker)
   }
 
-  claim if result is some(sum) {
-    every worker: Text {
-      sums.worker_sum(sum, worker) == meaning.share_of(records, quantity, decimals, worker)
-    }
-  }
-
-  claim if result is some(sum) {
-    every worker: Text {
-      sums.has_worker(sum.entries, worker) == meaning.involves(records, quantity, worker)
-    }
+  claim every worker: Text {
+    sums.has_worker(result.entries, worker) == meaning.involves(records, quantity, worker)
   }
 
   match quantity {
@@ -197,7 +231,7 @@ fn part(books: Books, quantity: Quantity, decimals: amounts.Decimals) -> Side? {
       entries: rows_of(books, table).map(row => Entry { worker: row.worker, units: 1 }),
     }
     :workers(table) => Side { entries: one_for_each_worker(rows_of(books, table)) }
-    :column(column) => Side { entries: try amounts_in(books, column, decimals) }
+    :column(column) => Side { entries: amounts_in(books, column, decimals) }
   }
 }
 
@@ -223,23 +257,17 @@ fn one_for_each_worker(rows: [read Row]) -> List<Entry> {
   entries
 }
 
-fn amounts_in(books: Books, column: Column, decimals: amounts.Decimals) -> List<Entry>? {
+fn amounts_in(books: Books, column: Column, decimals: amounts.Decimals) -> List<Entry> {
   spec records = books.records()
   spec rows = meaning.rows_of(records, column.table)
-  claim (result is not none) == meaning.is_readable(records, :column(column), decimals)
-  claim if result is some(entries) {
-    entries.size == rows.size and every i, row in rows {
-      entries[i].worker == row.worker
-        and entries[i].units == meaning.units_in(meaning.cell_of(records, column, decimals, row))
-    }
+  claim result.size == rows.size and every i, row in rows {
+    result[i].worker == row.worker
+      and result[i].units == meaning.units_in(meaning.cell_of(records, column, decimals, row))
   }
 
   at = position_of(books, column.table, Field { name: column.name, decimals })
-  var entries = List<Entry>()
-  for row in rows_of(books, column.table) {
-    :amount(units) = row.cells[at] else return none
-    entries.push(Entry { worker: row.worker, units })
-  }
-
-  entries
+  rows_of(books, column.table).map(row => Entry {
+    worker: row.worker,
+    units: if row.cells[at] is :amount(units) { units } else { 0 },
+  })
 }
