@@ -11,6 +11,24 @@ expect 0 ACCEPTED sh -c "$all_slips > out/slips.csv"
 expect 0 ACCEPTED sh -c "umask 077; $all_slips > out/slips.csv"
 [ "$(stat -c %a released/outputs/out/slips.csv)" = 600 ] || die "private slips became readable"
 
+# Slips may rely on their folder for their privacy.
+chmod 700 out
+expect 0 ACCEPTED sh -c "$all_slips > out/slips.csv"
+[ "$(stat -c %a released/outputs/out/slips.csv)" = 600 ] || die "slips left their private folder"
+chmod 755 out
+
+# Slips that are for one group aren't given to another. This needs a user who can choose a group.
+other_group=$({ id -G | tr ' ' '\n'; echo 50; } | grep -vx "$(id -g)" | head -1)
+if chgrp "$other_group" . out 2> /dev/null; then
+  chmod g+s out
+  expect 0 ACCEPTED sh -c "umask 027; $all_slips > out/slips.csv"
+  [ "$(stat -c %a released/outputs/out/slips.csv)" = 600 ] || die "another group got the slips"
+  chmod g+s .
+  expect 0 ACCEPTED sh -c "umask 027; $all_slips > out/slips.csv"
+  [ "$(stat -c %a:%g released/outputs/out/slips.csv)" = "640:$other_group" ] ||
+    die "the slips' own group lost them"
+fi
+
 release_to() {
   "$PROGRAM" --contract ../contract --release "$1" --settle 20ms \
     sh -c "touch ran; $all_slips > out/slips.csv" > report 2>&1
