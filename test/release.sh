@@ -17,6 +17,22 @@ expect 0 ACCEPTED sh -c "$all_slips > out/slips.csv"
 [ "$(stat -c %a released/outputs/out/slips.csv)" = 600 ] || die "slips left their private folder"
 chmod 755 out
 
+# An access list can shut a user out and leave the mode as it was, as `setfacl -m u:1234:-` does.
+cat > shut-out <<'END'
+import os, struct, sys
+entries = [(1, 7, -1), (2, 0, 1234), (4, 5, -1), (16, 5, -1), (32, 5, -1)]
+packed = struct.pack("<I", 2) + b"".join(struct.pack("<HHi", *entry) for entry in entries)
+os.setxattr(sys.argv[1], "system.posix_acl_access", packed)
+END
+if python3 shut-out shut-out 2> /dev/null; then
+  for path in out/slips.csv out; do
+    expect 0 ACCEPTED sh -c "$all_slips > out/slips.csv; python3 shut-out $path"
+    [ "$(stat -c %a released/outputs/out/slips.csv)" = 600 ] || die "$path: its list was ignored"
+  done
+  rm -r out
+  mkdir out
+fi
+
 # Slips that are for one group aren't given to another. This needs a user who can choose a group.
 other_group=$({ id -G | tr ' ' '\n'; echo 50; } | grep -vx "$(id -g)" | head -1)
 if chgrp "$other_group" . out 2> /dev/null; then
