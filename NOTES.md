@@ -44,7 +44,10 @@
   file, is still being written. If it was read, the run is rejected.
 - Linux can't tell if another user's file, or one on a network disk, is open. There only `--settle`
   waits for a writer that the program didn't start.
-- The release folder's parent has to exist. Its files are as private as the most private output.
+- The release folder's parent has to exist.
+- A release is as private as the most private output, counting the output's group and its folders below
+  the working folder. If one of those has an access list, only the clerk who ran addup can read it. To
+  share releases with a group, put them in a folder of that group that has the set-group-ID bit.
 - The program shares addup's output, input and other open files, such as a shell's `<(...)`. It can't
   use the terminal, so it can't ask questions.
 - Ctrl-C, SIGTERM or SIGHUP stops the program and all its processes, and addup ends by that signal.

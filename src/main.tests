@@ -338,7 +338,7 @@ test "a new copy of last month's slips is caught by its period, though the pay i
 test "a spooler's scratch file that comes and goes is never released" with scenarios {
   in_factory(() => {
     write_file("contract", contract_text + "\ndocument out/*.pdf")
-    operation = each(1..=300)
+    operation = each(1..=340)
     (code, removal) = sim.pause_at_file_operation(
       operation,
       1m,
@@ -351,7 +351,7 @@ test "a spooler's scratch file that comes and goes is never released" with scena
       _ => scenarios.remove_file("out/scratch.pdf"),
     )
 
-    if operation == 300 { expect removal is none and code == 1 }  // So no operation was left out.
+    if operation == 340 { expect removal is none and code == 1 }  // So no operation was left out.
     expect read_file("jan/outputs/out/scratch.pdf") is none
   })
 }

@@ -3,6 +3,7 @@ import error
 import file_trees { TreeWriter }
 import system { TreeOptions }
 import ./findings { Obstacle }
+import ./privacy
 import ./verdict { Approval }
 
 data Rehearsed {}
@@ -14,14 +15,14 @@ fn tree_options(mode: Int) -> TreeOptions {
     max_total_bytes: Size.largest(),
     max_entries: Size.largest(),
     allow_control_chars: true,
-    mode: 0o600 | (mode & 0o066),
+    mode,
   }
 }
 
 // Fails unless the folder could be made now, so that the program isn't run for nothing. If it were
 // there already, a rejected run could also be mistaken for the one that made it.
 pub fn check_available(to: Path) {
-  file_trees.save_tree_with(to, tree_options(0), _ => fail Rehearsed {}) catch e {
+  file_trees.save_tree_with(to, tree_options(0o600), _ => fail Rehearsed {}) catch e {
     if e is error.Error(failure) {
       fail Obstacle { message: "can't release to {to.display()}: {reason_for(failure)}" }
     }
@@ -50,9 +51,9 @@ pub fn publish(to: Path, approval: Approval, receipt: Str) {
 
   claim never uses TreeWriter.add_file except [add_file]
 
-  // Pay is confidential, so the release is as private as the most private of the outputs.
-  var mode = 0o666
-  for output in approval.outputs { mode &= output.mode }
+  barriers = approval.outputs.flat_map(output => output.barriers)
+  group = privacy.group_at(to) catch e { fail e.error() }
+  mode = privacy.strictest(barriers, group).file_mode()
 
   file_trees.save_tree_with(to, tree_options(mode), (edit tree) => {
     claim if succeeds {

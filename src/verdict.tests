@@ -167,7 +167,7 @@ fn capture(contract: Contract, path: Str, rows: [Record], time: Int) -> Capture 
   Capture {
     file: Snapshot { source, path, bytes: text.bytes },
     history: History { id: FileId { device: 1, inode: 1 }, created: modified, modified },
-    mode: 0o644,
+    barriers: [],
   }
 }
 

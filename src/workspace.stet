@@ -1,11 +1,11 @@
 // Finds and reads the contract's files in the working folder. No link is followed there.
-import file_details
 import io { Folder }
 import ./books { Snapshot }
 import ./contracts { Contract, Role, Source }
 import ./findings { Finding, about_file, is_about }
 import ./freshness { History }
 import ./patterns { Pattern }
+import ./privacy { Barrier }
 
 // Something that has a name which the contract lists.
 pub data Match { source: Source, path: Text }
@@ -68,7 +68,7 @@ fn paths_of(folder: Folder, pattern: Pattern) -> List<Text> {
 fn is_folder(folder: Folder, path: Str) -> Bool { folder.stat(path)?.kind == :folder }
 
 // A file's bytes and its history, which come from one open handle and so are of the same file.
-pub data Capture { file: Snapshot, history: History, mode: Int }
+pub data Capture { file: Snapshot, history: History, barriers: List<Barrier> }
 
 pub spec fn files_of(captures: [Capture]) -> [Snapshot] { captures.map(capture => capture.file) }
 
@@ -133,7 +133,7 @@ pub fn read_all(folder: Folder, contract: Contract, role: Role) -> Collected {
     files.push(Capture {
       file: snapshot,
       history: freshness.history_of(file),
-      mode: file_details.metadata_of(file).mode,
+      barriers: privacy.barriers_of(folder, path, file),
     })
   }
 

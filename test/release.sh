@@ -10,6 +10,8 @@ expect 0 ACCEPTED sh -c "$all_slips > out/slips.csv"
 [ "$(stat -c %a released/outputs/out/slips.csv)" = 644 ] || die "readable slips became private"
 expect 0 ACCEPTED sh -c "umask 077; $all_slips > out/slips.csv"
 [ "$(stat -c %a released/outputs/out/slips.csv)" = 600 ] || die "private slips became readable"
+(umask 002; expect 0 ACCEPTED sh -c "$all_slips > out/slips.csv")
+[ "$(stat -c %a released/outputs/out/slips.csv)" = 664 ] || die "the group can't write the slips"
 
 # Slips may rely on their folder for their privacy.
 chmod 700 out
