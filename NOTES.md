@@ -5,9 +5,24 @@
   the clerks write, from one that the pay program writes, or from both.
 - **Is a new copy of an old file "left from an earlier run"?** Linux can't tell it from new work, and
   an honest second run writes the same bytes too. So it's judged by its contents, and a `same` rule on
-  the pay period is what catches last month's.
+  the pay period is what catches last month's. Nothing catches a new copy of an old document.
 - **May a program add to its earlier output,** such as a year-to-date file? Not if the contract names
   that file, since it's moved aside first. Leave such a file out of the contract.
+- **Should every worker have a document?** `document out/*.pdf` is met by one file, so a sewing line
+  whose PDFs were skipped is released if its CSV rows are there. The contract could name one per worker.
+- **Should a doubtful time sheet be refused?** They're trusted now. A line whose sheet has only its
+  heading goes unpaid, a second copy of a sheet that matches the `*` doubles its pay, and a last amount
+  that's cut short is paid as it stands. Each could be refused, at the cost of some honest sheets.
+- **May a cell hold a line break?** CSV allows it, and so does addup. But then two ditto marks (`"`)
+  typed below each other join two rows into one, and if the pay program reads them that way too, the
+  second worker is lost unnoticed. Refusing line breaks would stop that, and refuse addresses too.
+- **Should there be a limit on exceptions?** Unless the contract sets one, a run is released even if it
+  declares every worker an exception, with no reason. The report and the receipt do list them.
+- **How long should a writer that the program didn't start be waited for?** If it has no output open,
+  only for `--settle`. So one that starts later gets the run rejected, and one that pauses between
+  documents gets only the first ones released. Waiting all of `--linger` would slow every run.
+- **May runs in a folder and in one below it overlap?** They may now, so one addup can wrap others. If
+  both contracts name the same output, one run can be accepted for the other's work.
 
 ## Rules that must always hold
 1. Nobody is left out or paid twice: every worker on the time sheets appears exactly once among the
@@ -23,7 +38,6 @@
 ## Other rules
 - Worker numbers are compared as text, so 007 isn't 7. Spaces of any kind around a cell's text are
   dropped, but a quoted cell can't have one outside its quotes.
-- An exception needs no reason, and there's no limit on them unless the contract sets one.
 - Every output is required, so with no exceptions their file still needs its heading row.
 - An output table has to end with a line break, or it counts as cut short. An input needn't.
 - CSV is UTF-8 with commas. Blank rows are skipped, and a damaged row is refused. Its worker counts
@@ -34,6 +48,9 @@
 - A `*` skips folders and hidden files, and can't notice that a time sheet never arrived. To require
   each sewing line's, name them one by one.
 - No symbolic link is followed to an input or an output, and no two lines may match the same file.
+  Nor may the contract or the release be reached by a link that leads out of the working folder.
+- Whatever has an output's name is moved aside, even the pay program. A contract that names itself
+  is refused.
 - Outputs have to be on the same disk as the working folder, so that they can be moved aside.
 - A rejected run's outputs stay where they are until the next run. Clearing out .addup is up to the
   clerks, and each earlier-N in it is private to the user who made it.
@@ -48,6 +65,8 @@
 - A release is as private as the most private output, counting the output's group and its folders below
   the working folder. If one of those has an access list, only the clerk who ran addup can read it. To
   share releases with a group, put them in a folder of that group that has the set-group-ID bit.
+- The receipt names the exceptions as `show` does, even if the time sheets are more private than it is.
 - The program shares addup's output, input and other open files, such as a shell's `<(...)`. It can't
   use the terminal, so it can't ask questions.
+- A script that exists but can't be started, as with a wrong #! line, counts as a rejected run.
 - Ctrl-C, SIGTERM or SIGHUP stops the program and all its processes, and addup ends by that signal.

@@ -83,7 +83,8 @@ was seen of the files' names, times and writers. Getting those is only tested.
   with its signs, counts and `payable`, apart from the code that checks it. An amount that's accepted
   is read as exactly the number that's written.
 - **Freshness.** No released output has a time of creation or of change at or before the noted start,
-  or is one of the earlier outputs that were noted. No other file is called stale.
+  or could be one of the earlier outputs that were noted, going by its inode and its time of creation.
+  No other file is called stale.
 - **The order.** The inputs are read and the start is noted before the program runs, and it runs once.
   The outputs are read after it has ended. Each released one had the same size, time and identity
   before a wait of `--settle` as just after it was read, when it wasn't seen open for writing. Then
@@ -112,6 +113,8 @@ was seen of the files' names, times and writers. Getting those is only tested.
   the program's processes, and that the lock keeps a second run out.
 - The names, places, counts and amounts in a report, that it blames nobody wrongly, and the receipt.
   src/verdict.tests compares the verdict, and who is named, with a plain model on generated contracts.
+- That a release is as private as its outputs. The step that combines their permissions has a proof,
+  but reading those and setting the release's doesn't.
 - That a release appears whole or not at all and never replaces another. That's tried with a kill, a
   power cut and a failing disk at each step.
 
