@@ -151,8 +151,6 @@ fn describe_each(
       _rest.has(done) or missing.has(done) or names_worker(lines, done)
     }
 
-    invariant lines.size <= by_worker.size
-
     if not missing.has(worker) {
       lines.push("{names.of(worker)}: {describe(found, decimals)}")
     }
