@@ -517,3 +517,42 @@ test "nobody can read a release who couldn't read each output" (
     }
   })
 }
+
+const totals_contract = """
+  input sheets sheets/*.csv
+  output slips out/slips.csv
+  total sheets.earned = slips.gross
+  """
+
+// Has these files, and a program `copying` that writes these slips.
+fn in_factory_with(contract: Str, files: [(Str, Str)], slips: Str, scene: fn()) {
+  in_factory(() => {
+    for file in ["sheets/1.csv", "sheets/2.csv"] { scenarios.remove_file(file) }
+    write_file("contract", contract)
+    write_file("backup.csv", slips)
+    for (path, text) in files { write_file(path, text) }
+    scene()
+  })
+}
+
+// Expects just this report, with the program not run and every file where it was.
+fn expect_unusable(contract: Str, files: [(Str, Str)], slips: Str, report: [Str]) {
+  in_factory_with(contract, files, slips, () => {
+    write_file("out/slips.csv", "earlier")
+    expect addup("copying") == not_run("the inputs can't be used\n  {report.join("\n  ")}")
+    expect read_file("out/slips.csv") == "earlier"  // The program would have replaced it.
+    for (path, text) in files { expect read_file(path) == text }
+  })
+}
+
+test "a time sheet with only its heading is refused" with scenarios {
+  expect_unusable(
+    totals_contract,
+    [
+      ("sheets/line-1.csv", "worker,earned\n1,10.00\n"),
+      ("sheets/line-2.csv", "worker,earned\n{each("", "\n\n", " ,\r\n")}"),
+    ],
+    "worker,gross\n1,10.00\n",
+    ["sheets/line-2.csv: has no workers. If its line was idle, leave it out"],
+  )
+}
