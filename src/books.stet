@@ -6,6 +6,8 @@ import ./tables { Field, Layout, Reading, Row }
 // A file's contents at one moment. Everything that's judged or released comes from these bytes.
 pub data Snapshot { source: Source, path: Text, bytes: List<u8> }
 
+pub fn Snapshot.is_time_sheet(self) -> Bool { @source.table == contracts.sheets }
+
 // Returns a file's rows, of which a document has none, and what's wrong with the file by itself.
 fn read_file(contract: Contract, file: Snapshot) -> Reading {
   if file.bytes.is_empty() {
@@ -35,6 +37,10 @@ spec fn rows_in(contract: Contract, file: Snapshot, name: Text) -> [Row] {
   } else {
     []
   }
+}
+
+pub spec fn has_workers(contract: Contract, sheet: Snapshot) -> Bool {
+  not rows_in(contract, sheet, contracts.sheets).is_empty()
 }
 
 // Every row of every file that belongs to this table, in order.

@@ -4,7 +4,7 @@ import io { Folder }
 import sockets
 import tasks
 import ./audit
-import ./books { Books, Records, damage_in }
+import ./books { Books, Records, damage_in, has_workers }
 import ./contracts { Contract }
 import ./findings { Finding, Obstacle }
 import ./runner { Program }
@@ -35,6 +35,15 @@ claim before Program.run(_) {
     and last writers.read_inputs returned inputs
     and inputs.found.is_empty()
     and damage_in(contract, files_of(inputs.files)).is_empty()
+}
+
+// Every time sheet that the program runs on has workers.
+claim before Program.run(_) {
+  last read_contract returned contract
+    and last writers.read_inputs returned inputs
+    and every input in inputs.files {
+      if input.file.is_time_sheet() { has_workers(contract, input.file) }
+    }
 }
 
 // Only the contract that was read says which files to read.
