@@ -34,6 +34,7 @@
    is just what was checked, and it appears whole or not at all.
 6. A refusal names everyone and everything that's missing.
 7. No time sheet, earlier output or earlier release is ever changed or deleted by the wrapper.
+8. The pay program never runs on a time sheet that has no workers.
 
 ## Other rules
 - Worker numbers are compared as text, so 007 isn't 7. Spaces of any kind around a cell's text are
@@ -44,7 +45,7 @@
   as having no row there, and the rows below it are still read.
 - An amount is digits, with an optional minus and point, and fits in 64 bits of its smallest unit. A
   blank, a thousands separator or anything that would need rounding is refused. Sums may be larger.
-- Time sheets with no workers at all are refused, and so is one that's open for writing.
+- A time sheet that's open for writing is refused.
 - A `*` skips folders and hidden files, and can't notice that a time sheet never arrived. To require
   each sewing line's, name them one by one.
 - No symbolic link is followed to an input or an output, and no two lines may match the same file.

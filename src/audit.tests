@@ -195,7 +195,7 @@ test "the verdict agrees with a plain reading of the spec" (
     }
   }
 
-  var is_right = true
+  var is_right = not worked.is_empty()  // A time sheet has to have a worker.
   for worker in 1..=3 {
     own = worked.filter(line => line.worker == worker)
     appearances = paid.count(slip => slip.0 == worker) + excused.count(other => other == worker)

@@ -17,6 +17,11 @@ fn read_file(contract: Contract, file: Snapshot) -> Reading {
   name = file.source.table else return Reading {}
   var reading = Layout(contract, name).read(file.path, file.bytes)
 
+  // A damaged sheet may have workers who couldn't be read, and it's refused as it is.
+  if file.is_time_sheet() and reading.rows.is_empty() and reading.found.is_empty() {
+    reading.found.push(about_file(file.path, "has no workers. If its line was idle, leave it out"))
+  }
+
   // Nothing else would show that the last cell was cut short, if no rule reads it.
   if file.source.role is :output and not file.bytes.ends_with("\n") {
     reading.found.insert(0, about_file(file.path, "stops in the middle of a line"))
@@ -83,6 +88,7 @@ pub fn Books.new(contract: Contract) -> Books {
 pub fn Books.add(edit self, file: Snapshot, edit found: List<Finding>) {
   claim identical(@contract, old @contract) and @files == old @files + [file]
   claim found == old found + damage_in(@contract, [file])
+  claim if file.is_time_sheet() and found.is_empty() { has_workers(@contract, file) }
 
   reading = read_file(@contract, file)
   found.extend(reading.found)

@@ -174,12 +174,11 @@ fn prepare(contract_file: Path, destination: Path, program: Program) -> Start {
   for at, input in inputs {
     invariant identical(books.contract, contract) and books.files == files_of(inputs[..at])
     invariant found == unread + damage_in(contract, files_of(inputs[..at]))
+    invariant not found.is_empty() or every done in inputs[..at] {
+      if done.file.is_time_sheet() { has_workers(contract, done.file) }
+    }
 
     books.add(input.file, edit found)
-  }
-
-  if found.is_empty() and books.rows(contracts.sheets).is_empty() {
-    found.push(Finding { text: "the time sheets have no workers" })
   }
 
   if not found.is_empty() { fail Obstacle { message: "the inputs can't be used", found } }

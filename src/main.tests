@@ -23,6 +23,8 @@ const all_slips = slips_of_line_1 + "3,30.00\n"
 const accepted =
   "ACCEPTED: 3 workers, 3 slips, 0 exceptions\n  `each slips.pay = sheets.pay` holds\n"
 
+const no_workers = "has no workers. If its line was idle, leave it out"
+
 fn write_slips(text: Str) {
   io.make_folders("out")
   io.save("out/slips.csv", text)
@@ -136,7 +138,9 @@ test "the program isn't run on a bad contract or bad time sheets" with scenarios
         + "`30\u{fffd}\u{fffd}[2J`, which isn't a plain number in range, with at most 2 decimals"
     )
     for file in ["sheets/1.csv", "sheets/2.csv"] { write_file(file, "worker,name,pay\n") }
-    expect addup("honest") == not_run("the inputs can't be used\n  the time sheets have no workers")
+    expect addup("honest") == not_run(
+      "the inputs can't be used\n  sheets/1.csv: {no_workers}\n  sheets/2.csv: {no_workers}"
+    )
     write_file("contract", contract_text.replace("sheets/", "shets/"))
     expect addup("honest") == not_run("the inputs can't be used\n  shets/*.csv: is missing")
     write_file("contract", contract_text + "\ntotal bank.pay = 1")
@@ -324,7 +328,7 @@ test "a new copy of last month's slips is caught by its period, though the pay i
     with scenarios {
   in_factory(() => {
     write_file("contract", contract_text + "\nsame sheets.period slips.period")
-    write_file("sheets/1.csv", "worker,name,pay,period\n")
+    scenarios.remove_file("sheets/1.csv")
     write_file("sheets/2.csv", "worker,name,pay,period\n3,Mou,30.00,Jan\n")
     write_file("backup.csv", "worker,pay,period\n3,30.00,Dec\n")
     expect addup("copying") == rejected([
@@ -553,6 +557,6 @@ test "a time sheet with only its heading is refused" with scenarios {
       ("sheets/line-2.csv", "worker,earned\n{each("", "\n\n", " ,\r\n")}"),
     ],
     "worker,gross\n1,10.00\n",
-    ["sheets/line-2.csv: has no workers. If its line was idle, leave it out"],
+    ["sheets/line-2.csv: {no_workers}"],
   )
 }
