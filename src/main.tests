@@ -560,3 +560,37 @@ test "a time sheet with only its heading is refused" with scenarios {
     ["sheets/line-2.csv: {no_workers}"],
   )
 }
+
+test "a second copy of a time sheet is refused" with scenarios {
+  expect_unusable(
+    totals_contract,
+    [
+      ("sheets/line-1.csv", "worker,earned\n1,10.00\n"),
+      ("sheets/line-2.csv", "worker,earned\n2,20.50\n"),
+      ("sheets/spare.csv", "worker,earned\n1,10.00\n"),
+    ],
+    "worker,gross\n1,20.00\n2,20.50\n",
+    ["2 time sheets are copies of one another", "  sheets/line-1.csv", "  sheets/spare.csv"],
+  )
+}
+
+fn expect_accepted(contract: Str, files: [(Str, Str)], slips: Str, counts: Str) {
+  in_factory_with(contract, files, slips, () => {
+    expect addup("copying") == CommandResult {
+      stdout: "ACCEPTED: {counts}\n  `total sheets.earned = slips.gross` holds\nReleased to jan\n",
+    }
+  })
+}
+
+test "two shifts may be alike, and the exceptions may be just a heading" with scenarios {
+  expect_accepted(
+    "input exceptions held.csv\n" + totals_contract,
+    [
+      ("held.csv", "worker,reason"),
+      ("sheets/line-1.csv", "worker,earned\n1,10.00\n1,10.00\n"),
+      ("sheets/line-2.csv", "worker,earned\n1,10.00\n2,20.50\n"),
+    ],
+    "worker,gross\n1,30.00\n2,20.50\n",
+    "2 workers, 2 slips, 0 exceptions",
+  )
+}
