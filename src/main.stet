@@ -12,7 +12,7 @@ import ./freshness { Baseline }
 import ./release
 import ./report
 import ./verdict
-import ./workspace { Capture, files_of }
+import ./workspace { Capture, files_of, has_copies }
 import ./writers { Patience }
 
 // The start is noted under the folder's lock, and before the program runs.
@@ -44,6 +44,11 @@ claim before Program.run(_) {
     and every input in inputs.files {
       if input.file.is_time_sheet() { has_workers(contract, input.file) }
     }
+}
+
+// No two of them have the same bytes.
+claim before Program.run(_) {
+  last writers.read_inputs returned inputs and not has_copies(inputs.files)
 }
 
 // Only the contract that was read says which files to read.

@@ -72,6 +72,15 @@ pub data Capture { file: Snapshot, history: History, barriers: List<Barrier> }
 
 pub spec fn files_of(captures: [Capture]) -> [Snapshot] { captures.map(capture => capture.file) }
 
+// Whether two of these are time sheets with the same bytes.
+pub spec fn has_copies(inputs: [Capture]) -> Bool {
+  any at, one in inputs {
+    any other in inputs[..at] {
+      one.file.is_time_sheet() and other.file.is_time_sheet() and one.file.bytes == other.file.bytes
+    }
+  }
+}
+
 // The files that were read, and what was wrong with them or with those that couldn't be.
 pub data Collected { files: List<Capture>, found: List<Finding> }
 
