@@ -34,7 +34,7 @@
    is just what was checked, and it appears whole or not at all.
 6. A refusal names everyone and everything that's missing.
 7. No time sheet, earlier output or earlier release is ever changed or deleted by the wrapper.
-8. The pay program never runs on a time sheet that has no workers.
+8. The pay program never runs on a time sheet that has no workers, or is an exact copy of another.
 
 ## Other rules
 - Worker numbers are compared as text, so 007 isn't 7. Spaces of any kind around a cell's text are

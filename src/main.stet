@@ -186,6 +186,7 @@ fn prepare(contract_file: Path, destination: Path, program: Program) -> Start {
     books.add(input.file, edit found)
   }
 
+  found.append(workspace.find_copies(inputs))
   if not found.is_empty() { fail Obstacle { message: "the inputs can't be used", found } }
 
   earlier = workspace.find(folder, contract, :output).map(each => each.path)

@@ -88,6 +88,10 @@ fn not_run(message: Str) -> CommandResult {
   CommandResult { exit_code: 2, stderr: "addup: {message}\n" }
 }
 
+fn unusable(lines: [Str]) -> CommandResult {
+  not_run("the inputs can't be used\n  {lines.join("\n  ")}")
+}
+
 test "a run that adds up is accepted" with scenarios {
   in_factory(() => {
     expect addup("honest") == CommandResult { stdout: accepted + "Released to jan\n" }
@@ -138,9 +142,13 @@ test "the program isn't run on a bad contract or bad time sheets" with scenarios
         + "`30\u{fffd}\u{fffd}[2J`, which isn't a plain number in range, with at most 2 decimals"
     )
     for file in ["sheets/1.csv", "sheets/2.csv"] { write_file(file, "worker,name,pay\n") }
-    expect addup("honest") == not_run(
-      "the inputs can't be used\n  sheets/1.csv: {no_workers}\n  sheets/2.csv: {no_workers}"
-    )
+    expect addup("honest") == unusable([
+      "sheets/1.csv: {no_workers}",
+      "sheets/2.csv: {no_workers}",
+      "2 time sheets are copies of one another",
+      "  sheets/1.csv",
+      "  sheets/2.csv",
+    ])
     write_file("contract", contract_text.replace("sheets/", "shets/"))
     expect addup("honest") == not_run("the inputs can't be used\n  shets/*.csv: is missing")
     write_file("contract", contract_text + "\ntotal bank.pay = 1")
@@ -543,7 +551,7 @@ fn in_factory_with(contract: Str, files: [(Str, Str)], slips: Str, scene: fn()) 
 fn expect_unusable(contract: Str, files: [(Str, Str)], slips: Str, report: [Str]) {
   in_factory_with(contract, files, slips, () => {
     write_file("out/slips.csv", "earlier")
-    expect addup("copying") == not_run("the inputs can't be used\n  {report.join("\n  ")}")
+    expect addup("copying") == unusable(report)
     expect read_file("out/slips.csv") == "earlier"  // The program would have replaced it.
     for (path, text) in files { expect read_file(path) == text }
   })

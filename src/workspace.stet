@@ -72,13 +72,41 @@ pub data Capture { file: Snapshot, history: History, barriers: List<Barrier> }
 
 pub spec fn files_of(captures: [Capture]) -> [Snapshot] { captures.map(capture => capture.file) }
 
+// The paths of the time sheets that have these bytes.
+spec fn sheets_with(bytes: [u8], inputs: [Capture]) -> [Text] {
+  inputs
+    .filter(input => input.file.is_time_sheet() and input.file.bytes == bytes)
+    .map(input => input.file.path)
+}
+
 // Whether two of these are time sheets with the same bytes.
 pub spec fn has_copies(inputs: [Capture]) -> Bool {
-  any at, one in inputs {
-    any other in inputs[..at] {
-      one.file.is_time_sheet() and other.file.is_time_sheet() and one.file.bytes == other.file.bytes
+  any input in inputs { sheets_with(input.file.bytes, inputs).size > 1 }
+}
+
+// Names each set of time sheets that have the same bytes, since their workers would be paid twice.
+pub fn find_copies(inputs: [Capture]) -> List<Finding> {
+  claim result.is_empty() == not has_copies(inputs)
+  claim every input in inputs {
+    alike = sheets_with(input.file.bytes, inputs)
+    if alike.size > 1 { result.any(finding => finding.details == alike) }
+  }
+
+  var paths_by_bytes = Map<[u8], List<Text>>()
+  for at, input in inputs {
+    invariant every bytes: [u8] {
+      (paths_by_bytes.get(bytes) else []) == sheets_with(bytes, inputs[..at])
+    }
+
+    if input.file.is_time_sheet() {
+      paths_by_bytes.get_or_insert(input.file.bytes, []).push(input.file.path)
     }
   }
+
+  paths_by_bytes.values().filter(paths => paths.size > 1).map(paths => Finding {
+    text: "{paths.size} time sheets are copies of one another",
+    details: paths,
+  })
 }
 
 // The files that were read, and what was wrong with them or with those that couldn't be.
