@@ -24,6 +24,7 @@ const accepted =
   "ACCEPTED: 3 workers, 3 slips, 0 exceptions\n  `each slips.pay = sheets.pay` holds\n"
 
 const no_workers = "has no workers. If its line was idle, leave it out"
+const cut_short = "doesn't end with a line break, so it may be cut short. If it's whole, add one"
 
 fn write_slips(text: Str) {
   io.make_folders("out")
@@ -600,5 +601,32 @@ test "two shifts may be alike, and the exceptions may be just a heading" with sc
     ],
     "worker,gross\n1,30.00\n2,20.50\n",
     "2 workers, 2 slips, 0 exceptions",
+  )
+}
+
+test "a time sheet that's cut short is refused" with scenarios {
+  expect_unusable(
+    totals_contract,
+    [("sheets/line-1.csv", "worker,earned\n1,10.00\n2,26")],
+    "worker,gross\n1,10.00\n2,26.00\n",
+    ["sheets/line-1.csv: {cut_short}"],
+  )
+}
+
+test "one report lists every bad time sheet" with scenarios {
+  expect_unusable(
+    totals_contract,
+    [
+      ("sheets/line-1.csv", "worker,earned\n1,ten\n"),
+      ("sheets/line-2.csv", "worker,earned\n2,20"),
+      ("sheets/line-3.csv", "worker,earned\n"),
+    ],
+    "worker,gross\n1,10.00\n2,20.00\n",
+    [
+      "sheets/line-1.csv:2: earned is `ten`, which isn't a plain number in range, with at most "
+        + "2 decimals",
+      "sheets/line-2.csv: {cut_short}",
+      "sheets/line-3.csv: {no_workers}",
+    ],
   )
 }
