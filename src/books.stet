@@ -44,8 +44,8 @@ spec fn rows_in(contract: Contract, file: Snapshot, name: Text) -> [Row] {
   }
 }
 
-pub spec fn has_workers(contract: Contract, sheet: Snapshot) -> Bool {
-  not rows_in(contract, sheet, contracts.sheets).is_empty()
+pub spec fn looks_whole(contract: Contract, sheet: Snapshot) -> Bool {
+  not rows_in(contract, sheet, contracts.sheets).is_empty() and sheet.bytes.last() == '\n'
 }
 
 // Every row of every file that belongs to this table, in order.
@@ -88,7 +88,7 @@ pub fn Books.new(contract: Contract) -> Books {
 pub fn Books.add(edit self, file: Snapshot, edit found: List<Finding>) {
   claim identical(@contract, old @contract) and @files == old @files + [file]
   claim found == old found + damage_in(@contract, [file])
-  claim if file.is_time_sheet() and found.is_empty() { has_workers(@contract, file) }
+  claim if file.is_time_sheet() and found.is_empty() { looks_whole(@contract, file) }
 
   reading = read_file(@contract, file)
   found.extend(reading.found)

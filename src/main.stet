@@ -4,7 +4,7 @@ import io { Folder }
 import sockets
 import tasks
 import ./audit
-import ./books { Books, Records, damage_in, has_workers }
+import ./books { Books, Records, damage_in, looks_whole }
 import ./contracts { Contract }
 import ./findings { Finding, Obstacle }
 import ./runner { Program }
@@ -37,12 +37,12 @@ claim before Program.run(_) {
     and damage_in(contract, files_of(inputs.files)).is_empty()
 }
 
-// Every time sheet that the program runs on has workers.
+// Every time sheet that the program runs on has workers, and ends with a line break.
 claim before Program.run(_) {
   last read_contract returned contract
     and last writers.read_inputs returned inputs
     and every input in inputs.files {
-      if input.file.is_time_sheet() { has_workers(contract, input.file) }
+      if input.file.is_time_sheet() { looks_whole(contract, input.file) }
     }
 }
 
@@ -180,7 +180,7 @@ fn prepare(contract_file: Path, destination: Path, program: Program) -> Start {
     invariant identical(books.contract, contract) and books.files == files_of(inputs[..at])
     invariant found == unread + damage_in(contract, files_of(inputs[..at]))
     invariant not found.is_empty() or every done in inputs[..at] {
-      if done.file.is_time_sheet() { has_workers(contract, done.file) }
+      if done.file.is_time_sheet() { looks_whole(contract, done.file) }
     }
 
     books.add(input.file, edit found)
