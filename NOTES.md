@@ -34,13 +34,15 @@
    is just what was checked, and it appears whole or not at all.
 6. A refusal names everyone and everything that's missing.
 7. No time sheet, earlier output or earlier release is ever changed or deleted by the wrapper.
-8. The pay program never runs on a time sheet that has no workers, or is an exact copy of another.
+8. The pay program never runs on a time sheet that has no workers, is an exact copy of another, or
+   lacks its last line break.
 
 ## Other rules
 - Worker numbers are compared as text, so 007 isn't 7. Spaces of any kind around a cell's text are
   dropped, but a quoted cell can't have one outside its quotes.
 - Every output is required, so with no exceptions their file still needs its heading row.
-- An output table has to end with a line break, or it counts as cut short. An input needn't.
+- An output table has to end with a line break, or it counts as cut short. An input that isn't a time
+  sheet needn't.
 - CSV is UTF-8 with commas. Blank rows are skipped, and a damaged row is refused. Its worker counts
   as having no row there, and the rows below it are still read.
 - An amount is digits, with an optional minus and point, and fits in 64 bits of its smallest unit. A

@@ -22,9 +22,14 @@ fn read_file(contract: Contract, file: Snapshot) -> Reading {
     reading.found.push(about_file(file.path, "has no workers. If its line was idle, leave it out"))
   }
 
-  // Nothing else would show that the last cell was cut short, if no rule reads it.
-  if file.source.role is :output and not file.bytes.ends_with("\n") {
-    reading.found.insert(0, about_file(file.path, "stops in the middle of a line"))
+  // Nothing else would show that the last cell was cut short, if what's left of it can be read.
+  if not file.bytes.ends_with("\n") {
+    if file.source.role is :output {
+      reading.found.insert(0, about_file(file.path, "stops in the middle of a line"))
+    } else if file.is_time_sheet() {
+      problem = "doesn't end with a line break, so it may be cut short. If it's whole, add one"
+      reading.found.insert(0, about_file(file.path, problem))
+    }
   }
 
   reading
