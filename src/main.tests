@@ -25,6 +25,7 @@ const accepted =
 
 const no_workers = "has no workers. If its line was idle, leave it out"
 const cut_short = "doesn't end with a line break, so it may be cut short. If it's whole, add one"
+const joined = "has a line break inside a cell. A ditto mark (\") may have joined two rows"
 
 fn write_slips(text: Str) {
   io.make_folders("out")
@@ -628,5 +629,38 @@ test "one report lists every bad time sheet" with scenarios {
       "sheets/line-2.csv: {cut_short}",
       "sheets/line-3.csv: {no_workers}",
     ],
+  )
+}
+
+test "ditto marks can't join two workers' rows in a time sheet" with scenarios {
+  expect_unusable(
+    totals_contract,
+    [("sheets/line-1.csv", "worker,note,earned\n1,night shift,10.00\n2,\",20.00\n3,\",30.00\n")],
+    "worker,gross\n1,10.00\n2,30.00\n",
+    ["sheets/line-1.csv:3: {joined}"],
+  )
+}
+
+test "ditto marks can't join two of the clerks' exceptions" with scenarios {
+  expect_unusable(
+    "input sheets sheets/*.csv\ninput exceptions held.csv\noutput slips out/slips.csv",
+    [
+      ("sheets/line-1.csv", "worker,earned\n1,10.00\n2,20.00\n3,30.00\n4,40.00\n"),
+      ("held.csv", "worker,reason\n1,no bank account\n2,\"\n3,\"\n"),
+    ],
+    "worker,gross\n3,30.00\n4,40.00\n",
+    ["held.csv:3: {joined}"],
+  )
+}
+
+test "headings, other inputs and outputs may hold line breaks" with scenarios {
+  expect_accepted(
+    "input staff staff.csv\n" + totals_contract,
+    [
+      ("staff.csv", "worker,address\n1,\"House 4\nRoad 7\""),
+      ("sheets/line-1.csv", "worker,\"kind of\nwork\",earned\r\n1,\"hems, 2\"\" wide\",10.00\r\n"),
+    ],
+    "worker,address,gross\n1,\"House 4\nRoad 7\",10.00\n",
+    "1 worker, 1 slip, 0 exceptions",
   )
 }
