@@ -34,8 +34,8 @@
    is just what was checked, and it appears whole or not at all.
 6. A refusal names everyone and everything that's missing.
 7. No time sheet, earlier output or earlier release is ever changed or deleted by the wrapper.
-8. The pay program never runs on a time sheet that has no workers, is an exact copy of another, or
-   lacks its last line break.
+8. The pay program never runs on a time sheet that has no workers, is an exact copy of another,
+   lacks its last line break, or has a line break in a worker's row.
 
 ## Other rules
 - Worker numbers are compared as text, so 007 isn't 7. Spaces of any kind around a cell's text are
@@ -45,6 +45,7 @@
   sheet needn't.
 - CSV is UTF-8 with commas. Blank rows are skipped, and a damaged row is refused. Its worker counts
   as having no row there, and the rows below it are still read.
+- Inside a cell, a carriage return alone counts as a line break too, and so does one in a blank row.
 - An amount is digits, with an optional minus and point, and fits in 64 bits of its smallest unit. A
   blank, a thousands separator or anything that would need rounding is refused. Sums may be larger.
 - A time sheet that's open for writing is refused.

@@ -15,7 +15,10 @@ fn read_file(contract: Contract, file: Snapshot) -> Reading {
   }
 
   name = file.source.table else return Reading {}
-  var reading = Layout(contract, name).read(file.path, file.bytes)
+
+  // These say who is to be paid, so nothing would miss a worker whose row was lost inside a cell.
+  is_roll = file.is_time_sheet() or (name == contracts.exceptions and file.source.role is :input)
+  var reading = Layout(contract, name).read(file.path, file.bytes, allows_line_breaks: not is_roll)
 
   // A damaged sheet may have workers who couldn't be read, and it's refused as it is.
   if file.is_time_sheet() and reading.rows.is_empty() and reading.found.is_empty() {

@@ -140,7 +140,7 @@ test "the program isn't run on a bad contract or bad time sheets" with scenarios
   in_factory(() => {
     write_file("sheets/2.csv", "worker,name,pay\n3,Mou,\"30\n\u{1b}[2J\"\n")
     expect addup("honest") == not_run(
-      "the inputs can't be used\n  sheets/2.csv:2: pay is "
+      "the inputs can't be used\n  sheets/2.csv:2: {joined}\n  sheets/2.csv:2: pay is "
         + "`30\u{fffd}\u{fffd}[2J`, which isn't a plain number in range, with at most 2 decimals"
     )
     for file in ["sheets/1.csv", "sheets/2.csv"] { write_file(file, "worker,name,pay\n") }

@@ -88,7 +88,7 @@ pub fn position_of(contract: Contract, table: Str, field: Field) -> Size? {
 data Header { worker_at: Size?, fields_at: List<Size?> }
 
 // It reads on after a damaged row, so that the workers below that one aren't reported as missing.
-pub fn Layout.read(self, path: Str, bytes: [u8]) -> Reading {
+pub fn Layout.read(self, path: Str, bytes: [u8], allows_line_breaks: Bool = true) -> Reading {
   var rows = List<Row>(), found = List<Finding>()
   var reader = csv.line_reader(','), header: Header? = none, names = List<Text>(), start: Size = 0
   (reader.reread_after_error, reader.max_row_bytes) = (true, system.no_limit)
@@ -98,8 +98,14 @@ pub fn Layout.read(self, path: Str, bytes: [u8]) -> Reading {
       if header is none { return Reading { found } }
     }
 
+    if step is not :row { continue }
+    if header is not none and not allows_line_breaks and reader.row.any(has_line_break) {
+      problem = `has a line break inside a cell. A ditto mark (") may have joined two rows`
+      found.push(about_file("{path}:{reader.line}", problem))
+    }
+
     // A spreadsheet writes a row that was cleared as a line of commas.
-    if step is not :row or reader.row.all(cell => cell.is_blank()) { continue }
+    if reader.row.all(cell => cell.is_blank()) { continue }
     if header is some(known) {
       if reader.row.size == names.size {
         if @read_row(known, path, reader.line, reader.row, edit found) is some(row) {
@@ -119,6 +125,8 @@ pub fn Layout.read(self, path: Str, bytes: [u8]) -> Reading {
   if header is none { found.push(about_file(path, "has no heading row")) }
   Reading { rows, found }
 }
+
+fn has_line_break(cell: Text) -> Bool { cell.bytes.any(c => c is '\n' | '\r') }
 
 // Gives the reader one more line, or returns none at the end. The lines that an open quote took in
 // come first, and then the one at `start`.
