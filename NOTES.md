@@ -53,8 +53,8 @@
   each sewing line's, name them one by one.
 - No symbolic link is followed to an input or an output, and no two lines may match the same file.
   Nor may the contract or the release be reached by a link that leads out of the working folder.
-- Whatever has an output's name is moved aside, even the pay program. A contract that names itself
-  is refused.
+- A contract that names itself or PROGRAM as an output is refused, under any name or link. Whatever
+  else has an output's name is moved aside, even a script that's PROGRAM's argument, as in `sh pay.sh`.
 - Outputs have to be on the same disk as the working folder, so that they can be moved aside.
 - A rejected run's outputs stay where they are until the next run. Clearing out .addup is up to the
   clerks, and each earlier-N in it is private to the user who made it.

@@ -160,7 +160,9 @@ fn read_contract(file: Path) -> Contract {
   }
 }
 
-fn prepare(contract_file: Path, destination: Path, program: Program) -> Start {
+fn prepare(contract_name: Setting, destination: Path, program: Program) -> Start {
+  contract_file: Path = "{contract_name}"
+  if workspace.is_linked_out(contract_name) { fail io.error(contract_file, :denied) }
   contract = read_contract(contract_file)
   program.check_exists()
   folder = Folder.open_to_edit(".")
@@ -191,9 +193,15 @@ fn prepare(contract_file: Path, destination: Path, program: Program) -> Start {
 
   earlier = workspace.find(folder, contract, :output).map(each => each.path)
   contract_stat = io.stat(contract_file) else fail io.error(contract_file, :missing)
+  program_stat = program.stat()
   for path in earlier {
-    if folder.stat(path) is some(stat) and stat.is_same_file(contract_stat) {
+    stat = folder.stat(path) else continue
+    if stat.is_same_file(contract_stat) {
       fail Obstacle { message: "the contract names itself as an output" }
+    }
+
+    if program_stat is some(started) and stat.is_same_file(started) {
+      fail Obstacle { message: "the contract names the pay program, {path}, as an output" }
     }
   }
 
@@ -275,7 +283,7 @@ fn run(options: Options) -> Outcome {
     options.timeout else forever,
     options.linger,
   )
-  start = prepare(options.contract.path(), options.release.path(), program) catch e {
+  start = prepare(options.contract.setting(), options.release.path(), program) catch e {
     return match e {
       Obstacle(obstacle) => complain(:not_run, obstacle.message, obstacle.found)
       io.Error(failure) => complain(:not_run, failure.unquoted())

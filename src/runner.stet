@@ -1,11 +1,12 @@
 // Runs the pay program. This is the only module that starts one.
 import exec
+import io
 import ./findings { Finding, Obstacle }
 
 // How long the program has to clean up, between SIGTERM and SIGKILL.
 pub const grace = 3s
 
-pub data Program { command: Command, timeout: Duration, linger: Duration }
+pub data Program { name: Setting, command: Command, timeout: Duration, linger: Duration }
 
 pub fn Program.new(
   name: Setting,
@@ -13,7 +14,7 @@ pub fn Program.new(
   timeout: Duration,
   linger: Duration,
 ) -> Program {
-  Program { command: exec.any_program(name, arguments), timeout, linger }
+  Program { name, command: exec.any_program(name, arguments), timeout, linger }
 }
 
 // Fails if the program can't be started, so that a typing mistake is found before anything is
@@ -23,6 +24,9 @@ pub fn Program.check_exists(self) {
     fail Obstacle { message: "can't run `{@command.words().join(" ")}`: {e}" }
   }
 }
+
+// Describes the file that would be started, at the end of PATH's search and of any links.
+pub fn Program.stat(self) -> io.Stat? { io.stat(try exec.which(@name)) }
 
 // Returns once the program and every process that it started have ended, even those that left its
 // session. The result is none if the program claims success, and none of them had to be killed.

@@ -61,3 +61,14 @@ release_to ../jan || die "a release outside the working folder failed"
 echo spoiled > out/slips.csv
 sh -c "$all_slips" | cmp - ../jan/outputs/out/slips.csv
 grep '  out/' ../jan/RECEIPT.txt | (cd ../jan/outputs && sha256sum -c --quiet)
+
+# A link in the working folder can't lead out of it to the contract, or to the release.
+ln -s .. up
+ln -s ../contract contract
+expect 2 'contract: access is denied' true
+for path in up/contract ../factory/contract "$PWD/out/../contract"; do
+  "$PROGRAM" --contract "$path" --release feb true > report 2>&1 || true
+  grep -qF "$path: access is denied" report || die "$path: the link was followed"
+done
+release_to up/feb && die "a release went through a link that leaves the working folder"
+[ $? = 2 ] && [ ! -e ../feb ] || die "the link to the release wasn't refused beforehand"
