@@ -664,3 +664,26 @@ test "headings, other inputs and outputs may hold line breaks" with scenarios {
     "1 worker, 1 slip, 0 exceptions",
   )
 }
+
+const earlier_outputs: List<Text> = ["out/slips.csv", "print/1.pdf", "print/2.pdf"]
+
+fn in_factory_with_earlier_outputs(scene: fn()) {
+  in_factory(() => {
+    write_file("contract", contract_text + "\ndocument print/*.pdf")
+    for path in earlier_outputs { write_file(path, "earlier {path}") }
+    scene()
+  })
+}
+
+fn expect_nothing_moved() {
+  for path in earlier_outputs { expect read_file(path) == "earlier {path}" }
+  expect read_file("sheets/1.csv") == line_1 and read_file("sheets/2.csv") == line_2
+}
+
+test "if one earlier output can't be moved aside, the others stay too" with scenarios {
+  in_factory_with_earlier_outputs(() => {
+    main_host().run_function(() => file_details.chmod("print", 0o555) catch e { panic("{e}") })
+    expect addup("honest").exit_code == 2
+    expect_nothing_moved()
+  })
+}
