@@ -687,3 +687,29 @@ test "if one earlier output can't be moved aside, the others stay too" with scen
     expect_nothing_moved()
   })
 }
+
+test "whichever change to the disk fails, a run that doesn't start has moved nothing"
+    with scenarios {
+  in_factory_with_earlier_outputs(() => {
+    change = each(0..=60)
+    main_host().edit_disk(disk => { disk.failing_changes = [change] })
+    code = addup("idle").exit_code
+    if change == 60 { expect code == 1 }  // So no change was left out.
+    if Exec.calls.is_empty() {
+      expect code == 2
+      expect_nothing_moved()
+    }
+  })
+}
+
+test "whenever Ctrl-C comes, a run that doesn't start has moved nothing" with scenarios {
+  in_factory_with_earlier_outputs(() => {
+    wrapper = start_command("--contract contract --release jan endless")
+    delay = each(0..=100)
+    scenarios.wait(500us * delay)
+    wrapper.signal(:int)
+    expect wrapper.wait_for_exit(1m) == 130
+    if delay == 100 { expect not Exec.calls.is_empty() }  // So no moment was left out.
+    if Exec.calls.is_empty() { expect_nothing_moved() }
+  })
+}
