@@ -36,6 +36,8 @@
 7. No time sheet, earlier output or earlier release is ever changed or deleted by the wrapper.
 8. The pay program never runs on a time sheet that has no workers, is an exact copy of another,
    lacks its last line break, or has a line break in a worker's row.
+9. A run that's refused before it starts leaves every time sheet, earlier output and pay program where
+   it was.
 
 ## Other rules
 - Worker numbers are compared as text, so 007 isn't 7. Spaces of any kind around a cell's text are
@@ -56,6 +58,8 @@
 - A contract that names itself or PROGRAM as an output is refused, under any name or link. Whatever
   else has an output's name is moved aside, even a script that's PROGRAM's argument, as in `sh pay.sh`.
 - Outputs have to be on the same disk as the working folder, so that they can be moved aside.
+- If the start fails or is interrupted once earlier outputs have been moved, they're put back. Any that
+  can't be is named. After a kill or a power cut they stay in .addup.
 - A rejected run's outputs stay where they are until the next run. Clearing out .addup is up to the
   clerks, and each earlier-N in it is private to the user who made it.
 - A copy that keeps its old time, as from `cp -p`, is stale. On a disk that records no time of

@@ -72,7 +72,13 @@ pub fn begin(folder: Folder, earlier_paths: [Text]) -> Baseline {
   }
 
   claim before Folder.rename_new(_, from, to) {
-    earlier_paths.has(from) and to.starts_with(".addup/")
+    (earlier_paths.has(from) and to.starts_with(".addup/"))
+      or (earlier_paths.has(to) and from.starts_with(".addup/"))
+  }
+
+  // They're only moved back if the program won't be run.
+  claim if succeeds {
+    every Folder.rename_new(_, _, to) returned _ { to.starts_with(".addup/") }
   }
 
   // The only file that it writes or deletes is its own clock.
@@ -102,16 +108,25 @@ pub fn begin(folder: Folder, earlier_paths: [Text]) -> Baseline {
   }
 
   folder.make_folders(own_folder)
-  if not earlier_paths.is_empty() { set_aside(folder, earlier_paths) }
-  Baseline { time: finished_tick(folder), earlier_outputs }
+  shelf = unused_shelf(folder)
+  {
+    if not earlier_paths.is_empty() { set_aside(folder, shelf, earlier_paths) }
+    Baseline { time: finished_tick(folder), earlier_outputs }
+  } catch e {
+    as_cleanup(() => put_back(folder, shelf, earlier_paths))
+    fail e
+  }
 }
 
-// Each run gets a new folder, so that nothing is ever replaced. It's private, because the files may
-// have relied on their old folder for that.
-fn set_aside(folder: Folder, paths: [Text]) {
+// Each run gets a new folder for the earlier outputs, so that nothing is ever replaced.
+fn unused_shelf(folder: Folder) -> Text {
   var number = 1
   while folder.exists("{own_folder}/earlier-{number}") { number += 1 }
-  shelf = "{own_folder}/earlier-{number}"
+  "{own_folder}/earlier-{number}"
+}
+
+// The shelf is private, because the files may have relied on their old folder for that.
+fn set_aside(folder: Folder, shelf: Str, paths: [Text]) {
   folder.make_folders(shelf, mode: 0o700)
   io.print_error(
     "addup: moving {paths.size.with_noun("earlier output", "earlier outputs")} to {shelf}"
@@ -123,6 +138,25 @@ fn set_aside(folder: Folder, paths: [Text]) {
     parent = destination.cut_last('/').0
     if made.add(parent) { folder.make_folders(parent) }
     folder.rename_new(path, destination)
+  }
+}
+
+// Undoes as much of `set_aside` as was done. It doesn't sync, since time is short after a Ctrl-C.
+fn put_back(folder: Folder, shelf: Str, paths: [Text]) {
+  var count = 0
+  for path in paths {
+    source = "{shelf}/{path}"
+    {
+      if not folder.exists(source) { continue }
+      folder.rename_new(source, path, durable: false)
+      count += 1
+    } catch e {
+      io.print_error("addup: couldn't put {path} back from {shelf}: {e.reason}")
+    }
+  }
+
+  if count > 0 {
+    io.print_error("addup: put {count.with_noun("earlier output", "earlier outputs")} back")
   }
 }
 

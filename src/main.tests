@@ -683,7 +683,10 @@ fn expect_nothing_moved() {
 test "if one earlier output can't be moved aside, the others stay too" with scenarios {
   in_factory_with_earlier_outputs(() => {
     main_host().run_function(() => file_details.chmod("print", 0o555) catch e { panic("{e}") })
-    expect addup("honest").exit_code == 2
+    expect addup("honest") == not_run(
+      "moving 3 earlier outputs to .addup/earlier-1\naddup: put 1 earlier output back\n"
+        + "addup: print/1.pdf: access is denied"
+    )
     expect_nothing_moved()
   })
 }
@@ -706,10 +709,12 @@ test "whenever Ctrl-C comes, a run that doesn't start has moved nothing" with sc
   in_factory_with_earlier_outputs(() => {
     wrapper = start_command("--contract contract --release jan endless")
     delay = each(0..=100)
-    scenarios.wait(500us * delay)
+    scenarios.wait(1ms * delay)
     wrapper.signal(:int)
     expect wrapper.wait_for_exit(1m) == 130
     if delay == 100 { expect not Exec.calls.is_empty() }  // So no moment was left out.
-    if Exec.calls.is_empty() { expect_nothing_moved() }
+
+    // Once the program is being started, the run is interrupted and not refused.
+    if not wrapper.stderr().ends_with("addup: interrupted\n") { expect_nothing_moved() }
   })
 }
