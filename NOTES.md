@@ -1,28 +1,7 @@
 # Notes
 
 ## Open questions about the spec
-- **Who declares the exceptions?** The spec doesn't say. The contract may take them from a file that
-  the clerks write, from one that the pay program writes, or from both.
-- **Is a new copy of an old file "left from an earlier run"?** Linux can't tell it from new work, and
-  an honest second run writes the same bytes too. So it's judged by its contents, and a `same` rule on
-  the pay period is what catches last month's. Nothing catches a new copy of an old document.
-- **May a program add to its earlier output,** such as a year-to-date file? Not if the contract names
-  that file, since it's moved aside first. Leave such a file out of the contract.
-- **Should every worker have a document?** `document out/*.pdf` is met by one file, so a sewing line
-  whose PDFs were skipped is released if its CSV rows are there. The contract could name one per worker.
-- **Should a doubtful time sheet be refused?** They're trusted now. A line whose sheet has only its
-  heading goes unpaid, a second copy of a sheet that matches the `*` doubles its pay, and a last amount
-  that's cut short is paid as it stands. Each could be refused, at the cost of some honest sheets.
-- **May a cell hold a line break?** CSV allows it, and so does addup. But then two ditto marks (`"`)
-  typed below each other join two rows into one, and if the pay program reads them that way too, the
-  second worker is lost unnoticed. Refusing line breaks would stop that, and refuse addresses too.
-- **Should there be a limit on exceptions?** Unless the contract sets one, a run is released even if it
-  declares every worker an exception, with no reason. The report and the receipt do list them.
-- **How long should a writer that the program didn't start be waited for?** If it has no output open,
-  only for `--settle`. So one that starts later gets the run rejected, and one that pauses between
-  documents gets only the first ones released. Waiting all of `--linger` would slow every run.
-- **May runs in a folder and in one below it overlap?** They may now, so one addup can wrap others. If
-  both contracts name the same output, one run can be accepted for the other's work.
+None.
 
 ## Rules that must always hold
 1. Nobody is left out or paid twice: every worker on the time sheets appears exactly once among the
@@ -40,6 +19,15 @@
    it was.
 
 ## Other rules
+- The exceptions may be declared by the clerks, by the pay program or by both. They have no limit and
+  need no reason, unless the contract says so. The report and the receipt list them.
+- A new copy of an old file is fresh, and is judged by its contents. A `same` rule on the pay period
+  catches last month's table, and nothing catches a new copy of an old document.
+- A program can't add to an earlier output that the contract names, since that's moved aside first.
+  Leave a year-to-date file out of the contract.
+- `document out/*.pdf` is met by one file, and doesn't ask for one for each worker.
+- A writer that the program didn't start is waited for only for `--settle`, if it has no output open.
+- Runs in a folder and in one below it may overlap, so one addup can wrap others.
 - Worker numbers are compared as text, so 007 isn't 7. Spaces of any kind around a cell's text are
   dropped, but a quoted cell can't have one outside its quotes.
 - Every output is required, so with no exceptions their file still needs its heading row.

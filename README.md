@@ -57,9 +57,23 @@ heading row. Declare each before you use it.
 - **A FILE** is below the folder that you run addup in. Its last name may have one `*`, which has to
   match at least one file. To give a table more files, repeat its line.
 
+## Time sheets
+The pay program reads the same sheets, so a run on a bad one would still add up. addup refuses these
+before it moves or runs anything, and lists them in one report with any other damage in the inputs:
+
+| A time sheet that | What to do |
+|-|-|
+| has no worker in it | For an idle line, leave its sheet out. |
+| has the same bytes as another | Remove the copy. Equal rows are allowed. |
+| doesn't end with a line break | It may be cut short. If it's whole, add one. |
+| has a line break in a cell below its heading | Look for ditto marks (`"`), which join two rows. |
+
+The last also goes for exceptions that are an input. **A copy that was edited or saved in another form
+isn't noticed, nor is a sheet that was cut exactly at the end of a row.**
+
 ## A run
 1. addup locks the folder and reads the inputs. It moves earlier outputs to .addup/earlier-N/, and
-   notes the time by the disk's own clock.
+   notes the time by the disk's own clock. If PROGRAM is itself one of them, it stops and moves nothing.
 2. It runs the program, for at most `--timeout` if you give one. Processes that the program leaves
    behind get `--linger` (1m) to end. After that they're killed, and the run is rejected.
 3. It waits, again for up to `--linger`, until no process has an output open for writing, and none has
@@ -68,6 +82,13 @@ heading row. Declare each before you use it.
    written after step 1, and the contract holds.
 5. It writes the bytes that it checked to the release folder, which appears whole or not at all.
 
+Two things can get a wrong run released:
+- **A writer that the program didn't start,** such as a print spooler, is waited for only for `--settle`
+  while it has no output open. If it pauses for longer between documents, only the first ones are
+  released, and if it starts later, the run is rejected. Set `--settle` above its longest pause.
+- **Runs in a folder and in one below it** can overlap, since each locks only its own. If both contracts
+  name the same output, one run can be accepted for the other's work.
+
 It guards against mistakes, and not against a program that's out to deceive it. Everything is held in
 memory: 100 MB of time sheets (2.6 million rows) take about 1 GB and 4 seconds.
 
@@ -75,6 +96,8 @@ memory: 100 MB of time sheets (2.6 million rows) take about 1 GB and 4 seconds.
 The proofs start from the contract as it was parsed, the rows that each file was split into, and what
 was seen of the files' names, times and writers. Getting those is only tested.
 
+- **Time sheets.** The program is run only if each time sheet that was read has a row below its
+  heading, ends with a line break, and doesn't have the same bytes as another.
 - **Exactly once.** In a released run, every worker in the time sheets that were read has exactly one
   slip or exception, and nobody else has any. That's of all the rows of those time sheets, of the other
   inputs and of the very outputs that are released: none is lost or added between reading and judging.
@@ -100,13 +123,16 @@ was seen of the files' names, times and writers. Getting those is only tested.
   all the damage that was found. It quotes each broken rule, with each worker who breaks an `each`,
   unless that worker is listed as missing or has a cell there that can't be read.
 - **Earlier files.** Before the program runs, the files that were found under the outputs' names are
-  moved into .addup, without replacing anything, and no others are. Apart from that, addup only writes
-  or deletes its own clock file there, and the release and a trial of it.
+  moved into .addup, without replacing anything, and no others are. None is moved back if the program
+  is run. Apart from those moves, addup only writes or deletes its own clock file there, and the release
+  and a trial of it.
 
 ## What's only tested
 - Parsing the contract, and matching a file's name against its lines.
 - Splitting a CSV file into rows, and noticing that it's damaged or cut short. The steps that take a
   row's worker and cells from their columns have proofs, but the loop that joins them doesn't.
+- Noticing a line break in a cell, and that blank rows don't count as workers.
+- That the pay program isn't moved aside, and that a start which fails puts the earlier outputs back.
 - That a good contract and good time sheets get as far as running the program, and that a good file
   or amount isn't reported as missing or damaged.
 - Noting the start by the disk's clock, reading files' times, seeing that a file is open, waiting for
