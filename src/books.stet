@@ -6,7 +6,12 @@ import ./tables { Field, Layout, Reading, Row }
 // A file's contents at one moment. Everything that's judged or released comes from these bytes.
 pub data Snapshot { source: Source, path: Text, bytes: List<u8> }
 
-pub fn Snapshot.is_time_sheet(self) -> Bool { @source.table == contracts.sheets }
+pub fn Snapshot.is_time_sheet(self) -> Bool {
+  // The claims about time sheets call this too, so they'd miss any that it passed over.
+  claim result == (@source.table == "sheets")
+
+  @source.table == contracts.sheets
+}
 
 // Returns a file's rows, of which a document has none, and what's wrong with the file by itself.
 fn read_file(contract: Contract, file: Snapshot) -> Reading {
