@@ -17,6 +17,9 @@ None.
    lacks its last line break, or has a line break in a worker's row.
 9. A run that's refused before it starts leaves every time sheet, earlier output and pay program where
    it was.
+10. In a released run, every worker in the table of a `document FILE for TABLE` line has exactly one
+    fresh document there, which isn't empty and has bytes of its own. Nobody else has one.
+11. A rejection names every worker whose document is missing.
 
 ## Other rules
 - The exceptions may be declared by the clerks, by the pay program or by both. They have no limit and
@@ -25,8 +28,15 @@ None.
   catches last month's table, and nothing catches a new copy of an old document.
 - A program can't add to an earlier output that the contract names, since that's moved aside first.
   Leave a year-to-date file out of the contract.
-- `document out/*.pdf` is met by one file, and doesn't ask for one for each worker.
-- A writer that the program didn't start is waited for only for `--settle`, if it has no output open.
+- `document out/*.pdf` is met by one file, unless it has `for TABLE`. Then a run with no such file
+  is reported by its workers, and not as "wasn't written by this run".
+- `for payable` has to be below the line for `sheets`, like any other use of `payable`.
+- A writer that the program didn't start, and that has no output open, is waited for only for
+  `--settle`, unless all that's wrong is that some workers' documents don't exist yet.
+- During that wait, the run is judged again whenever its files have changed and settled. Any other
+  fault then rejects it at once, even if documents are still due.
+- A document isn't waited for if its worker's number has a `/` or would make it a hidden file.
+- A folder with the name of a worker's document is skipped, so that document counts as not yet there.
 - Runs in a folder and in one below it may overlap, so one addup can wrap others.
 - Worker numbers are compared as text, so 007 isn't 7. Spaces of any kind around a cell's text are
   dropped, but a quoted cell can't have one outside its quotes.
