@@ -18,7 +18,7 @@ fn audit_files(rules: Str, files: [(Str, Str)]) -> List<Text> {
         and path.starts_with(source.pattern.folder)
     }) else panic("the contract names the file")
 
-    ledger.add(Snapshot { source, path, bytes: text.bytes }, edit found)
+    ledger.add(Snapshot { source, path, bytes: Frozen.of(copy text.bytes) }, edit found)
   }
 
   (found + check(ledger)).flat_map(

@@ -4,7 +4,7 @@ import ./findings { Finding, about_file }
 import ./tables { Field, Layout, Reading, Row }
 
 // A file's contents at one moment. Everything that's judged or released comes from these bytes.
-pub data Snapshot { source: Source, path: Text, bytes: List<u8> }
+pub data Snapshot { source: Source, path: Text, bytes: Frozen<List<u8>> }
 
 pub fn Snapshot.is_time_sheet(self) -> Bool {
   // The claims about time sheets call this too, so they'd miss any that it passed over.

@@ -48,6 +48,7 @@ test "just the rows with a line break are refused, each at its first line, where
   contract = contracts.parse(contract_text) catch e { panic("{e.message}") }
   source = contract.sources.first_where(source => source.pattern.matches(kind.name))
     else panic("the contract names the file")
-  reading = read_file(contract, Snapshot { source, path: kind.name, bytes: text.bytes })
+  reading =
+    read_file(contract, Snapshot { source, path: kind.name, bytes: Frozen.of(copy text.bytes) })
   expect reading.found.map(finding => copy finding.text.cut('.').0) == expected
 }

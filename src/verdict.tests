@@ -165,7 +165,7 @@ fn capture(contract: Contract, path: Str, rows: [Record], time: Int) -> Capture 
     + rows.map(row => "{row.bonus},{row.month.name},{row.worker},{row.pay}\n").join("")
   modified = FileTime.from_seconds(time)
   Capture {
-    file: Snapshot { source, path, bytes: text.bytes },
+    file: Snapshot { source, path, bytes: Frozen.of(copy text.bytes) },
     history: History { id: FileId { device: 1, inode: 1 }, created: modified, modified },
     barriers: [],
   }

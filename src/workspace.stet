@@ -180,7 +180,7 @@ pub fn read_all(folder: Folder, contract: Contract, role: Role) -> Collected {
       continue
     }
 
-    snapshot = Snapshot { source, path, bytes }
+    snapshot = Snapshot { source, path, bytes: Frozen.of(bytes) }
     files.push(Capture {
       file: snapshot,
       history: freshness.history_of(file),

@@ -179,7 +179,7 @@ fn find_changes(first: [Capture], second: [Capture]) -> List<Finding> {
     result.is_empty()
   }
 
-  at_start = Map.of(first, each => (each.file.path, each.file.bytes[..]))
+  at_start = Map.of(first, each => (each.file.path, each.file.bytes))
   changed = second.filter_map(each => {
     path = each.file.path
     bytes = at_start.get(path) else return some(about_file(path, "appeared during the run"))
