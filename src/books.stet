@@ -1,6 +1,7 @@
-// All the tables of one run: the records that went in, and those that came out.
+// All the tables and documents of one run: the records that went in, and those that came out.
 import ./contracts { Contract, Source }
 import ./findings { Finding, about_file }
+import ./patterns { Pattern }
 import ./tables { Field, Layout, Reading, Row }
 
 // A file's contents at one moment. Everything that's judged or released comes from these bytes.
@@ -66,6 +67,11 @@ pub spec fn Records.rows(self, name: Text) -> [Row] {
   @files.flat_map(file => rows_in(@contract, file, name))
 }
 
+// The documents that one line of the contract found. An empty one counts as not there.
+pub spec fn Records.documents(self, pattern: Pattern) -> [Snapshot] {
+  @files.filter(file => file.source.pattern == pattern and not file.bytes.is_empty())
+}
+
 pub spec fn Records.with_files(self, more: [Snapshot]) -> Records {
   Records { ..self, files: @files + more }
 }
@@ -81,7 +87,7 @@ pub spec fn damage_in(contract: Contract, files: [Snapshot]) -> [Finding] {
 
 pub type Books {
   pub readonly contract: Contract,
-  pub readonly files: ProofOnly<List<Snapshot>> = proof_only([]),
+  pub readonly files: List<Snapshot> = [],
   tables: Map<Text, List<Row>> = Map(),
 }
   // No row is lost, repeated, changed or put in the wrong table.
@@ -105,7 +111,7 @@ pub fn Books.add(edit self, file: Snapshot, edit found: List<Finding>) {
 
   reading = read_file(@contract, file)
   found.extend(reading.found)
-  @files = proof_only(@files + [file])
+  @files.push(file)
   name = file.source.table else return
   if edit @tables.get(name) is some(rows) {
     rows.append(take reading.rows)
@@ -120,6 +126,12 @@ pub fn Books.rows(self, name: Str) -> [Row] {
   claim result == @records().rows(name)
 
   @tables.get(name) else []
+}
+
+pub fn Books.documents(self, pattern: Pattern) -> List<Snapshot> {
+  claim result == @records().documents(pattern)
+
+  @files.filter(file => file.source.pattern == pattern and not file.bytes.is_empty())
 }
 
 pub fn Books.workers(self, name: Str) -> List<Text> { @rows(name).map(row => row.worker) }

@@ -2,6 +2,7 @@
 import ./amounts
 import ./books { Books, Names, Records }
 import ./contracts { Balance, Column, Quantity, Rule, Term }
+import ./documents
 import ./findings { Finding, names_worker }
 import ./meaning { has_row_for }
 import ./sums { Entry, Mismatch, Side }
@@ -39,6 +40,10 @@ pub fn check(rule: Rule, books: Books, names: Names, missing: Set<Text>) -> Find
   details = match rule.check {
     :same(columns) => different_texts(books, columns) else return unchecked
     :balance(balance) => mismatches(books, balance, names, missing) else return unchecked
+    :documents(wanted) => {
+      faults = documents.find_faults(books, wanted, workers_of(books, wanted.table))
+      faults.describe(wanted, names, missing)
+    }
   }
 
   if details.is_empty() { none } else { Finding { text: "`{rule.written}` doesn't hold", details } }
@@ -61,6 +66,11 @@ fn rows_of(books: Books, table: Str) -> List<read Row> {
   }
 
   rows
+}
+
+// Returns a table's different workers, in the order of their first rows.
+fn workers_of(books: Books, table: Str) -> List<Text> {
+  Set.of(rows_of(books, table).map(row => row.worker)).keys()
 }
 
 fn position_of(books: Books, table: Str, field: Field) -> Size {

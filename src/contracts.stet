@@ -30,8 +30,11 @@ pub data Balance {
   right: List<Term>,
 }
 
+// A file for each worker in `table`, whose number is in place of the pattern's *.
+pub data Documents { pattern: Pattern, table: Text }
+
 // `same` holds if every cell in the columns has one text, such as the pay period.
-pub type Check = balance(Balance) | same(List<Column>)
+pub type Check = balance(Balance) | same(List<Column>) | documents(Documents)
 pub data Rule { written: Text, check: Check }
 
 pub data Contract {
@@ -58,6 +61,11 @@ pub fn parse(text: Str) -> Contract {
 
 pub fn Contract.has_table(self, table: Str) -> Bool {
   @sources.any(source => source.table == table)
+}
+
+// Whether a rule says which workers these files are for.
+pub fn Contract.is_per_worker(self, source: Source) -> Bool {
+  @rules.any(rule => rule.check is :documents(wanted) and wanted.pattern == source.pattern)
 }
 
 pub fn Contract.worker_column(self, table: Str) -> Text { @worker_columns.get(table) else "worker" }
@@ -92,6 +100,8 @@ fn Contract.add_line(edit self, words: [Text]) {
     ["input", table, file] => @add_source(:input, table, file)
     ["output", table, file] => @add_source(:output, table, file)
     ["document", file] => @add_source(:output, none, file)
+    ["document", file, "for", table] => @add_documents(words, file, table)
+    ["document", _, "for", ..] => fail mistake("expected `document FILE for TABLE`")
     ["worker", column] => @set_worker_column(@column(column))
     ["show", _, ..] => for word in words[1..] { @add_label(@column(word)) }
     ["decimals", number] => @set_decimals(number)
@@ -117,16 +127,29 @@ fn usage(keyword: Str) -> Text {
 
 fn Contract.add_source(edit self, role: Role, table: Str?, file: Str) {
   if table is some(name) { check_table_name(role, name) }
-  pattern = patterns.parse(file) else fail mistake(
-    "`{file}` has to be a path below the working folder, with no name that begins "
-      + "with a dot, and at most one *, in its last name"
-  )
-
+  pattern = parse_pattern(file)
   if @sources.first_where(source => source.pattern.overlaps(pattern)) is some(earlier) {
     fail mistake("`{file}` and `{earlier.pattern.written()}` could be the same file")
   }
 
   @sources.push(Source { role, table, pattern })
+}
+
+fn Contract.add_documents(edit self, words: [Text], file: Str, table: Str) {
+  pattern = parse_pattern(file)
+  if pattern.suffix is none {
+    fail mistake("`{file}` needs a *, to stand for the worker's number")
+  }
+
+  @add_source(:output, none, file)
+  @add_rule(words, :documents(Documents { pattern, table: @known_table(table) }))
+}
+
+fn parse_pattern(file: Str) -> Pattern {
+  patterns.parse(file) else fail mistake(
+    "`{file}` has to be a path below the working folder, with no name that begins "
+      + "with a dot, and at most one *, in its last name"
+  )
 }
 
 fn check_table_name(role: Role, name: Str) {

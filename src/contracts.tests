@@ -61,6 +61,17 @@ test "a line that isn't understood is never skipped" {
   expect parse(basics + "worker slips.a\nworker slips.b") fails Mistake { line: some(4), .. }
 }
 
+test "a document for each worker needs a * and a table from above" {
+  expect refusal("document out/*.pdf for {each("slips", "sheets", "payable")}") == "accepted"
+  expect refusal("document out/slips.pdf for slips")
+    == "`out/slips.pdf` needs a *, to stand for the worker's number"
+  expect refusal("document out/*.pdf for bank\noutput bank b") == "no line above declares `bank`"
+  expect refusal("document out/*.pdf for exceptions") == "no line above declares `exceptions`"
+  expect refusal("document out/* for slips") == "`out/*` and `out/slips.csv` could be the same file"
+  expect refusal("document out/*.pdf for{each("", " slips sheets")}")
+    == "expected `document FILE for TABLE`"
+}
+
 fn balances(lines: Str) -> List<Balance> {
   parse(basics + lines).rules.filter_map(rule => {
     if rule.check is :balance(balance) { some(balance) } else { none }

@@ -1,8 +1,9 @@
 // What a contract's rules mean, as README.md puts it. It's only for claims, and is kept apart from
 // the code in checks, so that one slip can't change both.
 import ./amounts { Decimals }
-import ./books { Records }
-import ./contracts { Balance, Column, Quantity, Rule, Term }
+import ./books { Records, Snapshot }
+import ./contracts { Balance, Column, Documents, Quantity, Rule, Term }
+import ./patterns { Pattern }
 import ./sums
 import ./tables { Cell, Field, Row }
 
@@ -159,10 +160,42 @@ pub spec fn are_all_same(cells: [Cell]) -> Bool {
   every cell in cells { cell is :text(_) and cell == cells[0] }
 }
 
+// Whether the file's path is the pattern, with the worker's number in place of its *.
+pub spec fn is_named_for(file: Snapshot, pattern: Pattern, worker: Text) -> Bool {
+  name = if pattern.suffix is some(suffix) {
+    pattern.prefix + worker + suffix
+  } else {
+    pattern.prefix
+  }
+
+  file.path == if pattern.folder.is_empty() { name } else { pattern.folder + "/" + name }
+}
+
+pub spec fn has_document(records: Records, wanted: Documents, worker: Text) -> Bool {
+  any file in records.documents(wanted.pattern) { is_named_for(file, wanted.pattern, worker) }
+}
+
+pub spec fn everyone_has_one(records: Records, wanted: Documents) -> Bool {
+  every row in rows_of(records, wanted.table) { has_document(records, wanted, row.worker) }
+}
+
+pub spec fn nobody_else_has_one(records: Records, wanted: Documents) -> Bool {
+  every file in records.documents(wanted.pattern) {
+    any row in rows_of(records, wanted.table) { is_named_for(file, wanted.pattern, row.worker) }
+  }
+}
+
+pub spec fn no_two_are_alike(files: [Snapshot]) -> Bool {
+  every file in files { files.count(other => other.bytes == file.bytes) <= 1 }
+}
+
 pub spec fn holds(records: Records, rule: Rule) -> Bool {
   match rule.check {
     :balance(balance) => is_balanced(records, balance)
     :same(columns) => are_all_same(cells_in(records, columns))
+    :documents(wanted) => everyone_has_one(records, wanted)
+      and nobody_else_has_one(records, wanted)
+      and no_two_are_alike(records.documents(wanted.pattern))
   }
 }
 

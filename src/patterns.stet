@@ -46,9 +46,14 @@ pub fn Pattern.path_of(self, name: Str) -> Text {
   if @folder.is_empty() { "{name}" } else { "{@folder}/{name}" }
 }
 
-pub fn Pattern.written(self) -> Text {
-  @path_of(if @suffix is some(suffix) { "{@prefix}*{suffix}" } else { @prefix })
+// Returns the name that has `part` in place of any *.
+fn Pattern.name_for(self, part: Str) -> Text {
+  if @suffix is some(suffix) { "{@prefix}{part}{suffix}" } else { @prefix }
 }
+
+pub fn Pattern.path_for(self, part: Str) -> Text { @path_of(@name_for(part)) }
+
+pub fn Pattern.written(self) -> Text { @path_for("*") }
 
 fn valid(text: Str) -> Pattern { parse(text) else panic("the test's pattern is valid") }
 

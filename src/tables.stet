@@ -34,6 +34,7 @@ spec fn reads_workers(balance: Balance, term: Term, name: Text) -> Bool {
 }
 
 spec fn rule_reads_workers(rule: Rule, name: Text) -> Bool {
+  if rule.check is :documents(wanted) { return wanted.table == name }
   rule.check is :balance(balance)
     and any term in balance.left + balance.right { reads_workers(balance, term, name) }
 }
@@ -71,6 +72,7 @@ pub fn Layout.new(contract: Contract, name: Str) -> Layout {
           fields.push_unique(Field { name: column.name, decimals: balance.decimals })
         }
       }
+      :documents(wanted) => if wanted.table == name { has_workers = true }
     }
   }
 

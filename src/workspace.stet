@@ -134,12 +134,14 @@ spec fn is_accounted_for(wanted: Match, files: [Capture], found: [Finding]) -> B
 // Reads the contract's inputs or outputs, and reports those that are missing or aren't files.
 pub fn read_all(folder: Folder, contract: Contract, role: Role) -> Collected {
   // Each line of the contract has a file or is reported, and so does each name that matches a line.
+  // A line that's per worker may need no file, and its rule names those that it lacks.
   claim if succeeds {
     last find(_, searched, side) returned matches
       and identical(searched, contract)
       and side == role
       and (every source in contract.sources {
         source.role != role
+          or contract.is_per_worker(source)
           or matches.any(each => each.source == source)
           or is_about(result.found, source.pattern.written())
       })
@@ -151,11 +153,13 @@ pub fn read_all(folder: Folder, contract: Contract, role: Role) -> Collected {
   for at, source in contract.sources {
     invariant every done in contract.sources[..at] {
       done.role != role
+        or contract.is_per_worker(done)
         or matches.any(each => each.source == done)
         or is_about(found, done.pattern.written())
     }
 
-    if source.role == role and not matches.any(each => each.source == source) {
+    if source.role != role or contract.is_per_worker(source) { continue }
+    if not matches.any(each => each.source == source) {
       problem = if role is :input { "is missing" } else { "wasn't written by this run" }
       found.push(about_file(source.pattern.written(), problem))
     }
