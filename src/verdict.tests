@@ -34,6 +34,15 @@ type Lines = List<Line> where 1 <= it.size <= 6
 type Faults = List<Fault> where it.size <= 2
 type Clauses = List<Clause> where it.size <= 2
 
+// What may be under a document's name.
+table Page | text: Str | time: Int {
+  a        | "A"       | 150
+  b        | "B"       | 150
+  c        | "AB"      | 150
+  empty    | ""        | 150
+  stale    | "A"       | 50
+}
+
 data Factory { sheets: List<Record>, outputs: Map<Output, List<Record>>, stale: Set<Output> }
 
 // What an honest program writes, with each of these faults then made in it.
@@ -157,12 +166,15 @@ fn Amount.text(self) -> Text {
   }
 }
 
+fn csv_of(rows: [Record]) -> Text {
+  "bonus,month,worker,pay\n"
+    + rows.map(row => "{row.bonus},{row.month.name},{row.worker},{row.pay}\n").join("")
+}
+
 // The baseline's time is 100.
-fn capture(contract: Contract, path: Str, rows: [Record], time: Int) -> Capture {
+fn capture(contract: Contract, path: Str, text: Str, time: Int) -> Capture {
   source = contract.sources.first_where(source => source.pattern.matches(path))
     else panic("the contract names the file")
-  text = "bonus,month,worker,pay\n"
-    + rows.map(row => "{row.bonus},{row.month.name},{row.worker},{row.pay}\n").join("")
   modified = FileTime.from_seconds(time)
   Capture {
     file: Snapshot { source, path, bytes: Frozen.of(copy text.bytes) },
@@ -180,17 +192,20 @@ const declarations = """
 
 // Returns the findings, of which there are none if the run is accepted.
 fn Factory.judged(self, clauses: [Clause]) -> List<Finding> {
-  rules = clauses.filter_map(clause => clause.text()).join("\n")
+  @judged_with(clauses.filter_map(clause => clause.text()).join("\n"), Map())
+}
+
+fn Factory.judged_with(self, rules: Str, pages: Map<Text, Page>) -> List<Finding> {
   contract = contracts.parse("{declarations}\n{rules}") catch e { panic("{e.message}") }
 
   var inputs = Books.new(contract), damage = List<Finding>()
   for at, rows in @sheets.chunks(2).list() {
-    inputs.add(capture(contract, "line-{at}", rows, 50).file, edit damage)
+    inputs.add(capture(contract, "line-{at}", csv_of(rows), 50).file, edit damage)
   }
 
   outputs = @outputs.map((output, rows) => {
-    capture(contract, output.name, rows, if @stale.has(output) { 50 } else { 150 })
-  })
+    capture(contract, output.name, csv_of(rows), if @stale.has(output) { 50 } else { 150 })
+  }) + pages.map((path, page) => capture(contract, path, page.text, page.time))
 
   baseline = Baseline { time: FileTime.from_seconds(100), earlier_outputs: Map() }
   match judge(inputs, baseline, outputs, damage) {
@@ -294,6 +309,89 @@ test "every two-term sum agrees with the model" {
       for sign in Sign.all {
         right = only(:pay(:slips))
         compare_with_model(factory, [:total(left, sign, right), :each_worker(left, sign, right)])
+      }
+    }
+  }
+}
+
+// What may be in place of a document's *, in the byte order of the whole names.
+const numbers: [Str] = ["", "01", "1", "10", "2", "3"]
+
+// A line `document FILE for TABLE`, and what was printed under each of `numbers`.
+data Printing { view: View, pages: [Page?; 6] }
+
+// What the report says below the line whose FILE is `{stem}*.pdf`.
+fn Factory.misprints(self, printing: Printing, stem: Str) -> List<Text> {
+  var printed = Map<Text, Page>()
+  for at, number in numbers {
+    if printing.pages[at] is some(page) and page is not :empty | :stale { printed[number] = page }
+  }
+
+  var workers = List<Int>(), lines = List<Text>(), missing = 0
+  for row in @rows(printing.view) { workers.push_unique(row.worker) }
+  for worker in workers.filter(worker => not printed.has("{worker}")) {
+    if @count(:sheets, worker) > 0 and @count(:slips, worker) + @count(:exceptions, worker) == 0 {
+      missing += 1
+    } else {
+      lines.push("{worker}: no {stem}{worker}.pdf")
+    }
+  }
+
+  if missing > 0 { lines.push("{missing} of the missing workers") }
+  for number, _ in printed {
+    if workers.all(worker => "{worker}" != number) {
+      lines.push("{stem}{number}.pdf: for nobody in {printing.view.name}")
+    }
+  }
+
+  for number, page in printed {
+    alike = printed.keys().filter(other => printed[other] == page)
+    if alike.size > 1 and alike[0] == number {
+      lines.push("the same bytes: " + alike.map(other => "{stem}{other}.pdf").join(" and "))
+    }
+  }
+
+  lines
+}
+
+fn compare_printings_with_model(factory: Factory, printings: [Printing]) {
+  var rules = List<Text>(), pages = Map<Text, Page>(), expected = List<Finding>()
+  for index, printing in printings {
+    rule = "document {index}-*.pdf for {printing.view.name}"
+    rules.push(rule)
+    for at, number in reverse numbers {
+      if printing.pages[at] is some(page) { pages["{index}-{number}.pdf"] = page }
+    }
+
+    details = factory.misprints(printing, "{index}-")
+    if not details.is_empty() {
+      expected.push(Finding { text: "`{rule}` doesn't hold", details })
+    }
+  }
+
+  found = factory.judged_with(rules.join("\n"), pages)
+  others = factory.judged([]).size + pages.count((_, page) => page is :empty | :stale)
+  expect found[others..] == expected
+}
+
+test "each line of documents is judged by itself, and reported as the model says" (
+  lines: Lines,
+  excused: Worker?,
+  faults: Faults,
+  printings: [Printing; 2],
+) {
+  compare_printings_with_model(factory_after(lines, excused, faults), printings)
+}
+
+test "every way to print for two workers and an exception agrees with the model" {
+  factory = factory_after([3, 2, 1].map(worker => Line { worker, pay: 1, bonus: 0 }), 2, [])
+  view = each(View.all)
+  choices: List<Page?> = Page.all.map(page => some(page)) + [none]
+  for first in choices {
+    for second in choices {
+      for third in choices {
+        printing = Printing { view, pages: [none, none, first, none, second, third] }
+        compare_printings_with_model(factory, [printing])
       }
     }
   }
