@@ -37,16 +37,22 @@ pub fn check(rule: Rule, books: Books, names: Names, missing: Set<Text>) -> Find
   claim if result is some(finding) { explains(finding, rule, books.records()) }
 
   unchecked = Finding { text: "can't check `{rule.written}`, as some of its cells can't be read" }
+  var is_pending = false
   details = match rule.check {
     :same(columns) => different_texts(books, columns) else return unchecked
     :balance(balance) => mismatches(books, balance, names, missing) else return unchecked
     :documents(wanted) => {
       faults = documents.find_faults(books, wanted, workers_of(books, wanted.table))
+      is_pending = faults.are_pending(wanted)
       faults.describe(wanted, names, missing)
     }
   }
 
-  if details.is_empty() { none } else { Finding { text: "`{rule.written}` doesn't hold", details } }
+  if details.is_empty() {
+    none
+  } else {
+    Finding { text: "`{rule.written}` doesn't hold", details, is_pending }
+  }
 }
 
 // Returns the rows of a table, which may be `payable`.

@@ -30,6 +30,13 @@ fn find_alike(files: [Snapshot]) -> List<List<Text>> {
   paths_by_bytes.values().filter(paths => paths.size > 1)
 }
 
+// Whether more files could put everything right.
+pub fn Faults.are_pending(self, wanted: Documents) -> Bool {
+  @strays.is_empty()
+    and @alike.is_empty()
+    and @lacking.all(worker => wanted.pattern.can_hold(worker))
+}
+
 // The `missing` workers have been listed already, so it only counts them.
 pub fn Faults.describe(self, wanted: Documents, names: Names, missing: Set<Text>) -> List<Text> {
   var lines = @lacking

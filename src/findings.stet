@@ -1,7 +1,8 @@
 // The reasons why a run is refused.
 
 // `details` are the lines that are listed below `text`, such as each worker who breaks a rule.
-pub data Finding { text: Text, details: List<Text> = [] }
+// It `is_pending` if all that it says is that some workers' documents don't exist yet.
+pub data Finding { text: Text, details: List<Text> = [], is_pending: Bool = false }
 
 pub fn about_file(path: Str, problem: Str) -> Finding { Finding { text: "{path}: {problem}" } }
 

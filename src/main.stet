@@ -11,9 +11,9 @@ import ./runner { Program }
 import ./freshness { Baseline }
 import ./release
 import ./report
-import ./verdict
+import ./verdict { Verdict }
 import ./workspace { Capture, files_of, has_copies }
-import ./writers { Patience }
+import ./writers { Patience, Watch }
 
 // The start is noted under the folder's lock, and before the program runs.
 claim before freshness.begin(_, _) { Folder.lock returned _ and Program.run never called }
@@ -160,6 +160,28 @@ fn read_contract(file: Path) -> Contract {
   }
 }
 
+// Returns the books of these inputs, and what's wrong with each by itself.
+fn open_books(contract: Contract, inputs: [Capture]) -> (Books, List<Finding>) {
+  claim identical(result.0.contract, contract) and result.0.files == files_of(inputs)
+  claim result.1 == damage_in(contract, files_of(inputs))
+  claim not result.1.is_empty() or every input in inputs {
+    if input.file.is_time_sheet() { looks_whole(contract, input.file) }
+  }
+
+  var books = Books.new(contract), found = List<Finding>()
+  for at, input in inputs {
+    invariant identical(books.contract, contract) and books.files == files_of(inputs[..at])
+    invariant found == damage_in(contract, files_of(inputs[..at]))
+    invariant not found.is_empty() or every done in inputs[..at] {
+      if done.file.is_time_sheet() { looks_whole(contract, done.file) }
+    }
+
+    books.add(input.file, edit found)
+  }
+
+  (books, found)
+}
+
 fn prepare(contract_name: Setting, destination: Path, program: Program) -> Start {
   contract_file: Path = "{contract_name}"
   if workspace.is_linked_out(contract_name) { fail io.error(contract_file, :denied) }
@@ -176,19 +198,8 @@ fn prepare(contract_name: Setting, destination: Path, program: Program) -> Start
 
   collected = writers.read_inputs(folder, contract)
   inputs = take collected.files
-  var books = Books.new(contract), found = take collected.found
-  spec unread = found
-  for at, input in inputs {
-    invariant identical(books.contract, contract) and books.files == files_of(inputs[..at])
-    invariant found == unread + damage_in(contract, files_of(inputs[..at]))
-    invariant not found.is_empty() or every done in inputs[..at] {
-      if done.file.is_time_sheet() { looks_whole(contract, done.file) }
-    }
-
-    books.add(input.file, edit found)
-  }
-
-  found.append(workspace.find_copies(inputs))
+  (books, damage) = open_books(contract, inputs)
+  found = collected.found + damage + workspace.find_copies(inputs)
   if not found.is_empty() { fail Obstacle { message: "the inputs can't be used", found } }
 
   earlier = workspace.find(folder, contract, :output).map(each => each.path)
@@ -209,19 +220,30 @@ fn prepare(contract_name: Setting, destination: Path, program: Program) -> Start
   Start { folder, lock, contract, inputs, books, baseline }
 }
 
-fn run_and_judge(
-  take start: Start,
-  program: Program,
-  patience: Patience,
-  destination: Path,
-) -> Outcome {
-  var observed = List<Finding>()
-  if program.run() is some(finding) { observed.push(finding) }
-  outputs = writers.read_outputs(start.folder, start.contract, patience)
-  observed.extend(outputs.found)
-  observed.append(writers.check_inputs_kept(start.folder, start.contract, start.inputs))
+// Judges the run once its outputs have settled, and after each change while documents are due.
+fn await_verdict(edit start: Start, failure: Finding?, patience: Patience) -> Verdict {
+  // `judge` uses up the books, and keeping a copy would double a large run's memory.
+  var books = replace(edit start.books, Books.new(start.contract)), watch = Watch.new()
+  loop {
+    var observed = List<Finding>()
+    if failure is some(finding) { observed.push(finding) }
+    outputs = writers.read_outputs(start.folder, start.contract, patience)
+    is_last = patience.has_run_out()  // Judging takes a while, and a document may come meanwhile.
+    observed.extend(outputs.found)
+    observed.append(writers.check_inputs_kept(start.folder, start.contract, start.inputs))
 
-  match verdict.judge(take start.books, start.baseline, take outputs.files, observed) {
+    judged = verdict.judge(books, start.baseline, take outputs.files, observed)
+    if is_last or not judged.is_pending() { return judged }
+    if not watch.wait_for_change(start.folder, start.contract, patience) { return judged }
+    books = open_books(start.contract, start.inputs).0
+  }
+}
+
+fn run_and_judge(take start: Start, program: Program, options: Options) -> Outcome {
+  destination = options.release.path()
+  failure = program.run()
+  patience = Patience { settle: options.settle, deadline: Clock.monotonic() + options.linger }
+  match await_verdict(edit start, failure, patience) {
     :rejected(found) => {
       io.write_stdout(report.refusal(rejection, found))
       :rejected
@@ -290,8 +312,7 @@ fn run(options: Options) -> Outcome {
     }
   }
 
-  patience = Patience { settle: options.settle, linger: options.linger }
-  run_and_judge(start, program, patience, options.release.path()) catch e {
+  run_and_judge(start, program, options) catch e {
     complain(:broken, if tasks.is_canceled() { "interrupted" } else { e.unquoted() })
   }
 }

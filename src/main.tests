@@ -966,3 +966,131 @@ test "a table needs a worker column to have documents" with scenarios {
     },
   )
 }
+
+const printed_contract = contract_text + "\ndocument print/*.pdf for slips"
+const unprinted = "`document print/*.pdf for slips` doesn't hold"
+
+fn print_slip(worker: Int) { write_file("print/{worker}.pdf", "%PDF of {worker}") }
+
+test "a spooler that starts late and pauses is waited for, and no longer" with scenarios {
+  in_factory(() => {
+    write_file("contract", printed_contract)
+    wrapper = start_command("--contract contract --release jan honest")
+    for worker in 1..=3 {
+      scenarios.wait(15s)
+      print_slip(worker)
+    }
+
+    scenarios.wait(900ms)
+    write_file("print/3.pdf", "%PDF of 3, finished")
+    expect wrapper.wait_for_exit(3s) == 0
+    expect read_file("jan/outputs/print/3.pdf") == "%PDF of 3, finished"
+  })
+}
+
+test "settling and waiting for documents share one --linger" with scenarios {
+  in_factory(() => {
+    write_file("contract", printed_contract)
+    began = Clock.monotonic()
+    wrapper = start_command("--contract contract --release jan honest")
+    for size in 1..=40 {
+      scenarios.wait(500ms)
+      write_file("print/1.pdf", "%".repeat(size))
+    }
+
+    scenarios.wait(30s)
+    print_slip(3)
+    expect wrapper.wait_for_exit(1h) == 1 and 60s <= Clock.monotonic() - began <= 61s
+    expect wrapper.stdout() == rejected([unprinted, "  2 (Lal): no print/2.pdf"]).stdout
+  })
+}
+
+type Mishap = stray | twins | blank | link | wrong_pay | edited_sheet
+
+// Returns what the report has to say of it.
+fn Mishap.happen(self) -> Text {
+  match self {
+    :stray => {
+      print_slip(9)
+      "print/9.pdf: for nobody in slips"
+    }
+    :twins => {
+      for path in ["print/1.pdf", "print/2.pdf"] { write_file(path, "%PDF") }
+      "the same bytes: print/1.pdf and print/2.pdf"
+    }
+    :blank => {
+      write_file("print/1.pdf", "")
+      "print/1.pdf: is empty"
+    }
+    :link => {
+      scenarios.remove_file("print/1.pdf")
+      main_host().run_function(() => file_details.make_symlink("2.pdf", "print/1.pdf") catch e {
+        panic("{e}")
+      })
+
+      "print/1.pdf: isn't a regular file\n  {unprinted}\n    1 (Rina): no print/1.pdf"
+    }
+    :wrong_pay => {
+      write_file("out/slips.csv", all_slips.replace("30.00", "30.01"))
+      "3 (Mou): 30.01 against 30.00"
+    }
+    :edited_sheet => {
+      write_file("sheets/2.csv", line_2 + "\n")
+      "sheets/2.csv: changed during the run"
+    }
+  }
+}
+
+test "any other fault rejects the run at once, before or during the wait for documents"
+    with scenarios {
+  in_factory(() => {
+    write_file("contract", printed_contract)
+    wrapper = start_command("--contract contract --release jan honest")
+    scenarios.wait(500ms)
+    print_slip(1)
+    scenarios.wait(each(0s, 20s))
+    if each(false, true) {
+      for worker in 2..=3 { print_slip(worker) }
+    }
+
+    reason = each(Mishap.all).happen()
+    expect wrapper.wait_for_exit(3s) == 1 and wrapper.stdout().contains(reason)
+  })
+}
+
+test "documents aren't waited for if the program failed, or another output is missing"
+    with scenarios {
+  in_factory(() => {
+    (program, line) =
+      each(("failing", ""), ("skipping", ""), ("idle", ""), ("honest", "document out/*.txt"))
+    write_file("contract", "{printed_contract}\n{line}")
+    expect start_command("--contract contract --release jan {program}").wait_for_exit(2s) == 1
+  })
+}
+
+test "a number that no name can hold never has its document, and isn't waited for" with scenarios {
+  in_print_room(
+    ["document out/*.pdf for slips", "document out/letters/*.pdf"],
+    [
+      ("sheets/line-1.csv", "worker\nletters/12\n"),
+      ("ready/slips.csv", "worker\nletters/12\n"),
+      ("ready/letters/12.pdf", "%PDF"),
+    ],
+    () => {
+      wrapper = start_command("--contract contract --release jan delivering")
+      expect wrapper.wait_for_exit(2s) == 1
+      expect wrapper.stdout().ends_with("doesn't hold\n    letters/12: no out/letters/12.pdf\n")
+    },
+  )
+}
+
+test "Ctrl-C ends the wait for documents, and releases nothing" with scenarios {
+  in_factory(() => {
+    write_file("contract", printed_contract)
+    wrapper = start_command("--contract contract --release jan honest")
+    scenarios.wait(20s)
+    wrapper.signal(:int)
+    expect wrapper.wait_for_exit(1s) == 130
+    expect wrapper.stderr() == "addup: interrupted\n" and read_file("jan/RECEIPT.txt") is none
+  })
+}

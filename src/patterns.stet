@@ -53,6 +53,11 @@ fn Pattern.name_for(self, part: Str) -> Text {
 
 pub fn Pattern.path_for(self, part: Str) -> Text { @path_of(@name_for(part)) }
 
+// Whether one of the pattern's files could have `part` in place of the *.
+pub fn Pattern.can_hold(self, part: Str) -> Bool {
+  not part.bytes.any(c => c is '/' | 0) and @matches(@name_for(part))
+}
+
 pub fn Pattern.written(self) -> Text { @path_for("*") }
 
 fn valid(text: Str) -> Pattern { parse(text) else panic("the test's pattern is valid") }
@@ -72,6 +77,11 @@ test "a * stands for any part of a visible name" {
   expect not valid("line-*.csv").matches(each("line-3.csv.bak", "old-line-3.csv"))
   expect not valid("*.csv").matches(".draft.csv")
   expect not valid("ab*ba").matches("aba")
+}
+
+test "a * can't hold what would leave the folder or hide the file" {
+  expect valid("slip-*.pdf").can_hold(each("007", "A 12", ".5", "*"))
+  expect not valid("*.pdf").can_hold(each("A/12", ".5", "1\u{0}"))
 }
 
 test "patterns overlap only if one file could match both" {

@@ -11,6 +11,11 @@ pub type Approval { pub readonly outputs: List<Capture>, pub readonly books: Boo
 
 pub type Verdict = accepted(Approval) | rejected(List<Finding>)
 
+// Whether all that's wrong is that some workers' documents don't exist yet.
+pub fn Verdict.is_pending(self) -> Bool {
+  self is :rejected(found) and found.all(finding => finding.is_pending)
+}
+
 spec fn fresh_files(baseline: Baseline, outputs: [Capture]) -> [Snapshot] {
   files_of(outputs.filter(output => baseline.is_fresh(output.history)))
 }

@@ -365,7 +365,8 @@ fn compare_printings_with_model(factory: Factory, printings: [Printing]) {
 
     details = factory.misprints(printing, "{index}-")
     if not details.is_empty() {
-      expected.push(Finding { text: "`{rule}` doesn't hold", details })
+      is_pending = details.all(line => line.contains(": no ") or line.ends_with("missing workers"))
+      expected.push(Finding { text: "`{rule}` doesn't hold", details, is_pending })
     }
   }
 

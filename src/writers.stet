@@ -5,8 +5,10 @@ import ./contracts { Contract, Role }
 import ./findings { Finding, about_file, includes, says_of_file }
 import ./workspace { Capture, Collected, files_of }
 
-// The outputs have to stay as they are for `settle`, and writers get `linger` to stop.
-pub data Patience { settle: Duration, linger: Duration }
+// The outputs have to stay as they are for `settle`, and writers have until `deadline` to stop.
+pub data Patience { settle: Duration, deadline: MonotonicTime }
+
+pub fn Patience.has_run_out(self) -> Bool { Clock.monotonic() >= @deadline }
 
 // Linux can't tell whether another user's file, or one on a network disk, is open. `is_open` is
 // then false, and only a change gives its writer away.
@@ -131,12 +133,39 @@ pub fn read_outputs(folder: Folder, contract: Contract, patience: Patience) -> C
 
   claim if succeeds { last read_since returned collected and result == collected }
 
-  deadline = Clock.monotonic() + patience.linger
   loop {
     earlier = survey_and_wait(folder, contract, patience.settle)
     is_settled = unsettled(earlier, survey(folder, contract, :output)).is_empty()
-    if is_settled or Clock.monotonic() >= deadline {
+    if is_settled or patience.has_run_out() {
       return read_since(earlier, folder, contract, :output)
+    }
+  }
+}
+
+// How the contract's files last looked, so that a long wait doesn't read them over and over.
+pub type Watch { looks: List<Map<Text, Look>> = [] }
+
+pub fn Watch.new() -> Watch { Watch {} }
+
+// Returns true once the files differ from what the last call saw, or false if patience runs out.
+// The first call doesn't wait, since it can't tell what has changed.
+pub fn Watch.wait_for_change(
+  edit self,
+  folder: Folder,
+  contract: Contract,
+  patience: Patience,
+) -> Bool {
+  loop {
+    time_left = patience.deadline - Clock.monotonic()
+    looks = Role.all.map(role => survey(folder, contract, role))
+    if looks != @looks {
+      @looks = looks
+      return true
+    }
+
+    if time_left <= 0s { return false }
+    if Timer.sleep(min(patience.settle, time_left)) is not :woke {
+      fail folder.error("", :canceled)
     }
   }
 }
