@@ -1094,3 +1094,26 @@ test "Ctrl-C ends the wait for documents, and releases nothing" with scenarios {
     expect wrapper.stderr() == "addup: interrupted\n" and read_file("jan/RECEIPT.txt") is none
   })
 }
+
+test "a document may come at any moment, even as the others are being read" with scenarios {
+  in_factory(() => {
+    write_file("contract", printed_contract)
+    wrapper = start_command("--contract contract --release jan honest")
+    scenarios.wait(500ms)
+    for worker in 1..=2 { print_slip(worker) }
+    (operation, began) = (each(1..=450), Clock.monotonic())
+    (code, delay) = sim.pause_at_file_operation(
+      operation,
+      1m,
+      () => wrapper.wait_for_exit(1h),
+      _ => {
+        print_slip(3)
+        Clock.monotonic() - began
+      },
+    )
+
+    // By then it's only watching for a change, so no operation of a reading was left out.
+    if operation == 450 { expect delay is some(time) and time > 3s }
+    expect code == 0 and read_file("jan/outputs/print/3.pdf") == "%PDF of 3"
+  })
+}

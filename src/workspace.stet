@@ -124,7 +124,8 @@ pub fn find_copies(inputs: [Capture]) -> List<Finding> {
 }
 
 // The files that were read, and what was wrong with them or with those that couldn't be.
-pub data Collected { files: List<Capture>, found: List<Finding> }
+// It `is_disturbed` if any was being written as they were read.
+pub data Collected { files: List<Capture>, found: List<Finding>, is_disturbed: Bool }
 
 spec fn is_accounted_for(wanted: Match, files: [Capture], found: [Finding]) -> Bool {
   files.any(each => each.file.source == wanted.source and each.file.path == wanted.path)
@@ -165,14 +166,17 @@ pub fn read_all(folder: Folder, contract: Contract, role: Role) -> Collected {
     }
   }
 
-  var files = List<Capture>()
+  var files = List<Capture>(), is_disturbed = false
   for at, Match { source, path } in matches {
     invariant every done in matches[..at] { is_accounted_for(done, files, found) }
 
     file = folder.open(path) catch e {
       match e.reason {
         :link | :is_folder | :not_file => found.push(about_file(path, "isn't a regular file"))
-        :missing => found.push(about_file(path, "disappeared before it could be read"))
+        :missing => {
+          found.push(about_file(path, "disappeared before it could be read"))
+          is_disturbed = true
+        }
         else => fail e
       }
 
@@ -181,6 +185,7 @@ pub fn read_all(folder: Folder, contract: Contract, role: Role) -> Collected {
 
     bytes = file.read_all() catch io.Error { reason: :changed, .. } {
       found.push(about_file(path, "keeps changing as it's read"))
+      is_disturbed = true
       continue
     }
 
@@ -192,5 +197,5 @@ pub fn read_all(folder: Folder, contract: Contract, role: Role) -> Collected {
     })
   }
 
-  Collected { files, found }
+  Collected { files, found, is_disturbed }
 }

@@ -90,7 +90,9 @@ fn read_since(
   claim before workspace.read_all(_, _, side) { side == role }
 
   var collected = workspace.read_all(folder, contract, role)
-  collected.found.append(find_unfinished(collected.files, earlier, survey(folder, contract, role)))
+  unfinished = find_unfinished(collected.files, earlier, survey(folder, contract, role))
+  if not unfinished.is_empty() { collected.is_disturbed = true }
+  collected.found.append(unfinished)
   collected
 }
 
@@ -133,11 +135,15 @@ pub fn read_outputs(folder: Folder, contract: Contract, patience: Patience) -> C
 
   claim if succeeds { last read_since returned collected and result == collected }
 
+  // A spooler that has workers' documents to print may end a pause just as the outputs are read.
+  may_resume = contract.sources.any(source => contract.is_per_worker(source))
   loop {
     earlier = survey_and_wait(folder, contract, patience.settle)
     is_settled = unsettled(earlier, survey(folder, contract, :output)).is_empty()
     if is_settled or patience.has_run_out() {
-      return read_since(earlier, folder, contract, :output)
+      collected = read_since(earlier, folder, contract, :output)
+      if may_resume and collected.is_disturbed and not patience.has_run_out() { continue }
+      return collected
     }
   }
 }
