@@ -4,6 +4,8 @@ output slips       out/slips.csv
 output exceptions  out/exceptions.csv
 output bank        out/bank.csv
 
+document out/slip-*.txt for slips
+
 show sheets.name
 
 same  sheets.period slips.period

@@ -6,7 +6,7 @@ mkdir -p out
 awk -F, -v skipped="sheets/line-${1:-none}.csv" '
   function money(cents) { return sprintf("%d.%02d", cents / 100, cents % 100) }
   FNR == 1 || FILENAME == skipped { next }
-  !($3 in hours) { workers[++count] = $3 }
+  !($3 in hours) { workers[++count] = $3; names[$3] = $4 }
   { period = $1; hours[$3] += $5; cents[$3] += int($6 * 100 + 0.5) }
   END {
     print "period,worker,hours,gross,deductions,net" > "out/slips.csv"
@@ -21,5 +21,8 @@ awk -F, -v skipped="sheets/line-${1:-none}.csv" '
       net = money(gross - deductions)
       print period "," worker "," hours[worker] "," money(gross) "," money(deductions) "," net > "out/slips.csv"
       print worker "," net > "out/bank.csv"
+      slip = "out/slip-" worker ".txt"
+      print "Pay slip for " period "\n" worker " " names[worker] "\nNet pay: " net > slip
+      close(slip)
     }
   }' sheets/line-*.csv

@@ -3,6 +3,10 @@
 set -eu
 example=$(dirname "$0")/../example
 cp "$example/contract.txt" "$example/payroll.sh" .
+
+# Printing this many slips is left to slow/printed.sh.
+if [ "${1:-}" != printed ]; then sed -i '/^document /d; /> slip$/d' contract.txt payroll.sh; fi
+
 mkdir sheets
 awk 'BEGIN {
   for (line = 1; line <= 500; line++) {
