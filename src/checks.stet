@@ -1,23 +1,31 @@
 // Works out one of the contract's rules on the books.
 import ./amounts
 import ./books { Books, Names, Records }
-import ./contracts { Balance, Column, Quantity, Rule, Term }
+import ./contracts { Balance, Column, Documents, Quantity, Rule, Term }
 import ./documents
 import ./findings { Finding, names_worker }
 import ./meaning { has_row_for }
 import ./sums { Entry, Mismatch, Side }
 import ./tables { Cell, Field, Row }
 
-// Whether the finding quotes the rule, and names all who break an `each`, apart from those who
-// have no slip and no exception, or whose own cells can't be read.
+// Whether the finding quotes the rule, and names all who break an `each` or lack a document, apart
+// from those who have no slip and no exception, or whose own cells an `each` can't read.
 pub spec fn explains(finding: Finding, rule: Rule, records: Records) -> Bool {
   quoted = "`" + rule.written + "`"
   (finding.text.starts_with(quoted) or finding.text.starts_with("can't check " + quoted))
-    and if rule.check is :balance(balance) {
-      names_breakers(finding.details, balance, records)
-    } else {
-      true
+    and match rule.check {
+      :balance(balance) => names_breakers(finding.details, balance, records)
+      :documents(wanted) => names_lacking(finding.details, wanted, records)
+      :same(_) => true
     }
+}
+
+spec fn names_lacking(lines: [Text], wanted: Documents, records: Records) -> Bool {
+  every row in meaning.rows_of(records, wanted.table) {
+    meaning.has_document(records, wanted, row.worker)
+      or meaning.is_left_out(records, row.worker)
+      or names_worker(lines, row.worker)
+  }
 }
 
 spec fn names_breakers(lines: [Text], balance: Balance, records: Records) -> Bool {
@@ -76,6 +84,10 @@ fn rows_of(books: Books, table: Str) -> List<read Row> {
 
 // Returns a table's different workers, in the order of their first rows.
 fn workers_of(books: Books, table: Str) -> List<Text> {
+  claim every worker: Text {
+    result.has(worker) == has_row_for(meaning.rows_of(books.records(), table), worker)
+  }
+
   Set.of(rows_of(books, table).map(row => row.worker)).keys()
 }
 

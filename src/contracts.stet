@@ -31,7 +31,7 @@ pub data Balance {
 }
 
 // A file for each worker in `table`, whose number is in place of the pattern's *.
-pub data Documents { pattern: Pattern, table: Text }
+pub data Documents { pattern: Pattern, table: Text } where pattern.suffix is not none
 
 // `same` holds if every cell in the columns has one text, such as the pay period.
 pub type Check = balance(Balance) | same(List<Column>) | documents(Documents)

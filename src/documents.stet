@@ -2,6 +2,9 @@
 import system
 import ./books { Books, Names, Snapshot }
 import ./contracts { Documents }
+import ./findings { names_worker }
+import ./meaning
+import ./patterns { Pattern }
 
 // Each list is in the order of the report.
 pub data Faults {
@@ -10,22 +13,79 @@ pub data Faults {
   alike: List<List<Text>>,  // the paths of each set of files that have the same bytes
 }
 
+pub spec fn Faults.is_empty(self) -> Bool {
+  @lacking.is_empty() and @strays.is_empty() and @alike.is_empty()
+}
+
 // `workers` are those of the rule's table.
 pub fn find_faults(books: Books, wanted: Documents, workers: [Text]) -> Faults {
-  files = books.documents(wanted.pattern).sorted_by(file => system.raw_name_bytes(file.path))
-  paths = files.map(file => file.path)
-  present = Set.of(paths)
-  expected = Set.of(workers.map(worker => wanted.pattern.path_for(worker)))
+  spec records = books.records()
+  spec rows = meaning.rows_of(records, wanted.table)
+  proved require every row in rows { workers.has(row.worker) }
+  proved require every worker in workers { meaning.has_row_for(rows, worker) }
+
+  claim every worker: Text {
+    result.lacking.has(worker)
+      == (workers.has(worker) and not meaning.has_document(records, wanted, worker))
+  }
+
+  claim result.lacking.is_empty() == meaning.everyone_has_one(records, wanted)
+  claim result.strays.is_empty() == meaning.nobody_else_has_one(records, wanted)
+  claim result.alike.is_empty() == meaning.no_two_are_alike(records.documents(wanted.pattern))
+
+  files = in_byte_order(books.documents(wanted.pattern))
+  prove every file: Snapshot {
+    (any worker in workers { meaning.is_named_for(file, wanted.pattern, worker) })
+      == meaning.is_for_someone(records, wanted, file)
+  }
+
+  prove every file in records.documents(wanted.pattern) { files.has(file) }
   Faults {
-    lacking: workers.filter(worker => not present.has(wanted.pattern.path_for(worker))),
-    strays: paths.filter(path => not expected.has(path)),
+    lacking: find_lacking(files, wanted.pattern, workers),
+    strays: find_strays(files, wanted.pattern, workers),
     alike: find_alike(files),
   }
 }
 
+fn in_byte_order(files: [Snapshot]) -> List<Snapshot> {
+  claim every file: Snapshot { result.has(file) == files.has(file) }
+  claim meaning.no_two_are_alike(result) == meaning.no_two_are_alike(files)
+
+  files.sorted_by(file => system.raw_name_bytes(file.path))
+}
+
+fn find_lacking(files: [Snapshot], pattern: Pattern, workers: [Text]) -> List<Text> {
+  claim every worker: Text {
+    result.has(worker)
+      == (workers.has(worker)
+        and not any file in files { meaning.is_named_for(file, pattern, worker) })
+  }
+
+  present = Set.of(files.map(file => file.path))
+  workers.filter(worker => not present.has(pattern.path_for(worker)))
+}
+
+fn find_strays(files: [Snapshot], pattern: Pattern, workers: [Text]) -> List<Text> {
+  claim result.is_empty() == every file in files {
+    any worker in workers { meaning.is_named_for(file, pattern, worker) }
+  }
+
+  expected = Set.of(workers.map(worker => pattern.path_for(worker)))
+  files.map(file => file.path).filter(path => not expected.has(path))
+}
+
 fn find_alike(files: [Snapshot]) -> List<List<Text>> {
+  claim result.is_empty() == meaning.no_two_are_alike(files)
+
   var paths_by_bytes = Map<[u8], List<Text>>()
-  for file in files { paths_by_bytes.get_or_insert(file.bytes, []).push(file.path) }
+  for at, file in files {
+    invariant every bytes: [u8] {
+      (paths_by_bytes.get(bytes) else []).size
+        == files[..at].count(other => other.bytes.value == bytes)
+    }
+
+    paths_by_bytes.get_or_insert(file.bytes, []).push(file.path)
+  }
 
   paths_by_bytes.values().filter(paths => paths.size > 1)
 }
@@ -39,6 +99,9 @@ pub fn Faults.are_pending(self, wanted: Documents) -> Bool {
 
 // The `missing` workers have been listed already, so it only counts them.
 pub fn Faults.describe(self, wanted: Documents, names: Names, missing: Set<Text>) -> List<Text> {
+  claim result.is_empty() == @is_empty()
+  claim every worker in @lacking { missing.has(worker) or names_worker(result, worker) }
+
   var lines = @lacking
     .filter(worker => not missing.has(worker))
     .map(worker => "{names.of(worker)}: no {wanted.pattern.path_for(worker)}")

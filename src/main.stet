@@ -60,9 +60,7 @@ claim before workspace.read_all(_, named_by, _) {
 claim before writers.read_outputs(_, _, _) { Program.run returned _ }
 
 claim before writers.check_inputs_kept(_, _, kept) {
-  writers.read_outputs returned _
-    and last writers.read_inputs returned inputs
-    and kept == inputs.files
+  writers.read_outputs returned _ and any prepare returned start { kept == start.inputs }
 }
 
 // `judge` gets the starting state, the outputs, and all that those steps found and nothing else.
@@ -153,6 +151,10 @@ type Start {
   baseline: Baseline,
 }
 
+spec fn Start.has_own_books(self) -> Bool {
+  identical(@books.contract, @contract) and @books.files == files_of(@inputs)
+}
+
 fn read_contract(file: Path) -> Contract {
   contracts.parse(io.read_text(file)) catch contracts.Mistake(e) {
     line = if e.line is some(number) { ":{number}" } else { "" }
@@ -183,6 +185,10 @@ fn open_books(contract: Contract, inputs: [Capture]) -> (Books, List<Finding>) {
 }
 
 fn prepare(contract_name: Setting, destination: Path, program: Program) -> Start {
+  claim if succeeds {
+    last writers.read_inputs returned read and result.inputs == read.files
+  }
+
   contract_file: Path = "{contract_name}"
   if workspace.is_linked_out(contract_name) { fail io.error(contract_file, :denied) }
   contract = read_contract(contract_file)
@@ -222,9 +228,13 @@ fn prepare(contract_name: Setting, destination: Path, program: Program) -> Start
 
 // Judges the run once its outputs have settled, and after each change while documents are due.
 fn await_verdict(edit start: Start, failure: Finding?, patience: Patience) -> Verdict {
+  proved require start.has_own_books()
+
   // `judge` uses up the books, and keeping a copy would double a large run's memory.
   var books = replace(edit start.books, Books.new(start.contract)), watch = Watch.new()
   loop {
+    invariant identical(books.contract, start.contract) and books.files == files_of(start.inputs)
+
     var observed = List<Finding>()
     if failure is some(finding) { observed.push(finding) }
     outputs = writers.read_outputs(start.folder, start.contract, patience)
@@ -240,6 +250,8 @@ fn await_verdict(edit start: Start, failure: Finding?, patience: Patience) -> Ve
 }
 
 fn run_and_judge(take start: Start, program: Program, options: Options) -> Outcome {
+  proved require start.has_own_books()
+
   destination = options.release.path()
   failure = program.run()
   patience = Patience { settle: options.settle, deadline: Clock.monotonic() + options.linger }
@@ -288,6 +300,7 @@ fn run(options: Options) -> Outcome {
   claim if result is :broken {
     writers.read_outputs failed _
       or writers.check_inputs_kept failed _
+      or Watch.wait_for_change failed _
       or release.publish failed _
       or io.write_stdout failed _
   }

@@ -179,10 +179,12 @@ pub spec fn everyone_has_one(records: Records, wanted: Documents) -> Bool {
   every row in rows_of(records, wanted.table) { has_document(records, wanted, row.worker) }
 }
 
+pub spec fn is_for_someone(records: Records, wanted: Documents, file: Snapshot) -> Bool {
+  any row in rows_of(records, wanted.table) { is_named_for(file, wanted.pattern, row.worker) }
+}
+
 pub spec fn nobody_else_has_one(records: Records, wanted: Documents) -> Bool {
-  every file in records.documents(wanted.pattern) {
-    any row in rows_of(records, wanted.table) { is_named_for(file, wanted.pattern, row.worker) }
-  }
+  every file in records.documents(wanted.pattern) { is_for_someone(records, wanted, file) }
 }
 
 pub spec fn no_two_are_alike(files: [Snapshot]) -> Bool {
@@ -207,6 +209,20 @@ pub proof fn same_columns_agree(records: Records, columns: [Column], a: Column, 
   claim every sheet in rows_of(records, a.table) {
     every slip in rows_of(records, b.table) {
       cell_of(records, a, none, sheet) == cell_of(records, b, none, slip)
+    }
+  }
+}
+
+// The harm that `document FILE for TABLE` is there to stop: no worker is handed a copy of
+// another's.
+pub proof fn nobody_gets_anothers(records: Records, wanted: Documents, a: Text, b: Text) {
+  require no_two_are_alike(records.documents(wanted.pattern)), a != b
+
+  claim every first in records.documents(wanted.pattern) {
+    every second in records.documents(wanted.pattern) {
+      if is_named_for(first, wanted.pattern, a) and is_named_for(second, wanted.pattern, b) {
+        first.bytes != second.bytes
+      }
     }
   }
 }
