@@ -39,7 +39,6 @@ pub fn find_faults(books: Books, wanted: Documents, workers: [Text]) -> Faults {
       == meaning.is_for_someone(records, wanted, file)
   }
 
-  prove every file in records.documents(wanted.pattern) { files.has(file) }
   Faults {
     lacking: find_lacking(files, wanted.pattern, workers),
     strays: find_strays(files, wanted.pattern, workers),
