@@ -88,6 +88,7 @@ pub fn begin(folder: Folder, earlier_paths: [Text]) -> Baseline {
     files.read,
     Folder.make_folders,
     Folder.rename_new,
+    Folder.sync,
     Folder.create_new,
     Folder.remove,
   ]
@@ -137,7 +138,13 @@ fn set_aside(folder: Folder, shelf: Str, paths: [Text]) {
     destination = "{shelf}/{path}"
     parent = destination.cut_last('/').0
     if made.add(parent) { folder.make_folders(parent) }
-    folder.rename_new(path, destination)
+    folder.rename_new(path, destination, durable: false)
+  }
+
+  // With a document for each worker, a sync for each move could take minutes.
+  for parent in made {
+    folder.sync(parent)
+    folder.sync(parent.trim_prefix(shelf).trim_prefix("/"))
   }
 }
 

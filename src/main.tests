@@ -1117,3 +1117,16 @@ test "a document may come at any moment, even as the others are being read" with
     expect code == 0 and read_file("jan/outputs/print/3.pdf") == "%PDF of 3"
   })
 }
+
+test "once the program has started, a power cut leaves the earlier outputs set aside"
+    with scenarios {
+  in_factory_with_earlier_outputs(() => {
+    write_file("contract", printed_contract + "\ndocument summary.pdf")
+    write_file("summary.pdf", "earlier summary.pdf")
+    expect addup("idle").exit_code == 1
+    power_loss()
+    for path in earlier_outputs + ["summary.pdf"] {
+      expect read_file(".addup/earlier-1/{path}") == "earlier {path}" and read_file(path) is none
+    }
+  })
+}
