@@ -34,7 +34,10 @@ None.
 - A writer that the program didn't start, and that has no output open, is waited for only for
   `--settle`, unless all that's wrong is that some workers' documents don't exist yet.
 - During that wait, the run is judged again whenever its files have changed and settled. Any other
-  fault then rejects it at once, even if documents are still due.
+  fault then rejects it at once, even if documents are still due. One that comes in the last moments of
+  `--linger` may get `--settle` more.
+- If an output changes just as the outputs are read, the run is rejected, unless the contract has a
+  `for TABLE` line and `--linger` hasn't run out. Then they're left to settle again.
 - A document isn't waited for if its worker's number has a `/` or would make it a hidden file.
 - A folder with the name of a worker's document is skipped, so that document counts as not yet there.
 - Runs in a folder and in one below it may overlap, so one addup can wrap others.
@@ -64,7 +67,7 @@ None.
   creation, an old file that's moved in from elsewhere and then touched isn't noticed, and clearing
   out .addup during a run can make a new output look like an earlier one.
 - A file with an output's name that comes and goes as the outputs are read, such as a spooler's scratch
-  file, is still being written. If it was read, the run is rejected.
+  file, is still being written. It's never released.
 - Linux can't tell if another user's file, or one on a network disk, is open. There only `--settle`
   waits for a writer that the program didn't start.
 - The release folder's parent has to exist.

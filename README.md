@@ -42,6 +42,7 @@ heading row. Declare each before you use it.
 | `input TABLE FILE` | Records that go in. The table `sheets` is required. |
 | `output TABLE FILE` | Records that the program has to write. The table `slips` is required. |
 | `document FILE` | Any other output, such as a PDF. It has to be fresh and not empty. |
+| `document FILE for TABLE` | One such output for each worker in TABLE, whose number is in place of FILE's `*`. |
 | `worker TABLE.COLUMN` | The column of worker numbers, if it isn't called `worker`. |
 | `show sheets.COLUMN ...` | What the report shows beside a worker's number. |
 | `total SUM = SUM` | The sums over all rows agree. You can also use `<=` and `>=`. |
@@ -55,7 +56,24 @@ heading row. Declare each before you use it.
   or `workers(TABLE)`, which counts different worker numbers. A rule that counts uses whole numbers.
 - **`payable`** is a table of the rows in `sheets` whose workers aren't exceptions.
 - **A FILE** is below the folder that you run addup in. Its last name may have one `*`, which has to
-  match at least one file. To give a table more files, repeat its line.
+  match at least one file, unless its line has `for TABLE`. To give a table more files, repeat its line.
+
+## A document for each worker
+With `document out/slip-*.pdf for slips`, each different worker in `slips` needs the file of that name,
+no other file may match, and no two of them may have the same bytes. TABLE is `payable` or any table
+with a worker column. If it has no workers, no file is needed. Each such line is judged by itself:
+
+    `document out/slip-*.pdf for payable` doesn't hold
+      3001 (Nasrin Khatun): no out/slip-3001.pdf
+      2 of the missing workers
+      out/slip-9.pdf: for nobody in payable
+      the same bytes: out/slip-1.pdf and out/slip-2.pdf and out/slip-4.pdf
+
+- A file that's stale, empty or not a regular file counts as not there.
+- **Nothing else is asked of what's in them.** Two slips that were swapped aren't noticed, nor are
+  copies of one slip that differ by as little as a time stamp.
+- Numbers are exact text, so slip-7.pdf isn't worker 007's. **A number that no matching name can hold,
+  such as A/12, never has its document,** so a run with that worker in TABLE is always rejected.
 
 ## Time sheets
 The pay program reads the same sheets, so a run on a bad one would still add up. addup refuses these
@@ -79,18 +97,22 @@ isn't noticed, nor is a sheet that was cut exactly at the end of a row.**
 3. It waits, again for up to `--linger`, until no process has an output open for writing, and none has
    changed for `--settle` (1s).
 4. It checks that the program exited with 0, the inputs are unchanged, every output was created and
-   written after step 1, and the contract holds.
+   written after step 1, and the contract holds. If all that's wrong is that some workers' documents
+   don't exist yet, it keeps waiting, within step 3's `--linger`. Whenever the files have changed and
+   settled, it checks the whole run again.
 5. It writes the bytes that it checked to the release folder, which appears whole or not at all.
 
 Two things can get a wrong run released:
 - **A writer that the program didn't start,** such as a print spooler, is waited for only for `--settle`
   while it has no output open. If it pauses for longer between documents, only the first ones are
-  released, and if it starts later, the run is rejected. Set `--settle` above its longest pause.
+  released, and if it starts later, the run is rejected. Set `--settle` above its longest pause, or
+  use `document FILE for TABLE`. Even that can't tell if a document was closed half written.
 - **Runs in a folder and in one below it** can overlap, since each locks only its own. If both contracts
   name the same output, one run can be accepted for the other's work.
 
 It guards against mistakes, and not against a program that's out to deceive it. Everything is held in
-memory: 100 MB of time sheets (2.6 million rows) take about 1 GB and 4 seconds.
+memory: 100 MB of time sheets (2.6 million rows) take about 1 GB and 4 seconds. 10,000 workers with a
+small document each take about 3 seconds.
 
 ## What's proved
 The proofs start from the contract as it was parsed, the rows that each file was split into, and what
@@ -105,7 +127,10 @@ was seen of the files' names, times and writers. Getting those is only tested.
   exactly, and no file was found damaged. [src/meaning.stet](src/meaning.stet) says what a rule means,
   with its signs, counts and `payable`, apart from the code that checks it. An amount that's accepted
   is read as exactly the number that's written.
-- **Freshness.** No released output has a time of creation or of change at or before the noted start,
+- **Documents.** In a released run, each worker in the table of a `document FILE for TABLE` line has a
+  file of their name among those that were read for that line, and it isn't empty. Each of those files
+  is such a worker's, and no two have the same bytes.
+ No released output has a time of creation or of change at or before the noted start,
   or could be one of the earlier outputs that were noted, going by its inode and its time of creation.
   No other file is called stale.
 - **The order.** The inputs are read and the start is noted before the program runs, and it runs once.
@@ -121,7 +146,8 @@ was seen of the files' names, times and writers. Getting those is only tested.
 - **A rejection leaves nothing out.** Its report has the number of each worker who is missing, repeated
   or unknown, under a heading that says which. It names each output that's missing or stale, and has
   all the damage that was found. It quotes each broken rule, with each worker who breaks an `each`,
-  unless that worker is listed as missing or has a cell there that can't be read.
+  unless that worker is listed as missing or has a cell there that can't be read. It names each worker
+  who lacks a document, under that rule or as having no slip and no exception.
 - **Earlier files.** Before the program runs, the files that were found under the outputs' names are
   moved into .addup, without replacing anything, and no others are. None is moved back if the program
   is run. Apart from those moves, addup only writes or deletes its own clock file there, and the release
@@ -137,6 +163,7 @@ was seen of the files' names, times and writers. Getting those is only tested.
   or amount isn't reported as missing or damaged.
 - Noting the start by the disk's clock, reading files' times, seeing that a file is open, waiting for
   the program's processes, and that the lock keeps a second run out.
+- Waiting for documents that are due: when that begins and ends, and that nothing else is waited for.
 - The names, places, counts and amounts in a report, that it blames nobody wrongly, and the receipt.
   src/verdict.tests compares the verdict, and who is named, with a plain model on generated contracts.
 - That a release is as private as its outputs. The step that combines their permissions has a proof,
@@ -144,4 +171,5 @@ was seen of the files' names, times and writers. Getting those is only tested.
 - That a release appears whole or not at all and never replaces another. That's tried with a kill, a
   power cut and a failing disk at each step.
 
-The scripts in test/ use real processes and files.
+The scripts in test/ use real processes and files. slow/printed.sh, which is run by hand, tries 100,000
+workers and documents.
