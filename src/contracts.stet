@@ -65,6 +65,12 @@ pub fn Contract.has_table(self, table: Str) -> Bool {
 
 // Whether a rule says which workers these files are for.
 pub fn Contract.is_per_worker(self, source: Source) -> Bool {
+  // The claim that missing files are reported lets these off, so it would miss any other that
+  // passed.
+  claim result == any rule in @rules {
+    rule.check is :documents(wanted) and wanted.pattern == source.pattern
+  }
+
   @rules.any(rule => rule.check is :documents(wanted) and wanted.pattern == source.pattern)
 }
 
