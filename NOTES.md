@@ -1,7 +1,11 @@
 # Notes
 
 ## Open questions about the spec
-None.
+- **What should happen when two workers' documents get the same name,** as for A/12 and A-12? The ticket
+  on slashes doesn't say. One file can't be both workers' own (rule 10), so if both are in the line's
+  table, the run is rejected. It can't be released with that line until one has another number.
+- **And if only one of them is in the table,** as when the other is an exception? The file is taken to be
+  that one's, and the run can be released. A slip printed for the other by mistake isn't noticed.
 
 ## Rules that must always hold
 1. Nobody is left out or paid twice: every worker on the time sheets appears exactly once among the
@@ -20,6 +24,9 @@ None.
 10. In a released run, every worker in the table of a `document FILE for TABLE` line has exactly one
     fresh document there, which isn't empty and has bytes of its own. Nobody else has one.
 11. A rejection names every worker whose document is missing.
+12. A document is released under the name that it was written with.
+13. Writing a `/` as `-` in documents' names changes nothing for a run in which no worker's number has
+    a slash.
 
 ## Other rules
 - The exceptions may be declared by the clerks, by the pay program or by both. They have no limit and
@@ -38,7 +45,11 @@ None.
   `--linger` may get `--settle` more.
 - If an output changes just as the outputs are read, the run is rejected, unless the contract has a
   `for TABLE` line and `--linger` hasn't run out. Then they're left to settle again.
-- A document isn't waited for if its worker's number has a `/` or would make it a hidden file.
+- In a document's name, each `/` of the worker's number is written as `-`, and no other spelling counts.
+  Tables and reports keep the number as it is.
+- A document isn't waited for if its worker's number would make it a hidden file.
+- Workers of one table whose documents would have the same name are each named in the report, whether or
+  not the file exists, and nothing is waited for.
 - A folder with the name of a worker's document is skipped, so that document counts as not yet there.
 - Runs in a folder and in one below it may overlap, so one addup can wrap others.
 - Worker numbers are compared as text, so 007 isn't 7. Spaces of any kind around a cell's text are
