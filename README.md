@@ -130,7 +130,7 @@ was seen of the files' names, times and writers. Getting those is only tested.
 - **Documents.** In a released run, each worker in the table of a `document FILE for TABLE` line has a
   file of their name among those that were read for that line, and it isn't empty. Each of those files
   is such a worker's, and no two have the same bytes.
- No released output has a time of creation or of change at or before the noted start,
+- **Freshness.** No released output has a time of creation or of change at or before the noted start,
   or could be one of the earlier outputs that were noted, going by its inode and its time of creation.
   No other file is called stale.
 - **The order.** The inputs are read and the start is noted before the program runs, and it runs once.
