@@ -9,12 +9,13 @@ import ./patterns { Pattern }
 // Each list is in the order of the report.
 pub data Faults {
   lacking: List<Text>,      // the workers who have no document
+  sharing: List<Text>,      // the workers whose document has another's name, like A/12 and A-12
   strays: List<Text>,       // the paths of the files that are for nobody
   alike: List<List<Text>>,  // the paths of each set of files that have the same bytes
 }
 
 pub spec fn Faults.is_empty(self) -> Bool {
-  @lacking.is_empty() and @strays.is_empty() and @alike.is_empty()
+  @lacking.is_empty() and @sharing.is_empty() and @strays.is_empty() and @alike.is_empty()
 }
 
 // `workers` are those of the rule's table.
@@ -41,6 +42,7 @@ pub fn find_faults(books: Books, wanted: Documents, workers: [Text]) -> Faults {
 
   Faults {
     lacking: find_lacking(files, wanted.pattern, workers),
+    sharing: find_sharing(wanted.pattern, workers),
     strays: find_strays(files, wanted.pattern, workers),
     alike: find_alike(files),
   }
@@ -62,6 +64,13 @@ fn find_lacking(files: [Snapshot], pattern: Pattern, workers: [Text]) -> List<Te
 
   present = Set.of(files.map(file => file.path))
   workers.filter(worker => not present.has(pattern.path_for(worker)))
+}
+
+fn find_sharing(pattern: Pattern, workers: [Text]) -> List<Text> {
+  var owners = Map<Text, Int>()
+  for worker in workers { owners.increment(pattern.path_for(worker)) }
+
+  workers.filter(worker => owners[pattern.path_for(worker)] > 1)
 }
 
 fn find_strays(files: [Snapshot], pattern: Pattern, workers: [Text]) -> List<Text> {
@@ -91,12 +100,13 @@ fn find_alike(files: [Snapshot]) -> List<List<Text>> {
 
 // Whether more files could put everything right.
 pub fn Faults.are_pending(self, wanted: Documents) -> Bool {
-  @strays.is_empty()
+  @sharing.is_empty()
+    and @strays.is_empty()
     and @alike.is_empty()
     and @lacking.all(worker => wanted.pattern.can_hold(worker))
 }
 
-// The `missing` workers have been listed already, so it only counts them.
+// The `missing` workers have been listed already, so it only counts those who lack a document.
 pub fn Faults.describe(self, wanted: Documents, names: Names, missing: Set<Text>) -> List<Text> {
   claim result.is_empty() == @is_empty()
   claim every worker in @lacking { missing.has(worker) or names_worker(result, worker) }
@@ -107,6 +117,9 @@ pub fn Faults.describe(self, wanted: Documents, names: Names, missing: Set<Text>
   unlisted = @lacking.size - lines.size
   if unlisted > 0 { lines.push("{unlisted} of the missing workers") }
   lines
+    + @sharing.map(worker => {
+      "{names.of(worker)}: {wanted.pattern.path_for(worker)} would be another worker's too"
+    })
     + @strays.map(path => "{path}: for nobody in {wanted.table}")
     + @alike.map(paths => "the same bytes: {paths.join(" and ")}")
 }

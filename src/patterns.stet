@@ -46,16 +46,17 @@ pub fn Pattern.path_of(self, name: Str) -> Text {
   if @folder.is_empty() { "{name}" } else { "{@folder}/{name}" }
 }
 
-// Returns the name that has `part` in place of any *.
+// Returns the name that has `part` in place of any *. A name can't have a /, so each is written
+// as -, and two parts may get the same name.
 fn Pattern.name_for(self, part: Str) -> Text {
-  if @suffix is some(suffix) { "{@prefix}{part}{suffix}" } else { @prefix }
+  if @suffix is some(suffix) { "{@prefix}{part.replace("/", "-")}{suffix}" } else { @prefix }
 }
 
 pub fn Pattern.path_for(self, part: Str) -> Text { @path_of(@name_for(part)) }
 
 // Whether one of the pattern's files could have `part` in place of the *.
 pub fn Pattern.can_hold(self, part: Str) -> Bool {
-  not part.bytes.any(c => c is '/' | 0) and @matches(@name_for(part))
+  not part.bytes.has(0) and @matches(@name_for(part))
 }
 
 pub fn Pattern.written(self) -> Text { @path_for("*") }
@@ -79,9 +80,14 @@ test "a * stands for any part of a visible name" {
   expect not valid("ab*ba").matches("aba")
 }
 
-test "a * can't hold what would leave the folder or hide the file" {
-  expect valid("slip-*.pdf").can_hold(each("007", "A 12", ".5", "*"))
-  expect not valid("*.pdf").can_hold(each("A/12", ".5", "1\u{0}"))
+test "each / in place of the * is written as -, and the folders stay as they are" {
+  expect valid("out/jan/slip-*.pdf").path_for("3/B/07") == "out/jan/slip-3-B-07.pdf"
+}
+
+test "a * can't hold what no name can have, or what would hide the file" {
+  expect valid("slip-*.pdf").can_hold(each("007", "A 12", ".5", "*", "A/12", "../5"))
+  expect valid("*.pdf").can_hold(each("A/12", "/.5"))
+  expect not valid("*.pdf").can_hold(each(".5", "./5", "../5", "1\u{0}"))
 }
 
 test "patterns overlap only if one file could match both" {
