@@ -397,3 +397,60 @@ test "every way to print for two workers and an exception agrees with the model"
     }
   }
 }
+
+// Numbers with slashes, and how README.md says that each is written in a name.
+table Card   | number: Str | written: Str {
+  slashes    | "A/1/2"     | "A-1-2"
+  mixed      | "A-1/2"     | "A-1-2"
+  dashes     | "A-1-2"     | "A-1-2"
+  underscore | "A_1_2"     | "A_1_2"
+  doubled    | "A//1"      | "A--1"
+  single     | "A/1"       | "A-1"
+}
+
+// What the report says below `document slip-*.pdf for sheets`, if the `printed` all differ.
+fn card_misprints(cards: [Card], printed: [Text]) -> List<Text> {
+  var lacking = List<Text>(), sharing = List<Text>()
+  for card in cards {
+    if not printed.has(card.written) { lacking.push("{card.number}: no slip-{card.written}.pdf") }
+    if cards.any(other => other != card and other.written == card.written) {
+      sharing.push("{card.number}: slip-{card.written}.pdf would be another worker's too")
+    }
+  }
+
+  strays = printed.filter(name => cards.all(card => card.written != name))
+  lacking + sharing + strays.map(name => "slip-{name}.pdf: for nobody in sheets")
+}
+
+fn subsets<T: Copy>(items: [T]) -> List<List<T>> {
+  var all: List<List<T>> = [[]]
+  for item in items { all.append(all.map(subset => subset + [item])) }
+
+  all
+}
+
+test "every way to print for numbers with slashes agrees with the model" {
+  rule = "document slip-*.pdf for sheets"
+  contract = contracts.parse("{declarations}\n{rule}") catch e { panic("{e.message}") }
+  baseline = Baseline { time: FileTime.from_seconds(100), earlier_outputs: Map() }
+  names: List<Text> = ["A--1", "A-1-2", "A-1", "A_1_2"]  // in the byte order of the whole names
+  for cards in subsets(Card.all)[1..] {
+    rows = cards.map(card => "{card.number}\n").join("")
+    for printed in subsets(names) {
+      // Each worker has two rows on the sheet, and so mustn't be taken for two who share a name.
+      var inputs = Books.new(contract), damage = List<Finding>()
+      inputs.add(capture(contract, "line-1", "worker\n{rows}{rows}", 50).file, edit damage)
+      outputs = [capture(contract, "slips", "worker\n{rows}", 150)]
+        + printed.map(name => capture(contract, "slip-{name}.pdf", name, 150))
+
+      details = card_misprints(cards, printed)
+      match judge(inputs, baseline, outputs, damage) {
+        :accepted(_) => expect details.is_empty() and printed.size == cards.size
+        :rejected(found) => {
+          is_pending = details.all(line => line.contains(": no "))
+          expect found == [Finding { text: "`{rule}` doesn't hold", details, is_pending }]
+        }
+      }
+    }
+  }
+}

@@ -13,6 +13,17 @@ rmdir out/slip-3.pdf
 expect 1 'the same bytes: out/slip-2.pdf and out/slip-3.pdf' \
   sh -c "$write_slips; sh print 1 2; ln out/slip-2.pdf out/slip-3.pdf"
 
+# A/12's slip is slip-A-12.pdf, which can't be A-12's as well.
+printf 'worker,name,pay\nA/12,Joy,1.00\n' > sheets/3.csv
+with_slash="$write_slips; sh print 1 3; echo A/12,1.00 >> out/slips.csv"
+expect 1 'A/12 (Joy): no out/slip-A-12.pdf' --linger 1s sh -c "$with_slash"
+with_slash="$with_slash; echo Joy > out/slip-A-12.pdf"
+expect 0 'ACCEPTED: 4 workers' sh -c "$with_slash"
+diff -r out released/outputs/out
+echo A-12,Shila,1.00 >> sheets/3.csv
+expect 1 "A-12 (Shila): out/slip-A-12.pdf would be another worker's too" \
+  sh -c "$with_slash; echo A-12,1.00 >> out/slips.csv"
+
 # The spooler starts late, and pauses for far longer than --settle.
 { echo worker,name,pay; seq -f '%.0f,Joy,1.00' 4 10000; } > sheets/3.csv
 write_slips="{ $all_slips; seq -f '%.0f,1.00' 4 10000; } > out/slips.csv"
