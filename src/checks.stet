@@ -8,8 +8,9 @@ import ./meaning { has_row_for }
 import ./sums { Entry, Mismatch, Side }
 import ./tables { Cell, Field, Row }
 
-// Whether the finding quotes the rule, and names all who break an `each` or lack a document, apart
-// from those who have no slip and no exception, or whose own cells an `each` can't read.
+// Whether the finding quotes the rule, and names all who break an `each` or lack a document of
+// their own, apart from those who have no slip and no exception, or whose own cells an `each` can't
+// read.
 pub spec fn explains(finding: Finding, rule: Rule, records: Records) -> Bool {
   quoted = "`" + rule.written + "`"
   (finding.text.starts_with(quoted) or finding.text.starts_with("can't check " + quoted))
@@ -22,7 +23,8 @@ pub spec fn explains(finding: Finding, rule: Rule, records: Records) -> Bool {
 
 spec fn names_lacking(lines: [Text], wanted: Documents, records: Records) -> Bool {
   every row in meaning.rows_of(records, wanted.table) {
-    meaning.has_document(records, wanted, row.worker)
+    (meaning.has_document(records, wanted, row.worker)
+        and not meaning.shares_name(records, wanted, row.worker))
       or meaning.is_left_out(records, row.worker)
       or names_worker(lines, row.worker)
   }

@@ -30,7 +30,13 @@ pub fn find_faults(books: Books, wanted: Documents, workers: [Text]) -> Faults {
       == (workers.has(worker) and not meaning.has_document(records, wanted, worker))
   }
 
+  claim every worker: Text {
+    result.sharing.has(worker)
+      == (workers.has(worker) and meaning.shares_name(records, wanted, worker))
+  }
+
   claim result.lacking.is_empty() == meaning.everyone_has_one(records, wanted)
+  claim result.sharing.is_empty() == meaning.nobody_shares_one(records, wanted)
   claim result.strays.is_empty() == meaning.nobody_else_has_one(records, wanted)
   claim result.alike.is_empty() == meaning.no_two_are_alike(records.documents(wanted.pattern))
 
@@ -66,11 +72,47 @@ fn find_lacking(files: [Snapshot], pattern: Pattern, workers: [Text]) -> List<Te
   workers.filter(worker => not present.has(pattern.path_for(worker)))
 }
 
-fn find_sharing(pattern: Pattern, workers: [Text]) -> List<Text> {
-  var owners = Map<Text, Int>()
-  for worker in workers { owners.increment(pattern.path_for(worker)) }
+spec fn has_namesake(pattern: Pattern, workers: [Text], worker: Text) -> Bool {
+  any other in workers {
+    other != worker
+      and meaning.document_path(pattern, other) == meaning.document_path(pattern, worker)
+  }
+}
 
-  workers.filter(worker => owners[pattern.path_for(worker)] > 1)
+fn find_sharing(pattern: Pattern, workers: [Text]) -> List<Text> {
+  claim every worker: Text {
+    result.has(worker) == (workers.has(worker) and has_namesake(pattern, workers, worker))
+  }
+
+  var first_owners = Map<Text, Text>(), contested = Set<Text>()
+  for at, worker in workers {
+    invariant every path, owner in first_owners {
+      workers.has(owner) and meaning.document_path(pattern, owner) == path.bytes
+    }
+
+    invariant every path in contested {
+      first_owners.get(path) is some(owner) and any other in workers {
+        other != owner and meaning.document_path(pattern, other) == path.bytes
+      }
+    }
+
+    invariant every done in workers[..at] {
+      any path, owner in first_owners {
+        meaning.document_path(pattern, done) == path.bytes
+          and (owner == done or contested.has(path))
+      }
+    }
+
+    path = pattern.path_for(worker)
+    if first_owners.get_or_insert(path, worker) != worker { contested.add(path) }
+  }
+
+  prove every worker in workers {
+    (any path in contested { path.bytes == meaning.document_path(pattern, worker) })
+      == has_namesake(pattern, workers, worker)
+  }
+
+  workers.filter(worker => contested.has(pattern.path_for(worker)))
 }
 
 fn find_strays(files: [Snapshot], pattern: Pattern, workers: [Text]) -> List<Text> {
@@ -110,6 +152,7 @@ pub fn Faults.are_pending(self, wanted: Documents) -> Bool {
 pub fn Faults.describe(self, wanted: Documents, names: Names, missing: Set<Text>) -> List<Text> {
   claim result.is_empty() == @is_empty()
   claim every worker in @lacking { missing.has(worker) or names_worker(result, worker) }
+  claim every worker in @sharing { names_worker(result, worker) }
 
   var lines = @lacking
     .filter(worker => not missing.has(worker))

@@ -160,15 +160,36 @@ pub spec fn are_all_same(cells: [Cell]) -> Bool {
   every cell in cells { cell is :text(_) and cell == cells[0] }
 }
 
-// Whether the file's path is the pattern, with the worker's number in place of its *.
-pub spec fn is_named_for(file: Snapshot, pattern: Pattern, worker: Text) -> Bool {
+pub spec fn with_dashes(number: [u8]) -> [u8] {
+  number.map(byte => if byte == '/' { '-' } else { byte })
+}
+
+// The pattern, with the worker's number in place of its *, and each / in that written as -.
+pub spec fn document_path(pattern: Pattern, worker: Text) -> [u8] {
+  opaque
   name = if pattern.suffix is some(suffix) {
-    pattern.prefix + worker + suffix
+    pattern.prefix.bytes + with_dashes(worker) + suffix.bytes
   } else {
-    pattern.prefix
+    pattern.prefix.bytes
   }
 
-  file.path == if pattern.folder.is_empty() { name } else { pattern.folder + "/" + name }
+  if pattern.folder.is_empty() { name } else { pattern.folder.bytes + "/".bytes + name }
+}
+
+pub spec fn is_named_for(file: Snapshot, pattern: Pattern, worker: Text) -> Bool {
+  file.path.bytes == document_path(pattern, worker)
+}
+
+// Whether another worker in the table needs a document of the same name.
+pub spec fn shares_name(records: Records, wanted: Documents, worker: Text) -> Bool {
+  any row in rows_of(records, wanted.table) {
+    row.worker != worker
+      and document_path(wanted.pattern, row.worker) == document_path(wanted.pattern, worker)
+  }
+}
+
+pub spec fn nobody_shares_one(records: Records, wanted: Documents) -> Bool {
+  every row in rows_of(records, wanted.table) { not shares_name(records, wanted, row.worker) }
 }
 
 pub spec fn has_document(records: Records, wanted: Documents, worker: Text) -> Bool {
@@ -196,6 +217,7 @@ pub spec fn holds(records: Records, rule: Rule) -> Bool {
     :balance(balance) => is_balanced(records, balance)
     :same(columns) => are_all_same(cells_in(records, columns))
     :documents(wanted) => everyone_has_one(records, wanted)
+      and nobody_shares_one(records, wanted)
       and nobody_else_has_one(records, wanted)
       and no_two_are_alike(records.documents(wanted.pattern))
   }
@@ -213,10 +235,18 @@ pub proof fn same_columns_agree(records: Records, columns: [Column], a: Column, 
   }
 }
 
-// The harm that `document FILE for TABLE` is there to stop: no worker is handed a copy of
-// another's.
-pub proof fn nobody_gets_anothers(records: Records, wanted: Documents, a: Text, b: Text) {
-  require no_two_are_alike(records.documents(wanted.pattern)), a != b
+// The harm that `document FILE for TABLE` is there to stop: no worker is handed another's, or a
+// copy of it.
+pub proof fn nobody_gets_anothers(
+  records: Records,
+  rule: Rule,
+  wanted: Documents,
+  a: Text,
+  b: Text,
+) {
+  require rule.check == :documents(wanted), holds(records, rule)
+  require has_row_for(rows_of(records, wanted.table), a)
+  require has_row_for(rows_of(records, wanted.table), b), a != b
 
   claim every first in records.documents(wanted.pattern) {
     every second in records.documents(wanted.pattern) {
@@ -225,4 +255,13 @@ pub proof fn nobody_gets_anothers(records: Records, wanted: Documents, a: Text, 
       }
     }
   }
+}
+
+// Numbers with no slash are written as they are, so they never share a name.
+pub proof fn only_slashes_matter(records: Records, wanted: Documents) {
+  require wanted.pattern.suffix is not none
+  require every row in rows_of(records, wanted.table) { not row.worker.bytes.has('/') }
+
+  claim every row in rows_of(records, wanted.table) { with_dashes(row.worker) == row.worker.bytes }
+  claim nobody_shares_one(records, wanted)
 }

@@ -1,4 +1,5 @@
 // The names by which a contract finds its files, such as out/slips.csv or sheets/line-*.csv.
+import ./meaning
 
 // Files in one folder, which is "" for the working folder. With no `suffix`, `prefix` is the whole
 // name. Otherwise they're what comes before and after the *.
@@ -52,7 +53,19 @@ fn Pattern.name_for(self, part: Str) -> Text {
   if @suffix is some(suffix) { "{@prefix}{part.replace("/", "-")}{suffix}" } else { @prefix }
 }
 
-pub fn Pattern.path_for(self, part: Str) -> Text { @path_of(@name_for(part)) }
+pub fn Pattern.path_for(self, part: Str) -> Text {
+  claim result.bytes == meaning.document_path(self, part)
+
+  proof replaces_each_slash(part)
+  @path_of(@name_for(part))
+}
+
+proof fn replaces_each_slash(part: [u8]) {
+  decreases part.size
+  claim part.replace("/", "-") == meaning.with_dashes(part)
+
+  if part.find_bytes("/") is some(at) { replaces_each_slash(part[at + 1..]) }
+}
 
 // Whether one of the pattern's files could have `part` in place of the *.
 pub fn Pattern.can_hold(self, part: Str) -> Bool {
