@@ -56,15 +56,7 @@ fn Pattern.name_for(self, part: Str) -> Text {
 pub fn Pattern.path_for(self, part: Str) -> Text {
   claim result.bytes == meaning.document_path(self, part)
 
-  proof replaces_each_slash(part)
   @path_of(@name_for(part))
-}
-
-proof fn replaces_each_slash(part: [u8]) {
-  decreases part.size
-  claim part.replace("/", "-") == meaning.with_dashes(part)
-
-  if part.find_bytes("/") is some(at) { replaces_each_slash(part[at + 1..]) }
 }
 
 // Whether one of the pattern's files could have `part` in place of the *.
