@@ -72,8 +72,14 @@ with a worker column. If it has no workers, no file is needed. Each such line is
 - A file that's stale, empty or not a regular file counts as not there.
 - **Nothing else is asked of what's in them.** Two slips that were swapped aren't noticed, nor are
   copies of one slip that differ by as little as a time stamp.
-- Numbers are exact text, so slip-7.pdf isn't worker 007's. **A number that no matching name can hold,
-  such as A/12, never has its document,** so a run with that worker in TABLE is always rejected.
+- Numbers are exact text, so slip-7.pdf isn't worker 007's, except that **each `/` is written as `-`.**
+  A/12's document is slip-A-12.pdf, and 3/B/07's is slip-3-B-07.pdf. No other spelling counts. In the
+  tables and the report, A/12 is still A/12.
+- **Two workers in TABLE can't need the same name,** as A/12 and A-12 would. Such a run is always
+  rejected, without waiting, and each is named, as in `A/12 (Rina): out/slip-A-12.pdf would be another
+  worker's too`. If only one of them is in TABLE, the file is taken to be that one's.
+- A number that would make its document a hidden file, such as ./5 under `out/*.pdf`, never has one.
+  That run is rejected without waiting too.
 
 ## Time sheets
 The pay program reads the same sheets, so a run on a bad one would still add up. addup refuses these
@@ -128,8 +134,9 @@ was seen of the files' names, times and writers. Getting those is only tested.
   with its signs, counts and `payable`, apart from the code that checks it. An amount that's accepted
   is read as exactly the number that's written.
 - **Documents.** In a released run, each worker in the table of a `document FILE for TABLE` line has a
-  file of their name among those that were read for that line, and it isn't empty. Each of those files
-  is such a worker's, and no two have the same bytes.
+  file of their name, with each `/` written as `-`, among those that were read for that line, and it
+  isn't empty. Each of those files is just one such worker's, and no two have the same bytes. Numbers
+  with no slash are written as they are, and never need the same name.
 - **Freshness.** No released output has a time of creation or of change at or before the noted start,
   or could be one of the earlier outputs that were noted, going by its inode and its time of creation.
   No other file is called stale.
@@ -147,7 +154,7 @@ was seen of the files' names, times and writers. Getting those is only tested.
   or unknown, under a heading that says which. It names each output that's missing or stale, and has
   all the damage that was found. It quotes each broken rule, with each worker who breaks an `each`,
   unless that worker is listed as missing or has a cell there that can't be read. It names each worker
-  who lacks a document, under that rule or as having no slip and no exception.
+  who lacks a document or would share one, under that rule or as having no slip and no exception.
 - **Earlier files.** Before the program runs, the files that were found under the outputs' names are
   moved into .addup, without replacing anything, and no others are. None is moved back if the program
   is run. Apart from those moves, addup only writes or deletes its own clock file there, and the release
