@@ -121,62 +121,71 @@ memory: 100 MB of time sheets (2.6 million rows) take about 1 GB and 4 seconds. 
 small document each take about 3 seconds.
 
 ## What's proved
-The proofs start from the contract as it was parsed, the rows that each file was split into, and what
-was seen of the files' names, times and writers. Getting those is only tested.
+The proofs start from the contract as it was parsed, and from the files as they were found, read and
+split into rows. They end where the checked bytes are handed over to be written. The steps before and
+after are only tested, as the next section says.
 
 - **Time sheets.** The program is run only if each time sheet that was read has a row below its
   heading, ends with a line break, and doesn't have the same bytes as another.
 - **Exactly once.** In a released run, every worker in the time sheets that were read has exactly one
-  slip or exception, and nobody else has any. That's of all the rows of those time sheets, of the other
-  inputs and of the very outputs that are released: none is lost or added between reading and judging.
+  slip or exception, and nobody else has any. No row of an input or of a released output is lost or
+  added between reading and judging.
 - **The contract.** In a released run, every `total`, `each` and `same` rule holds of those rows,
-  exactly, and no file was found damaged. [src/meaning.stet](src/meaning.stet) says what a rule means,
-  with its signs, counts and `payable`, apart from the code that checks it. An amount that's accepted
-  is read as exactly the number that's written.
+  exactly, and no file was found damaged. An amount that's accepted is read as exactly the number that's
+  written. [src/meaning.stet](src/meaning.stet) says what each rule means.
 - **Documents.** In a released run, each worker in the table of a `document FILE for TABLE` line has a
-  file of their name, with each `/` written as `-`, among those that were read for that line, and it
-  isn't empty. Each of those files is just one such worker's, and no two have the same bytes. Numbers
-  with no slash are written as they are, and never need the same name.
-- **Freshness.** No released output has a time of creation or of change at or before the noted start,
-  or could be one of the earlier outputs that were noted, going by its inode and its time of creation.
-  No other file is called stale.
+  file that's named for their number, with each `/` written as `-`, and it isn't empty. Each of that
+  line's files is just one such worker's, and no two have the same bytes. Numbers with no slash are
+  written as they are, and never need the same name.
+- **Freshness.** Going by its recorded times, every released output was created and last written after
+  the noted start. None is an earlier output that was noted then, and nothing else makes a file stale.
+  This doesn't show which run a file is from: **a document that a spooler prints late, for an earlier
+  run, counts as fresh.**
 - **The order.** The inputs are read and the start is noted before the program runs, and it runs once.
-  The outputs are read after it has ended. Each released one had the same size, time and identity
-  before a wait of `--settle` as just after it was read, when it wasn't seen open for writing. Then
-  the inputs are read again, and have to be the same files with the same bytes.
-- **A release** is made only after the program exited with 0 and none of its processes had to be killed.
-  It's given the receipt and the bytes that were checked, and nothing else. A run counts as accepted
-  only once the release has been written.
+  The outputs are read after it has ended. Each released one looked the same before a wait of `--settle`
+  as just after it was read, and wasn't then seen open for writing. Last, the inputs are read again, and
+  have to be the same files with the same bytes.
+- **A release** is made only after the program exited with 0, and no process of its own was found to be
+  left running. It's given the receipt and the bytes that were checked, and nothing else. A run counts
+  as accepted only once the release has been written.
 - **A run that adds up isn't rejected.** If the program succeeded, the contract holds and no file was
   found to be missing, unsettled, stale, damaged or changed, the run is released. Only a failure to
-  read or write a file, or an interruption, stops that.
-- **A rejection leaves nothing out.** Its report has the number of each worker who is missing, repeated
-  or unknown, under a heading that says which. It names each output that's missing or stale, and has
-  all the damage that was found. It quotes each broken rule, with each worker who breaks an `each`,
-  unless that worker is listed as missing or has a cell there that can't be read. It names each worker
-  who lacks a document or would share one, under that rule or as having no slip and no exception.
-- **Earlier files.** Before the program runs, the files that were found under the outputs' names are
-  moved into .addup, without replacing anything, and no others are. None is moved back if the program
-  is run. Apart from those moves, addup only writes or deletes its own clock file there, and the release
-  and a trial of it.
+  read or write a file, an interruption or a crash, as when memory runs out, stops that.
+- **A rejection leaves nothing out.** Its report has:
+  - each worker who is missing, repeated or unknown, under a heading that says which
+  - each output that's missing or stale, and all the damage that was found
+  - each broken rule, with the workers who break an `each`, lack a document or would share one. A rule
+    needn't name a worker who is already listed as missing, or whose cell for it can't be read.
+- **Earlier files.** Before the program runs, the files that were found as earlier outputs are moved
+  into .addup, without replacing anything, and no others are. None is moved back if the program is run.
+  Apart from those moves, addup only writes or deletes its own clock file there, and the release and a
+  trial of it.
 
 ## What's only tested
-- Parsing the contract, and matching a file's name against its lines.
+- Parsing the contract, and finding just the files that it names. So it isn't proved that a time sheet
+  or any other file is never taken for an earlier output and moved aside.
+- Reading all of a file's bytes, and writing all of the checked bytes to the release.
 - Splitting a CSV file into rows, and noticing that it's damaged or cut short. The steps that take a
   row's worker and cells from their columns have proofs, but the loop that joins them doesn't.
-- Noticing a line break in a cell, and that blank rows don't count as workers.
+- Noticing a line break in a cell, that blank rows don't count as workers, and that a blank amount is
+  refused.
 - That the pay program isn't moved aside, and that a start which fails puts the earlier outputs back.
 - That a good contract and good time sheets get as far as running the program, and that a good file
   or amount isn't reported as missing or damaged.
-- Noting the start by the disk's clock, reading files' times, seeing that a file is open, waiting for
-  the program's processes, and that the lock keeps a second run out.
+- Noting the start by the disk's clock, reading files' times, seeing that a file is open, noticing and
+  waiting for the processes that the program leaves, and that the lock keeps a second run out.
 - Waiting for documents that are due: when that begins and ends, and that nothing else is waited for.
 - The names, places, counts and amounts in a report, that it blames nobody wrongly, and the receipt.
   src/verdict.tests compares the verdict, and who is named, with a plain model on generated contracts.
+- That a line of the report is printed when it has a control character, such as a tab in a name.
 - That a release is as private as its outputs. The step that combines their permissions has a proof,
-  but reading those and setting the release's doesn't.
+  but reading those and setting the release's doesn't. A default access list on the release's parent
+  folder can let more users in.
 - That a release appears whole or not at all and never replaces another. That's tried with a kill, a
   power cut and a failing disk at each step.
+
+Noting which files the earlier outputs are is neither proved nor tested. It matters only if one is put
+back during a run and has times later than the start, as after the clock was set back.
 
 The scripts in test/ use real processes and files. slow/printed.sh, which is run by hand, tries 100,000
 workers and documents.
