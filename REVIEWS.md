@@ -77,3 +77,100 @@ The owner has already allowed these in tickets. They were tried too, and can sti
 - Two workers' documents are swapped, or every worker is an exception.
 - Without `for TABLE`, a spooler that pauses gets only its first documents released.
 - A run that writes nothing is accepted for the work of a run in a folder below it.
+
+## 2027-01-07, at ff1f904
+A second review of the same code, so the bugs above are still open. Tried on the built program:
+- Contracts with a BOM, CRs or a mistyped table, and ones that are cut short or piped in. Huge durations.
+- What the program inherits: arguments, variables, ignored signals, and closed, full or non-blocking streams.
+- A terminal with Ctrl-Z and Ctrl-\, and 1,100 signals at random moments. No release was partial.
+- Four runs racing for one release, 100 times. Just one won each time.
+- A writer through mmap, tmpfs, a working folder that's renamed, a damaged .addup, and denied access.
+- 9,710 odd file names. Each was released under the name that it was written with.
+- The places and amounts in the reports of 600 generated runs, against a separate model. All agreed.
+- Rejections of 500,000 workers, an open quote above a million rows, and a 4.6 GB document.
+
+### Bugs, worst first
+Each starts in a new folder, with the default options:
+
+    mkdir out
+    printf 'worker,pay\n1,10.00\n' > sheet.csv
+    printf '%s\n' 'input sheets sheet.csv' 'output slips out/slips.csv' > contract
+
+**5. A killed run's own process lives on, and the next run releases its slips.** This takes a SIGKILL to
+both of addup's processes, which are what `pidof /path/to/addup` lists. A kill of addup's process group
+does no harm. The result is that of bug 1, with no spooler.
+
+    echo 'document out/slip-*.pdf for slips' >> contract
+    echo '(sleep $2; echo $1 > out/slip-1.pdf) & cp sheet.csv out/slips.csv; wait' > pay
+    addup --contract contract --release january sh pay wrong 2 &
+    sleep 1.5; kill -9 $(pgrep -P $!) $!; wait
+    addup --contract contract --release january sh pay right 0
+
+- Right: release the slip that says `right`, or nothing. By SPEC.md, an earlier run's file never
+  satisfies the contract. README.md warns only of writers that the pay program didn't start.
+- Seen: ACCEPTED without a warning, and the released slip says `wrong`.
+
+**6. A pay program that locks its working folder hangs.** That's one way to keep two pay runs apart.
+
+    addup --contract contract --release january flock . cp sheet.csv out/slips.csv
+
+- Right: accepted, since the command works by itself and its outputs add up, or else a message about the
+  lock. README.md says that addup locks the folder, but not that this shuts out the program too.
+- Seen: nothing was printed for 70 seconds, and then it was stopped by a signal. With `flock -n`, the run
+  is rejected with "the program exited with status 1".
+
+**7. The first clerk to run addup in a shared folder shuts the others out.** Give `.` and out/ the mode
+2775 and the clerks' group. One clerk, with the usual umask of 022, wraps `cp sheet.csv out/slips.csv`.
+Remove out/slips.csv, and have another clerk do the same, with a new release.
+
+- Right: accepted. The second clerk can run the command by itself, and NOTES.md expects several users,
+  as each earlier-N "is private to the user who made it".
+- Seen: exit code 2 and ".addup/clock: access is denied". A umask of 077 fails too, and 002 works. This
+  was tried as one user, by giving .addup to user 1234 and then running with no capabilities.
+
+**8. A new output that has been through `tar` is often called stale.**
+
+    addup --contract contract --release january sh -c \
+      'sleep 0.3; cp sheet.csv slips.csv; tar -c slips.csv | tar -C out -x'
+
+- Right: accepted. The output and the file that it's a copy of were both made in this run, so it isn't
+  NOTES.md's "copy that keeps its old time". tar only drops the fraction of a second.
+- Seen: 14 of 20 such runs were rejected, with "out/slips.csv: is left from before this run".
+
+**9. Naming many time sheets one by one takes minutes.** NOTES.md gives that as the way to notice one
+that never arrived. With a sheet for each of 10,000 workers:
+
+    mkdir s
+    for i in $(seq 2 10000); do
+      printf 'worker\n%s\n' $i > s/$i.csv; echo "input sheets s/$i.csv"
+    done >> contract
+    addup --contract contract --release january sh -c '(echo worker; seq 10000) > out/slips.csv'
+
+- Right: seconds. The same sheets under `s/*.csv` take 1.6 seconds.
+- Seen: accepted after about two minutes. 3,000 sheets take 10 seconds.
+
+**10. After a signal at the very end of the start, the pay program is still run.** That moment is short
+unless the disk stalls, so strace makes it stall here:
+
+    echo old > out/slips.csv
+    strace -f -o trace -e inject=unlinkat:delay_enter=2s:when=5 \
+      addup --contract contract --release january cp sheet.csv out/slips.csv &
+    sleep 1; kill $(pgrep -P $!); wait
+
+- Right: the program isn't run, and out/slips.csv says `old`. NOTES.md says that earlier outputs are put
+  back if the start is interrupted.
+- Seen: the program was started a second after the signal, and wrote its slips. The earlier output stayed
+  in .addup. addup said "interrupted", and released nothing.
+
+### Gaps, for the owner to decide
+Each was tried, and the run was ACCEPTED without a warning.
+- The contract has `input sheet line3.csv`, with `sheet` for `sheets`. That makes a table which no rule
+  uses, so the program can skip that whole sewing line. The receipt still lists its sheet as an input.
+- A process that the program left behind crashes halfway through a document. The half is released.
+- `adv/a.csv` has a copy, `adv/a (1).csv`, under `input advances adv/*.csv`. The advance is deducted twice.
+- A worker's number has a zero-width space after it in one row. They count as two, and get two slips.
+- The contract is cut short within its last line, leaving `total slips.pay >= 30`. What's left is used.
+- A comment in the contract ends with a carriage return alone. The rule after it is never checked.
+- An input is changed while the program runs, and changed back before it ends.
+- Two documents are named josé.pdf and josè.pdf in Latin-1. The receipt gives both one name, which neither
+  has, so `sha256sum -c` can't check them.
