@@ -1350,3 +1350,60 @@ test "once the program has started, a power cut leaves the earlier outputs set a
     }
   })
 }
+
+const needs_all_clear = "an earlier run in this folder is unfinished, and its files may still "
+  + "come. Empty the print queue and stop any leftover processes, and then give --all-clear"
+
+// Has the program `delivering` write this pay for Rina, and print her slip if `is_printed`.
+fn make_ready(pay: Str, is_printed: Bool) {
+  write_file("ready/slips.csv", "worker,pay\n1,{pay}\n")
+  scenarios.remove_file("ready/slip-1.pdf")
+  if is_printed { write_file("ready/slip-1.pdf", "pay {pay}\n") }
+}
+
+const rinas_rules: [Str] = ["each slips.pay = sheets.pay", "document out/slip-*.pdf for slips"]
+const rinas_sheet: [(Str, Str)] = [("sheets/line-1.csv", "worker,pay\n1,10.00\n")]
+
+test "a slip that's printed late for a rejected run isn't released by the next" with scenarios {
+  in_print_room(rinas_rules, rinas_sheet, () => {
+    make_ready("99.00", is_printed: false)
+    expect addup("delivering").exit_code == 1
+
+    make_ready("10.00", is_printed: false)
+    wrapper = start_command("--contract contract --release jan delivering")
+    scenarios.wait(4s)
+    write_file("out/slip-1.pdf", "pay 99.00\n")
+    expect wrapper.wait_for_exit(1h) == 2 and read_file("jan/outputs/out/slip-1.pdf") is none
+  })
+}
+
+test "after an all-clear, only that run's own ending counts" with scenarios {
+  in_print_room(rinas_rules, rinas_sheet, () => {
+    make_ready("99.00", is_printed: false)
+    expect addup("--settle 20ms --linger 500ms delivering") == rejected([
+      "`each slips.pay = sheets.pay` doesn't hold",
+      "  1: 99.00 against 10.00, a difference of 89.00",
+      "`document out/slip-*.pdf for slips` doesn't hold",
+      "  1: no out/slip-1.pdf",
+    ])
+
+    make_ready("10.00", is_printed: true)
+    expect addup("--settle 20ms --linger 500ms delivering") == not_run(needs_all_clear)
+
+    make_ready("12.00", is_printed: true)
+    result = addup("--settle 20ms --linger 500ms --all-clear delivering")
+    expect result.exit_code == 1
+      and result.stdout
+        == rejected([
+          "`each slips.pay = sheets.pay` doesn't hold",
+          "  1: 12.00 against 10.00, a difference of 2.00",
+        ]).stdout
+
+    make_ready("10.00", is_printed: true)
+    expect addup("--settle 20ms --linger 500ms delivering").stdout
+      == "ACCEPTED: 1 worker, 1 slip, 0 exceptions\n"
+        + "  `each slips.pay = sheets.pay` holds\n"
+        + "  `document out/slip-*.pdf for slips` holds\n"
+        + "Released to jan\n"
+  })
+}

@@ -1,0 +1,27 @@
+#!/bin/sh
+# Checks that what a real run leaves behind can't get into the next run's release.
+set -eu
+. "$(dirname "$0")/lib/factory.sh"
+
+echo 'document out/summary.txt' >> contract
+honest="$all_slips > out/slips.csv; echo right > out/summary.txt"
+
+# Both of the wrapper's processes are killed, so the program's child lives on.
+mkfifo finish
+"$PROGRAM" --contract contract --release released sh -c \
+  'timeout 60 sh -c "read _ < finish; echo wrong > out/summary.txt" & echo $PPID > pid; wait' \
+  > report 2>&1 &
+wrapper=$!
+for _ in $(seq 300); do [ -s pid ] && break; sleep 0.1; done
+kill -STOP $wrapper
+kill -KILL "$(cat pid)" $wrapper
+wait $wrapper 2> /dev/null || true
+trap '[ ! -p finish ] || timeout 5 sh -c "echo > finish"' EXIT
+expect 2 --all-clear sh -c "$honest"
+
+echo > finish
+rm finish
+for _ in $(seq 300); do [ -s out/summary.txt ] && break; sleep 0.1; done
+expect 0 ACCEPTED --all-clear sh -c "$honest"
+[ "$(cat released/outputs/out/summary.txt)" = right ] || die "the killed run's file was released"
+expect 0 ACCEPTED sh -c "$honest"
