@@ -1,11 +1,9 @@
 # Notes
 
 ## Open questions about the spec
-- **What should happen when two workers' documents get the same name,** as for A/12 and A-12? The ticket
-  on slashes doesn't say. One file can't be both workers' own (rule 10), so if both are in the line's
-  table, the run is rejected. It can't be released with that line until one has another number.
-- **And if only one of them is in the table,** as when the other is an exception? The file is taken to be
-  that one's, and the run can be released. A slip printed for the other by mistake isn't noticed.
+- **Is a run unfinished if it wrote no slips table, and its documents are `for slips`?** That table then
+  has no workers, so the contract asks for no document, and no all-clear is needed. Any slips that the
+  program had sent to the spooler can still reach the next run. `for payable` doesn't have this gap.
 
 ## Rules that must always hold
 1. Nobody is left out or paid twice: every worker on the time sheets appears exactly once among the
@@ -27,10 +25,18 @@
 12. A document is released under the name that it was written with.
 13. Writing a `/` as `-` in documents' names changes nothing for a run in which no worker's number has
     a slash.
+14. After an unfinished run, the pay program never starts in that folder without an all-clear.
 
 ## Other rules
 - The exceptions may be declared by the clerks, by the pay program or by both. They have no limit and
   need no reason, unless the contract says so. The report and the receipt list them.
+- A run is unfinished too if it ends with 3 before its verdict. A failure after the verdict, as when the
+  release can't be written, doesn't make it so.
+- A document that isn't a regular file, or that keeps changing so that it can't be read, counts as
+  missing for an all-clear, unless it's under a plain `*` that has another good file. A stale or empty
+  file that's for nobody in its line's table doesn't call for one.
+- A kill or a power cut just before the program starts, or just after the verdict, may call for an
+  all-clear too. So does a mark that can't be removed from .addup, and addup then says so.
 - A new copy of an old file is fresh, and is judged by its contents. A `same` rule on the pay period
   catches last month's table, and nothing catches a new copy of an old document.
 - A program can't add to an earlier output that the contract names, since that's moved aside first.
@@ -88,5 +94,6 @@
 - The receipt names the exceptions as `show` does, even if the time sheets are more private than it is.
 - The program shares addup's output, input and other open files, such as a shell's `<(...)`. It can't
   use the terminal, so it can't ask questions.
-- A script that exists but can't be started, as with a wrong #! line, counts as a rejected run.
+- A script that exists but can't be started, as with a wrong #! line, counts as a rejected run. It's
+  never unfinished, and doesn't use up an all-clear.
 - Ctrl-C, SIGTERM or SIGHUP stops the program and all its processes, and addup ends by that signal.

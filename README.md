@@ -29,7 +29,7 @@ a RECEIPT.txt with the exceptions, the rules and each file's checksum. Pay only 
 |-|-|
 | 0 | The outputs were released. |
 | 1 | The run was rejected, and the report says why. |
-| 2 | The program wasn't run, as when the contract or a time sheet is bad, or the release folder exists. |
+| 2 | The program wasn't run, as when the contract or a time sheet is bad, the release folder exists, or the last run is unfinished. |
 | 3 | After the program started, a file or the report couldn't be read or written. The message says which. |
 
 ## The contract
@@ -108,7 +108,8 @@ isn't noticed, nor is a sheet that was cut exactly at the end of a row.**
    settled, it checks the whole run again.
 5. It writes the bytes that it checked to the release folder, which appears whole or not at all.
 
-Two things can get a wrong run released:
+Three things can get a wrong run released:
+- **A document that comes late for an earlier run,** within the limits of an all-clear, below.
 - **A writer that the program didn't start,** such as a print spooler, is waited for only for `--settle`
   while it has no output open. If it pauses for longer between documents, only the first ones are
   released, and if it starts later, the run is rejected. Set `--settle` above its longest pause, or
@@ -119,6 +120,24 @@ Two things can get a wrong run released:
 It guards against mistakes, and not against a program that's out to deceive it. Everything is held in
 memory: 100 MB of time sheets (2.6 million rows) take about 1 GB and 4 seconds. 10,000 workers with a
 small document each take about 3 seconds.
+
+## After an unfinished run
+A file can't show which run it's from, so a slip that's printed late would pass for the next run's. A run
+is *unfinished* if its program was started, and it was then either
+- ended before being judged, as by Ctrl-C or a kill, or
+- rejected while a document that its contract asks for was missing, stale or empty.
+
+Every later run in that working folder is refused, whatever its contract or clerk. **Empty the print queue
+and stop any leftover processes, and then give `--all-clear`.** Once that run starts its program, only its
+own ending counts. The option does nothing else, and is allowed when it isn't needed. Other rejections
+need no all-clear.
+
+A late document can still be released by the next run:
+- **If the all-clear is given too soon.** addup takes your word for it, so don't put it in a script.
+- **If .addup is cleared out,** since the file .addup/unfinished is all that remembers. Delete only the
+  earlier-N folders.
+- **If it's from a late writer after any other run,** whether that was accepted, or rejected with none of
+  its documents missing. That includes a run that wrote no slips, if its documents are `for slips`.
 
 ## What's proved
 The proofs start from the contract as it was parsed, and from the files as they were found, read and

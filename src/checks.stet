@@ -65,6 +65,15 @@ pub fn check(rule: Rule, books: Books, names: Names, missing: Set<Text>) -> Find
   }
 }
 
+// Whether this is a `document FILE for TABLE` rule, and one of its workers has no document.
+pub fn lacks_document(rule: Rule, books: Books) -> Bool {
+  claim result
+    == (rule.check is :documents(wanted) and not meaning.everyone_has_one(books.records(), wanted))
+
+  rule.check is :documents(wanted)
+    and documents.is_any_lacking(books, wanted, workers_of(books, wanted.table))
+}
+
 // Returns the rows of a table, which may be `payable`.
 fn rows_of(books: Books, table: Str) -> List<read Row> {
   from books

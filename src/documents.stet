@@ -54,6 +54,14 @@ pub fn find_faults(books: Books, wanted: Documents, workers: [Text]) -> Faults {
   }
 }
 
+// Whether one of the `workers` has no document.
+pub fn is_any_lacking(books: Books, wanted: Documents, workers: [Text]) -> Bool {
+  claim result
+    == any worker in workers { not meaning.has_document(books.records(), wanted, worker) }
+
+  not find_lacking(books.documents(wanted.pattern), wanted.pattern, workers).is_empty()
+}
+
 fn in_byte_order(files: [Snapshot]) -> List<Snapshot> {
   claim every file: Snapshot { result.has(file) == files.has(file) }
   claim meaning.no_two_are_alike(result) == meaning.no_two_are_alike(files)

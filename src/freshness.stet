@@ -3,6 +3,7 @@ import io { File, Folder }
 import system { FileTime }
 import tasks
 import ./findings { Obstacle }
+import ./unfinished
 
 // The wrapper's own folder. No pattern can match what's in it, since it's hidden.
 const own_folder = ".addup"
@@ -65,7 +66,8 @@ fn History.new(stat: io.Stat, created: FileTime?) -> History {
 
 // Moves the earlier outputs out of the way, and notes the time. If they stayed, a file that the
 // program only touched or added to would look just like one that it wrote again.
-pub fn begin(folder: Folder, earlier_paths: [Text]) -> Baseline {
+// Last, it marks the run as unfinished. If it fails, it leaves the mark only if it `was_marked`.
+pub fn begin(folder: Folder, earlier_paths: [Text], was_marked: Bool) -> Baseline {
   // Each of these files is moved into the wrapper's folder, to a name that's free, and no other is.
   claim if succeeds {
     every path in earlier_paths { Folder.rename_new(from: path) returned _ }
@@ -81,9 +83,9 @@ pub fn begin(folder: Folder, earlier_paths: [Text]) -> Baseline {
     every Folder.rename_new(_, _, to) returned _ { to.starts_with(".addup/") }
   }
 
-  // The only file that it writes or deletes is its own clock.
-  claim before Folder.create_new(_, path) { path == ".addup/clock" }
-  claim before Folder.remove(_, path) { path == ".addup/clock" }
+  // The only files that it writes or deletes are its own clock and the mark.
+  claim before Folder.create_new(_, path) { path is ".addup/clock" | ".addup/unfinished" }
+  claim before Folder.remove(_, path) { path is ".addup/clock" | ".addup/unfinished" }
   claim never uses files except [
     files.read,
     Folder.make_folders,
@@ -112,9 +114,12 @@ pub fn begin(folder: Folder, earlier_paths: [Text]) -> Baseline {
   shelf = unused_shelf(folder)
   {
     if not earlier_paths.is_empty() { set_aside(folder, shelf, earlier_paths) }
-    Baseline { time: finished_tick(folder), earlier_outputs }
+    time = finished_tick(folder)
+    unfinished.mark(folder)
+    Baseline { time, earlier_outputs }
   } catch e {
     as_cleanup(() => put_back(folder, shelf, earlier_paths))
+    if not was_marked { unfinished.unmark(folder) }
     fail e
   }
 }

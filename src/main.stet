@@ -11,15 +11,16 @@ import ./runner { Program }
 import ./freshness { Baseline }
 import ./release
 import ./report
+import ./unfinished
 import ./verdict { Verdict }
 import ./workspace { Capture, files_of, has_copies }
 import ./writers { Patience, Watch }
 
 // The start is noted under the folder's lock, and before the program runs.
-claim before freshness.begin(_, _) { Folder.lock returned _ and Program.run never called }
+claim before freshness.begin(_, _, _) { Folder.lock returned _ and Program.run never called }
 
 // What's set aside is just what has an output's name.
-claim before freshness.begin(_, earlier) {
+claim before freshness.begin(_, earlier, _) {
   last read_contract returned contract
     and last workspace.find(_, searched, role) returned matches
     and identical(searched, contract)
@@ -66,19 +67,20 @@ claim before writers.check_inputs_kept(_, _, kept) {
 // `judge` gets the starting state, the outputs, and all that those steps found and nothing else.
 claim before verdict.judge(books, baseline, outputs, observed) {
   last freshness.begin returned noted
-    and last Program.run returned failure
+    and last Program.run returned ending
     and last writers.read_outputs returned written
     and last writers.check_inputs_kept(_, _, inputs) returned changes
     and identical(baseline, noted)
     and books.files == files_of(inputs)
     and outputs == written.files
     and observed
-      == (if failure is some(finding) { [finding] } else { [] }) + written.found + changes
+      == (if ending.failure is some(finding) { [finding] } else { [] }) + written.found + changes
 }
 
 // Nothing is released unless the program succeeded, and these very outputs were approved.
 claim before release.publish(_, approval, _) {
-  last Program.run returned none
+  last Program.run returned ending
+    and ending.failure is none
     and last verdict.judge returned :accepted(approved)
     and identical(approved, approval)
 }
@@ -98,13 +100,14 @@ claim before release.publish(_, approval, _) {
 }
 
 // Apart from what the program does, the only changes on disk are noting the starting state, which
-// sets earlier outputs aside, and making the release.
+// sets earlier outputs aside, removing the mark of an unfinished run, and making the release.
 claim never uses files except [
   files.read,
   Folder.open_to_edit,
   Folder.lock,
   freshness.begin,
   Program.run,
+  unfinished.unmark,
   release.check_available,
   release.publish,
 ]
@@ -116,6 +119,7 @@ data Options {
   timeout: Wait?,      // stop the program after this long
   linger: Wait = 1m,   // how long to wait for writers after the program has exited
   settle: Wait = 1s,   // how long the outputs have to stay unchanged
+  all_clear: Bool,     // nothing more can come from an unfinished run
   program: cli.Setting,
   arguments: cli.Rest,
 }
@@ -126,6 +130,7 @@ Options is cli.Cli {
   timeout as "--timeout DURATION"
   linger as "--linger DURATION"
   settle as "--settle DURATION"
+  all_clear as "--all-clear"
   program as "PROGRAM"
   arguments as "ARGUMENT"
 }
@@ -149,6 +154,7 @@ type Start {
   inputs: List<Capture>,
   books: Books,
   baseline: Baseline,
+  follows_unfinished: Bool,
 }
 
 spec fn Start.has_own_books(self) -> Bool {
@@ -184,7 +190,12 @@ fn open_books(contract: Contract, inputs: [Capture]) -> (Books, List<Finding>) {
   (books, found)
 }
 
-fn prepare(contract_name: Setting, destination: Path, program: Program) -> Start {
+fn prepare(
+  contract_name: Setting,
+  destination: Path,
+  program: Program,
+  is_all_clear: Bool,
+) -> Start {
   claim if succeeds {
     last writers.read_inputs returned read and result.inputs == read.files
   }
@@ -198,6 +209,15 @@ fn prepare(contract_name: Setting, destination: Path, program: Program) -> Start
   // Two runs at once could each take the other's outputs for their own.
   lock = folder.lock(0s) catch io.Error { reason: :busy, .. } {
     fail Obstacle { message: "another run is using this folder" }
+  }
+
+  // A file can't show which run it's from, so only the clerk can say that none is on its way.
+  follows_unfinished = unfinished.is_marked(folder)
+  if follows_unfinished and not is_all_clear {
+    fail Obstacle {
+      message: "an earlier run in this folder is unfinished, and its files may still come. "
+        + "Empty the print queue and stop any leftover processes, and then give --all-clear",
+    }
   }
 
   release.check_available(destination)
@@ -222,8 +242,8 @@ fn prepare(contract_name: Setting, destination: Path, program: Program) -> Start
     }
   }
 
-  baseline = freshness.begin(folder, earlier)
-  Start { folder, lock, contract, inputs, books, baseline }
+  baseline = freshness.begin(folder, earlier, follows_unfinished)
+  Start { folder, lock, contract, inputs, books, baseline, follows_unfinished }
 }
 
 // Judges the run once its outputs have settled, and after each change while documents are due.
@@ -253,10 +273,15 @@ fn run_and_judge(take start: Start, program: Program, options: Options) -> Outco
   proved require start.has_own_books()
 
   destination = options.release.path()
-  failure = program.run()
+  ending = program.run()
+  if not ending.may_have_run and not start.follows_unfinished { unfinished.unmark(start.folder) }
+
   patience = Patience { settle: options.settle, deadline: Clock.monotonic() + options.linger }
-  match await_verdict(edit start, failure, patience) {
-    :rejected(found) => {
+  judged = await_verdict(edit start, ending.failure, patience)
+  if ending.may_have_run and not judged.lacks_document() { unfinished.unmark(start.folder) }
+
+  match judged {
+    :rejected(found, _) => {
       io.write_stdout(report.refusal(rejection, found))
       :rejected
     }
@@ -307,7 +332,7 @@ fn run(options: Options) -> Outcome {
 
   // A rejected run has printed all the reasons that `judge` gave.
   claim if result is :rejected {
-    last verdict.judge returned :rejected(found)
+    last verdict.judge returned :rejected(found, _)
       and last io.write_stdout(text) returned _
       and text == report.refusal(rejection, found)
   }
@@ -318,7 +343,12 @@ fn run(options: Options) -> Outcome {
     options.timeout else forever,
     options.linger,
   )
-  start = prepare(options.contract.setting(), options.release.path(), program) catch e {
+  start = prepare(
+    options.contract.setting(),
+    options.release.path(),
+    program,
+    options.all_clear,
+  ) catch e {
     return match e {
       Obstacle(obstacle) => complain(:not_run, obstacle.message, obstacle.found)
       io.Error(failure) => complain(:not_run, failure.unquoted())

@@ -324,7 +324,7 @@ test "whatever fails, a release is whole or absent, and the earlier output is ke
       expect read_file("jan/outputs/out/slips.csv") == all_slips
       expect read_file("jan/RECEIPT.txt") is some(text) and text.ends_with("  out/slips.csv\n")
     } else {
-      expect addup("honest").exit_code == 0
+      expect addup("--all-clear honest").exit_code == 0
     }
 
     expect read_file(".addup/earlier-1/out/slips.csv") == earlier
@@ -337,8 +337,8 @@ test "documents have to be written too, and only this run's are released" with s
     write_file("contract", contract_text + "\ndocument out/*.pdf")
     write_file("out/9.pdf", "%PDF of a worker who has left")
     expect addup("honest").stdout == rejected(["out/*.pdf: wasn't written by this run"]).stdout
-    expect addup("jamming").stdout == rejected(["out/2.pdf: is empty"]).stdout
-    expect addup("printing").exit_code == 0
+    expect addup("--all-clear jamming").stdout == rejected(["out/2.pdf: is empty"]).stdout
+    expect addup("--all-clear printing").exit_code == 0
     expect read_file("jan/outputs/out/2.pdf") == "%PDF"
       and read_file("jan/outputs/out/9.pdf") is none
   })
@@ -408,7 +408,7 @@ test "Ctrl-C ends the wait for the outputs to settle, and releases nothing" with
 test "whenever someone cuts the slips short or removes them, only whole ones are released"
     with scenarios {
   in_factory(() => {
-    (operation, is_removed) = (each(1..=320), each(false, true))
+    (operation, is_removed) = (each(1..=360), each(false, true))
     (result, meddling) = sim.pause_at_file_operation(
       operation,
       1m,
@@ -422,7 +422,7 @@ test "whenever someone cuts the slips short or removes them, only whole ones are
       },
     )
 
-    if operation == 320 { expect meddling is none }  // So no operation was left out.
+    if operation == 360 { expect meddling is none }  // So no operation was left out.
     expect read_file("jan/outputs/out/slips.csv")
       == if result.exit_code == 0 { some(all_slips) } else { none }
   })

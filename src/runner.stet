@@ -28,16 +28,22 @@ pub fn Program.check_exists(self) {
 // Describes the file that would be started, at the end of PATH's search and of any links.
 pub fn Program.stat(self) -> io.Stat? { io.stat(try exec.which(@name)) }
 
+// There's no `failure` if the program claims success, and none of its processes had to be killed.
+pub data Ending { failure: Finding?, may_have_run: Bool }
+
 // Returns once the program and every process that it started have ended, even those that left its
-// session. The result is none if the program claims success, and none of them had to be killed.
-pub fn Program.run(self) -> Finding? {
-  claim if result is none {
+// session.
+pub fn Program.run(self) -> Ending {
+  claim if result.failure is none {
     any exec.run returned ended { ended.status is :exited(0) and ended.complete }
   }
 
-  claim if result is not none {
+  claim if result.failure is not none {
     every exec.run returned ended { ended.status is not :exited(0) or not ended.complete }
   }
+
+  claim result.may_have_run
+    or any exec.run failed e { e.result.status is :not_runnable | :failed(_) }
 
   options = exec.Start {
     // A tree runs in the background of the terminal, where a read would stop it.
@@ -51,10 +57,20 @@ pub fn Program.run(self) -> Finding? {
   outcome = exec.run(@command, options, timeout: @timeout, stop: exec.StopOptions {
     grace,
   }) catch e {
-    return @describe(e.result.status)
+    return Ending {
+      failure: @describe(e.result.status),
+      may_have_run: may_have_run(e.result.status),
+    }
   }
 
-  if outcome.status is :exited(0) and outcome.complete { none } else { @describe(outcome.status) }
+  is_success = outcome.status is :exited(0) and outcome.complete
+  Ending { failure: if is_success { none } else { @describe(outcome.status) }, may_have_run: true }
+}
+
+table may_have_run(status: exec.ExitStatus) -> Bool {
+  :failed(:busy | :canceled | :other) => true
+  :failed(_) or :not_runnable         => false
+  else                                => true
 }
 
 // Says why a run that ended this way wasn't a success.

@@ -1,6 +1,8 @@
 // Decides whether a run is accepted, from what was seen of it. It uses no ports.
 import ./audit
 import ./books { Books, Snapshot, damage_in }
+import ./checks
+import ./contracts { Source }
 import ./findings { Finding, about_file, includes, says_of_file }
 import ./freshness { Baseline }
 import ./meaning
@@ -9,12 +11,15 @@ import ./workspace { Capture, files_of }
 // The outputs of a run that adds up. Only `judge` can make one.
 pub type Approval { pub readonly outputs: List<Capture>, pub readonly books: Books }
 
-pub type Verdict = accepted(Approval) | rejected(List<Finding>)
+// A run `lacks_document` if one that the contract asks for is missing, stale or empty.
+pub type Verdict = accepted(Approval) | rejected(List<Finding>, lacks_document: Bool)
 
 // Whether all that's wrong is that some workers' documents don't exist yet.
 pub fn Verdict.is_pending(self) -> Bool {
-  self is :rejected(found) and found.all(finding => finding.is_pending)
+  self is :rejected(found, _) and found.all(finding => finding.is_pending)
 }
+
+pub fn Verdict.lacks_document(self) -> Bool { self is :rejected(_, true) }
 
 spec fn fresh_files(baseline: Baseline, outputs: [Capture]) -> [Snapshot] {
   files_of(outputs.filter(output => baseline.is_fresh(output.history)))
@@ -54,18 +59,18 @@ pub fn judge(
       and damage_in((old inputs).contract, files_of(old outputs)).is_empty()
       and audit.adds_up((old inputs).records().with_files(files_of(old outputs))))
 
-  claim if result is :rejected(reasons) { not reasons.is_empty() }
+  claim if result is :rejected(reasons, _) { not reasons.is_empty() }
 
   // A refusal leaves nothing out. A stale file's rows don't count.
   spec records = (old inputs).records().with_files(fresh_files(baseline, old outputs))
-  claim if result is :rejected(reasons) { audit.names_everyone(reasons, records) }
-  claim if result is :rejected(reasons) { audit.names_every_rule(reasons, records) }
-  claim if result is :rejected(reasons) {
+  claim if result is :rejected(reasons, _) { audit.names_everyone(reasons, records) }
+  claim if result is :rejected(reasons, _) { audit.names_every_rule(reasons, records) }
+  claim if result is :rejected(reasons, _) {
     includes(reasons, observed)
       and includes(reasons, damage_in(records.contract, fresh_files(baseline, old outputs)))
   }
 
-  claim if result is :rejected(reasons) {
+  claim if result is :rejected(reasons, _) {
     every output in old outputs {
       baseline.is_fresh(output.history)
         or says_of_file(reasons, output.file.path, "is left from before this run")
@@ -88,5 +93,23 @@ pub fn judge(
   }
 
   found = observed + stale + damage + audit.check(books)
-  if found.is_empty() { :accepted(Approval { outputs, books }) } else { :rejected(found) }
+  if found.is_empty() { return :accepted(Approval { outputs, books }) }
+  :rejected(found, is_any_undelivered(books, baseline, outputs))
+}
+
+fn is_any_undelivered(books: Books, baseline: Baseline, outputs: [Capture]) -> Bool {
+  contract = books.contract
+  contract.rules.any(rule => checks.lacks_document(rule, books)) or contract.sources.any(source => {
+    source.table is none
+      and not contract.is_per_worker(source)
+      and not is_delivered(source, baseline, outputs)
+  })
+}
+
+// Whether a line has files, and each is fresh and isn't empty.
+fn is_delivered(source: Source, baseline: Baseline, outputs: [Capture]) -> Bool {
+  outputs.any(output => output.file.source == source) and outputs.all(output => {
+    output.file.source != source
+      or (baseline.is_fresh(output.history) and not output.file.bytes.is_empty())
+  })
 }

@@ -210,7 +210,7 @@ fn Factory.judged_with(self, rules: Str, pages: Map<Text, Page>) -> List<Finding
   baseline = Baseline { time: FileTime.from_seconds(100), earlier_outputs: Map() }
   match judge(inputs, baseline, outputs, damage) {
     :accepted(_) => []
-    :rejected(found) => found
+    :rejected(found, _) => found
   }
 }
 
@@ -446,7 +446,7 @@ test "every way to print for numbers with slashes agrees with the model" {
       details = card_misprints(cards, printed)
       match judge(inputs, baseline, outputs, damage) {
         :accepted(_) => expect details.is_empty() and printed.size == cards.size
-        :rejected(found) => {
+        :rejected(found, _) => {
           is_pending = details.all(line => line.contains(": no "))
           expect found == [Finding { text: "`{rule}` doesn't hold", details, is_pending }]
         }

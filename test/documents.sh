@@ -10,7 +10,7 @@ write_slips="$all_slips > out/slips.csv"
 expect 1 '3 (Mou): no out/slip-3.pdf' --linger 1s \
   sh -c "$write_slips; sh print 1 2; mkdir out/slip-3.pdf"
 rmdir out/slip-3.pdf
-expect 1 'the same bytes: out/slip-2.pdf and out/slip-3.pdf' \
+expect 1 'the same bytes: out/slip-2.pdf and out/slip-3.pdf' --all-clear \
   sh -c "$write_slips; sh print 1 2; ln out/slip-2.pdf out/slip-3.pdf"
 
 # A/12's slip is slip-A-12.pdf, which can't be A-12's as well.
@@ -18,7 +18,7 @@ printf 'worker,name,pay\nA/12,Joy,1.00\n' > sheets/3.csv
 with_slash="$write_slips; sh print 1 3; echo A/12,1.00 >> out/slips.csv"
 expect 1 'A/12 (Joy): no out/slip-A-12.pdf' --linger 1s sh -c "$with_slash"
 with_slash="$with_slash; echo Joy > out/slip-A-12.pdf"
-expect 0 'ACCEPTED: 4 workers' sh -c "$with_slash"
+expect 0 'ACCEPTED: 4 workers' --all-clear sh -c "$with_slash"
 diff -r out released/outputs/out
 echo A-12,Shila,1.00 >> sheets/3.csv
 expect 1 "A-12 (Shila): out/slip-A-12.pdf would be another worker's too" \

@@ -39,7 +39,7 @@ expect 1 'stopped after 1s' --timeout 1s \
 # Stopping or killing the wrapper ends the program's processes too.
 for signal in TERM KILL; do
   rm -f pid
-  "$PROGRAM" --contract contract --release released \
+  "$PROGRAM" --contract contract --release released --all-clear \
     sh -c 'setsid sleep 100 & echo $! > pid; wait' > report 2>&1 &
   wrapper=$!
   for _ in $(seq 300); do [ -s pid ] && break; sleep 0.1; done

@@ -25,3 +25,15 @@ for _ in $(seq 300); do [ -s out/summary.txt ] && break; sleep 0.1; done
 expect 0 ACCEPTED --all-clear sh -c "$honest"
 [ "$(cat released/outputs/out/summary.txt)" = right ] || die "the killed run's file was released"
 expect 0 ACCEPTED sh -c "$honest"
+
+# A program that can't be started leaves nothing behind, and doesn't use up an all-clear.
+printf '#!/no/such/shell\n' > broken
+chmod +x broken
+expect 1 "couldn't be run" ./broken
+expect 1 "out/summary.txt: wasn't written" sh -c "$all_slips > out/slips.csv"
+expect 1 "couldn't be run" --all-clear ./broken
+expect 2 --all-clear sh -c "$honest"
+
+# A program may clear out .addup, mark and all.
+expect 0 ACCEPTED --all-clear sh -c "rm -r .addup; $honest"
+! grep -q all-clear report || die "it warned of a mark that's gone"
