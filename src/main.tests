@@ -1557,3 +1557,19 @@ test "whatever fails, a run that may have a slip on its way holds up the next" w
     if has_printed { expect addup("delivering") == not_run(needs_all_clear) }
   })
 }
+
+test "a time sheet that's declared under a mistyped name isn't passed over" with scenarios {
+  in_factory_with(
+    "input sheets line1.csv\noutput slips out/slips.csv\ninput sheet line3.csv\n"
+      + "worker sheet.worker\ntotal sheets.pay = slips.pay\n",
+    [("line1.csv", "worker,pay\n1,10.00\n"), ("line3.csv", "worker,pay\n3,30.00\n")],
+    "worker,pay\n1,10.00\n",
+    () => {
+      expect addup("copying") == not_run(
+        "contract:3: no rule uses the input `sheet`. If it's only there for the receipt, "
+          + "`total rows(sheet) >= 1` keeps it"
+      )
+      expect Exec.calls.is_empty()
+    },
+  )
+}
