@@ -120,3 +120,53 @@ test "any line is either read or refused" (keyword: u8, rest: Text) {
     return
   }
 }
+
+// Each way for a line to mention the table T, and whether that checks anything of its rows.
+table Mention | line: Str                              | is_use: Bool {
+  total       | "total T.pay = slips.pay"              | true
+  subtracted  | "total slips.pay = sheets.pay - T.pay" | true
+  rows        | "total rows(T) >= 1"                   | true
+  workers     | "total 1 <= workers(T)"                | true
+  by_worker   | "each slips.pay = T.pay"               | true
+  same        | "same slips.period T.period"           | true
+  documents   | "document T/*.pdf for T"               | true
+  column_name | "total slips.T = sheets.T"             | false
+  file_name   | "document T"                           | false
+  worker      | "worker T.card"                        | false
+  comment     | "# total rows(T) >= 1"                 | false
+}
+
+type Name = sheet | sheets2 | exception | exceptions | staff
+data Declared { name: Name, role: Role }
+type Declarations = List<Declared> where it.size <= 4
+type Mentions = List<(Name, Mention)> where it.size <= 6
+
+test "a contract is refused just if it has an input that nothing checks, at that table's first line" (
+  declared: Declarations,
+  drawn: Mentions,
+) {
+  mentions = Set.of(drawn).keys().filter(((name, _)) => declared.any(each => each.name == name))
+  var text: Text = basics
+  for at, each in declared { text.add("{each.role.name} {each.name.name} file-{at}\n") }
+  for (name, mention) in mentions { text.add(mention.line.replace("T", name.name) + "\n") }
+
+  unchecked = declared.find_where(each => {
+    each.name is not :exceptions
+      and declared.has(Declared { ..each, role: :input })
+      and not mentions.any(((name, mention)) => name == each.name and mention.is_use)
+  })
+
+  _ = parse(text) catch e {
+    at = unchecked else panic("it was refused: {e.message}")
+    expect e.line == at + 3 and e.message.contains("`total rows({declared[at].name.name}) >= 1`")
+    return
+  }
+
+  expect unchecked is none
+}
+
+test "only a rule counts as using an input" {
+  mention = each(Mention.all)
+  expect refusal("input staff staff.csv\n" + mention.line.replace("T", "staff"))
+    .starts_with(if mention.is_use { "accepted" } else { "no rule uses the input `staff`" })
+}
