@@ -52,6 +52,8 @@ heading row. Declare each before you use it.
 
 - **One rule always applies:** every worker in `sheets` appears exactly once in `slips` or
   `exceptions`, and nobody else does. `exceptions` is optional, and may be an input, an output or both.
+- **Every other input has to be used** by a `total`, `each`, `same` or `document FILE for TABLE` line, so
+  that a mistyped `sheets` is refused. `total rows(TABLE) >= 1` keeps one that's only there for the receipt.
 - **A SUM** is terms with ` + ` or ` - ` between them. A term is `TABLE.COLUMN`, a number, `rows(TABLE)`
   or `workers(TABLE)`, which counts different worker numbers. A rule that counts uses whole numbers.
 - **`payable`** is a table of the rows in `sheets` whose workers aren't exceptions.

@@ -4,6 +4,7 @@ const contract_text = """
   input staff staff
   output slips slips
   output exceptions excused
+  total rows(staff) >= 1
   """
 
 table Kind | allows_line_breaks: Bool {

@@ -49,14 +49,43 @@ pub data Contract {
 pub data Mistake { line: Int? = none, message: Text }
 
 pub fn parse(text: Str) -> Contract {
-  var contract = Contract {}
+  var contract = Contract {}, first_lines = Map<Text, Int>()
   for index, line in text.lines() {
     contract.add_line(split_words(line)) catch Mistake(e) { fail Mistake { ..e, line: index + 1 } }
+    if contract.sources.last()?.table is some(table) {
+      _ = first_lines.get_or_insert(table, index + 1)
+    }
   }
 
   if not contract.has_table(sheets) { fail mistake("it needs a line `input sheets FILE`") }
   if not contract.has_table(slips) { fail mistake("it needs a line `output slips FILE`") }
+  for table, line in first_lines {
+    if contract.is_unchecked_input(table) {
+      fail Mistake {
+        line,
+        message: "no rule uses the input `{table}`. If it's only there for the receipt, "
+          + "`total rows({table}) >= 1` keeps it",
+      }
+    }
+  }
+
   contract
+}
+
+// Such a table may be a mistyped `sheets`, whose workers nothing would miss.
+fn Contract.is_unchecked_input(self, table: Str) -> Bool {
+  table != sheets
+    and table != exceptions
+    and @sources.any(source => source.table == table and source.role is :input)
+    and not @rules.any(rule => rule.check.mentions(table))
+}
+
+fn Check.mentions(self, table: Str) -> Bool {
+  match self {
+    :balance(balance) => balance.terms().any(term => term.quantity.table() == table)
+    :same(columns) => columns.any(column => column.table == table)
+    :documents(wanted) => wanted.table == table
+  }
 }
 
 pub fn Contract.has_table(self, table: Str) -> Bool {

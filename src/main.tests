@@ -119,6 +119,11 @@ fn unusable(lines: [Str]) -> CommandResult {
   not_run("the inputs can't be used\n  {lines.join("\n  ")}")
 }
 
+fn unused_input(place: Str, table: Str) -> Text {
+  "{place}: no rule uses the input `{table}`. If it's only there for the receipt, "
+    + "`total rows({table}) >= 1` keeps it"
+}
+
 test "a run that adds up is accepted" with scenarios {
   in_factory(() => {
     expect addup("honest") == CommandResult { stdout: accepted + "Released to jan\n" }
@@ -679,14 +684,24 @@ test "ditto marks can't join two of the clerks' exceptions" with scenarios {
 }
 
 test "headings, other inputs and outputs may hold line breaks" with scenarios {
-  expect_accepted(
+  in_factory_with(
     "input staff staff.csv\n" + totals_contract,
     [
       ("staff.csv", "worker,address\n1,\"House 4\nRoad 7\""),
       ("sheets/line-1.csv", "worker,\"kind of\nwork\",earned\r\n1,\"hems, 2\"\" wide\",10.00\r\n"),
     ],
     "worker,address,gross\n1,\"House 4\nRoad 7\",10.00\n",
-    "1 worker, 1 slip, 0 exceptions",
+    () => {
+      expect addup("copying") == not_run(unused_input("contract:1", "staff"))
+
+      write_file("contract", "input staff staff.csv\n{totals_contract}\ntotal rows(staff) >= 1")
+      expect addup("copying") == CommandResult {
+        stdout: "ACCEPTED: 1 worker, 1 slip, 0 exceptions\n"
+          + "  `total sheets.earned = slips.gross` holds\n"
+          + "  `total rows(staff) >= 1` holds\n"
+          + "Released to jan\n",
+      }
+    },
   )
 }
 
@@ -1565,10 +1580,7 @@ test "a time sheet that's declared under a mistyped name isn't passed over" with
     [("line1.csv", "worker,pay\n1,10.00\n"), ("line3.csv", "worker,pay\n3,30.00\n")],
     "worker,pay\n1,10.00\n",
     () => {
-      expect addup("copying") == not_run(
-        "contract:3: no rule uses the input `sheet`. If it's only there for the receipt, "
-          + "`total rows(sheet) >= 1` keeps it"
-      )
+      expect addup("copying") == not_run(unused_input("contract:3", "sheet"))
       expect Exec.calls.is_empty()
     },
   )
