@@ -1585,3 +1585,29 @@ test "a time sheet that's declared under a mistyped name isn't passed over" with
     },
   )
 }
+
+fn in_release(path: Str) -> Text {
+  "{path} is in an output's place, but is part of an earlier release"
+}
+
+fn cannot_hold(release: Str, output: Str) -> Text {
+  "the release {release} can't hold the outputs, but the contract names {output}"
+}
+
+test "a file isn't moved out of an earlier release" with scenarios {
+  in_factory(() => {
+    expect addup("honest").exit_code == 0
+    write_file("again", "input sheets sheets/*.csv\noutput slips jan/outputs/out/slips.csv")
+    expect run_command("--contract again --release feb idle")
+      == not_run(in_release("jan/outputs/out/slips.csv"))
+    expect read_file("jan/outputs/out/slips.csv") == all_slips
+  })
+}
+
+test "the program isn't run if it would write its outputs in the release" with scenarios {
+  in_factory(() => {
+    expect run_command("--contract contract --release ./out honest")
+      == not_run(cannot_hold("./out", "out/slips.csv"))
+    expect read_file("out/slips.csv") is none
+  })
+}
