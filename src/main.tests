@@ -1611,3 +1611,101 @@ test "the program isn't run if it would write its outputs in the release" with s
     expect read_file("out/slips.csv") is none
   })
 }
+
+// A file that a contract may name, in a folder where a release was made to old/jan.
+table Place        | pattern: Str                    | released: Str? {
+  table            | "old/jan/outputs/out/slips.csv" | "old/jan/outputs/out/slips.csv"
+  any_table        | "old/jan/outputs/out/*"         | "old/jan/outputs/out/slips.csv"
+  top_document     | "old/jan/outputs/*.pdf"         | "old/jan/outputs/1.pdf"
+  receipt          | "old/jan/RECEIPT.txt"           | "old/jan/RECEIPT.txt"
+  any_text         | "old/jan/*.txt"                 | "old/jan/RECEIPT.txt"
+  not_yet_released | "old/feb/outputs/out/slips.csv" | none
+  outputs_alone    | "work/outputs/1.pdf"            | none
+  receipt_alone    | "shop/RECEIPT.txt"              | none
+  beside_receipt   | "shop/outputs-2/1.pdf"          | none
+  receipt_within   | "work/outputs/RECEIPT.txt"      | none
+}
+
+type Places = List<Place> where it.size <= 3
+
+test "whatever a contract names, an earlier release stays whole, and nothing else is refused" (
+  places: Places,
+) with scenarios {
+  in_factory(() => {
+    write_file("contract", contract_text + "\ndocument 1.pdf")
+    for path in [
+      "old/notes",
+      "work/outputs/1.pdf",
+      "work/outputs/RECEIPT.txt",
+      "shop/RECEIPT.txt",
+      "shop/outputs-2/1.pdf",
+    ] {
+      write_file(path, "other")
+    }
+
+    first = start_command("--contract contract --release old/jan --settle 5s honest")
+    scenarios.wait(2s)
+    write_file("1.pdf", "%PDF")
+    expect first.wait_for_exit(1m) == 0
+
+    kept: [Str] = ["old/jan/RECEIPT.txt", "old/jan/outputs/1.pdf", "old/jan/outputs/out/slips.csv"]
+    before = kept.map(path => read_file(path))
+    var named = List<Place>()
+    for place in places {
+      // Two lines can't match one file.
+      if named.all(
+        other => other != place and (other.released is none or other.released != place.released)
+      ) {
+        named.push(place)
+      }
+    }
+
+    write_file(
+      "contract",
+      contract_text + named.map(place => "\ndocument {place.pattern}").join(""),
+    )
+    result = addup("idle")
+    expect kept.map(path => read_file(path)) == before and not before.has(none)
+    if named.filter_map(place => place.released).first() is some(path) {
+      expect result == not_run(in_release(path)) and read_file("out/slips.csv") == all_slips
+    } else {
+      expect result.exit_code == 1
+    }
+  })
+}
+
+test "a release can't be an output or hold one, however it's spelled" with scenarios {
+  release = each(
+    "pay/new",
+    "./pay/new",
+    "pay//new/",
+    "pay/new/.",
+    "/here/pay/new",
+    "../here/pay/new",
+    "sheets/../pay/new",
+    "alias/new",
+  )
+  (output, is_refused) = each(
+    ("pay/new", true),
+    ("pay/*ew", true),
+    ("pay/new/1.pdf", true),
+    ("pay/new/*.pdf", true),
+    ("pay/new/deep/*", true),
+    ("pay/newer/1.pdf", false),
+    ("pay/new.pdf", false),
+    ("pay/*.pdf", false),
+    ("pay/*", false),
+    ("new/1.pdf", false),
+    ("*ew", false),
+  )
+  in_factory(() => {
+    write_file("contract", contract_text + "\ndocument {output}")
+    write_file("pay/.keep", "")
+    main_host()
+      .run_function(() => file_details.make_symlink("pay", "alias") catch e { panic("{e}") })
+    result = run_command("--contract contract --release {release} idle")
+    expect result.stderr.contains("can't hold the outputs, but the contract names {output}\n")
+      == is_refused
+    if is_refused { expect result.exit_code == 2 and Exec.calls.is_empty() }
+  })
+}
