@@ -4,6 +4,9 @@
 - **Is a run unfinished if it wrote no slips table, and its documents are `for slips`?** That table then
   has no workers, so the contract asks for no document, and no all-clear is needed. Any slips that the
   program had sent to the spooler can still reach the next run. `for payable` doesn't have this gap.
+- **Does `document out/*` name an output at the release out/jan?** It's taken not to, since a `*` skips
+  folders, so releases can still be kept there. A FILE with anything after its `*` does name a release
+  that it matches, as `out/*.csv` does out/jan.csv, and that run is refused.
 
 ## Rules that must always hold
 1. Nobody is left out or paid twice: every worker on the time sheets appears exactly once among the
@@ -26,6 +29,7 @@
 13. Writing a `/` as `-` in documents' names changes nothing for a run in which no worker's number has
     a slash.
 14. After an unfinished run, the pay program never starts in that folder without an all-clear.
+15. Nothing is ever moved out of an earlier release.
 
 ## Other rules
 - The exceptions may be declared by the clerks, by the pay program or by both. They have no limit and
@@ -75,6 +79,8 @@
   Nor may the contract or the release be reached by a link that leads out of the working folder.
 - A contract that names itself or PROGRAM as an output is refused, under any name or link. Whatever
   else has an output's name is moved aside, even a script that's PROGRAM's argument, as in `sh pay.sh`.
+- A RECEIPT.txt with an outputs/ folder beside it is part of a release too, so it's never moved aside.
+  The working folder may itself be in the release. A refusal names only the first such file.
 - Outputs have to be on the same disk as the working folder, so that they can be moved aside.
 - If the start fails or is interrupted once earlier outputs have been moved, they're put back. Any that
   can't be is named. After a kill or a power cut they stay in .addup.

@@ -99,7 +99,9 @@ isn't noticed, nor is a sheet that was cut exactly at the end of a row.**
 
 ## A run
 1. addup locks the folder and reads the inputs. It moves earlier outputs to .addup/earlier-N/, and
-   notes the time by the disk's own clock. If PROGRAM is itself one of them, it stops and moves nothing.
+   notes the time by the disk's own clock. It stops and moves nothing if one of them is PROGRAM itself,
+   or is in an earlier release, which is any outputs/ folder that has a RECEIPT.txt beside it. So it does
+   if the contract names an output at or inside the run's own release.
 2. It runs the program, for at most `--timeout` if you give one. Processes that the program leaves
    behind get `--linger` (1m) to end. After that they're killed, and the run is rejected.
 3. It waits, again for up to `--linger`, until no process has an output open for writing, and none has

@@ -192,7 +192,7 @@ fn open_books(contract: Contract, inputs: [Capture]) -> (Books, List<Finding>) {
 
 fn prepare(
   contract_name: Setting,
-  destination: Path,
+  destination: Setting,
   program: Program,
   is_all_clear: Bool,
 ) -> Start {
@@ -220,7 +220,8 @@ fn prepare(
     }
   }
 
-  release.check_available(destination)
+  release.check_apart(destination, contract)
+  release.check_available("{destination}")
 
   collected = writers.read_inputs(folder, contract)
   inputs = take collected.files
@@ -242,6 +243,7 @@ fn prepare(
     }
   }
 
+  release.check_unreleased(folder, earlier)
   baseline = freshness.begin(folder, earlier, follows_unfinished)
   Start { folder, lock, contract, inputs, books, baseline, follows_unfinished }
 }
@@ -345,7 +347,7 @@ fn run(options: Options) -> Outcome {
   )
   start = prepare(
     options.contract.setting(),
-    options.release.path(),
+    options.release.setting(),
     program,
     options.all_clear,
   ) catch e {

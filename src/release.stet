@@ -1,7 +1,9 @@
 // Publishes the outputs of an accepted run, as a new folder that appears whole or not at all.
 import error
 import file_trees { TreeWriter }
+import io { Folder }
 import system { TreeOptions }
+import ./contracts { Contract, Source }
 import ./findings { Obstacle }
 import ./privacy
 import ./verdict { Approval }
@@ -27,6 +29,90 @@ pub fn check_available(to: Path) {
       fail Obstacle { message: "can't release to {to.display()}: {reason_for(failure)}" }
     }
   }
+}
+
+// Fails if the program would write an output at or inside the release, where it could be paid from.
+pub fn check_apart(to: Setting, contract: Contract) {
+  names = real_names(to)
+  (here, release, name) = (with_slashes(real_names(".")), with_slashes(names), names.last() else "")
+  for Source { role, pattern, .. } in contract.sources {
+    if role is :input { continue }
+
+    // A * skips folders, so one that ends its line, as in out/*, leaves room for releases there.
+    has_its_name = pattern.matches(name) and pattern.suffix != ""
+    path = if has_its_name { pattern.path_of(name) } else { pattern.written() }
+    if "{here}{path}/".starts_with(release) {
+      fail Obstacle {
+        message: "the release {to} can't hold the outputs, but the contract names {pattern.written()}",
+      }
+    }
+  }
+}
+
+// Returns the names that lead from / to this path. Those past what can be found are as written.
+fn real_names(path: Setting) -> List<Text> {
+  var way: Setting = if path.starts_with("/") { "/" } else { "." }
+  var names = match Disk.real_path("{way}") {
+    :ok(real) => names_in(real)
+    :failed(reason) => fail io.error("{way}", reason)
+  }
+
+  for name in path.split_settings("/") {
+    way = way.join_path(name)
+    if Disk.real_path("{way}") is :ok(real) {
+      names = names_in(real)
+    } else if name == ".." {
+      _ = names.pop()
+    } else if name != "." {
+      names.append(names_in(name))
+    }
+  }
+
+  names
+}
+
+fn with_slashes(names: [Text]) -> Text { names.map(name => "{name}/").join("") }
+
+fn names_in(path: Str) -> List<Text> {
+  path.split('/').filter(name => not name.is_empty()).map(name => copy name)
+}
+
+// Fails if one of these files, which are about to be moved aside, is part of an earlier release.
+pub fn check_unreleased(folder: Folder, paths: [Text]) {
+  if paths.is_empty() { return }
+  are_all_released = is_working_in_release()
+  for path in paths {
+    if are_all_released or is_released(folder, path) {
+      fail Obstacle { message: "{path} is in an output's place, but is part of an earlier release" }
+    }
+  }
+}
+
+// Whether the file is a release's receipt or among its outputs, going by the folders in its path.
+fn is_released(folder: Folder, path: Str) -> Bool {
+  var top = ""
+  for name in path.split('/') {
+    if name is "outputs" | "RECEIPT.txt"
+        and folder.stat("{top}outputs")?.kind == :folder
+        and folder.exists("{top}RECEIPT.txt") {
+      return true
+    }
+
+    top.add("{name}/")
+  }
+
+  false
+}
+
+// Whether the working folder is a release's outputs/, or is below that.
+fn is_working_in_release() -> Bool {
+  var top: Setting = ".."
+  for name in reverse real_names(".") {
+    if name == "outputs" and io.exists("{top}/RECEIPT.txt") { return true }
+    top = top.join_path("..")
+  }
+
+  false
 }
 
 pub fn reason_for(failure: error.Error) -> Text {
