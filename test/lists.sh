@@ -20,3 +20,39 @@ release_with_mode() {
 
 release_with_mode 640
 ! access read ../pub/jan/outputs/out/slips.csv 1234 || die "user 1234 was let in"
+release_with_mode 644
+access read ../pub/jan/outputs/out/slips.csv 1234 || die "user 1234 lost slips that anyone can read"
+
+# Whatever the list and the modes are, nobody can read the release who couldn't read the slips.
+# Slips that everyone can read keep their mode.
+for list in u::7,u:1234:7,g::0,m::7,o::0 u::7,g::5,g:50:5,m::5,o::5 u::7,g::7,o::7; do
+  access default ../pub $list
+  for modes in 600:755:755 640:755:755 660:755:755 604:755:755 644:750:755 644:755:750 644:755:700 \
+    644:755:755 664:711:711
+  do
+    IFS=: read -r file folder working <<END
+$modes
+END
+    chmod "$folder" out
+    chmod "$working" .
+    release_with_mode "$file"
+    for user in 1234 "1235 50" "1236 $(id -g)"; do
+      access read ../factory/out/slips.csv $user && continue
+      for path in RECEIPT.txt outputs/out/slips.csv outputs; do
+        ! access read ../pub/jan/$path $user || die "$list, $modes: user $user can read $path"
+      done
+    done
+
+    case $modes in 644:755:755 | 664:711:711)
+      python3 -c "import os; os.open('../pub/jan/plain', os.O_CREAT, 0o$file)"
+      [ "$(stat -c %a ../pub/jan/outputs/out/slips.csv)" = "$(stat -c %a ../pub/jan/plain)" ] ||
+        die "$list, $modes: slips that everyone can read became private"
+    esac
+  done
+done
+
+# The working folder's own list doesn't open the earlier outputs either.
+access default . u::7,u:1234:7,g::5,m::7,o::5
+rm -r .addup
+release_with_mode 644
+! access read .addup/earlier-1/out/slips.csv 1234 || die "user 1234 can read an earlier output"
