@@ -30,6 +30,7 @@
     a slash.
 14. After an unfinished run, the pay program never starts in that folder without an all-clear.
 15. Nothing is ever moved out of an earlier release.
+16. A default access list never opens a release to someone who couldn't read its outputs.
 
 ## Other rules
 - The exceptions may be declared by the clerks, by the pay program or by both. They have no limit and
@@ -97,6 +98,9 @@
 - A release is as private as the most private output, counting the output's group and its folders below
   the working folder. If one of those has an access list, only the clerk who ran addup can read it. To
   share releases with a group, put them in a folder of that group that has the set-group-ID bit.
+- If the release's parent has a default access list, or can't be read so that it may have one, only the
+  clerk who ran addup can read the release, unless everyone can read every output. That counts the
+  working folder too, and the folders above it that the release isn't in.
 - The receipt names the exceptions as `show` does, even if the time sheets are more private than it is.
 - The program shares addup's output, input and other open files, such as a shell's `<(...)`. It can't
   use the terminal, so it can't ask questions.

@@ -202,8 +202,8 @@ after are only tested, as the next section says.
   src/verdict.tests compares the verdict, and who is named, with a plain model on generated contracts.
 - That a line of the report is printed when it has a control character, such as a tab in a name.
 - That a release is as private as its outputs. The step that combines their permissions has a proof,
-  but reading those and setting the release's doesn't. A default access list on the release's parent
-  folder can let more users in.
+  but reading those and setting the release's doesn't. Nor does keeping out the users that a default
+  access list on the release's parent folder would let in.
 - That a release appears whole or not at all and never replaces another. That's tried with a kill, a
   power cut and a failing disk at each step.
 

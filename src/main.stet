@@ -274,7 +274,6 @@ fn await_verdict(edit start: Start, failure: Finding?, patience: Patience) -> Ve
 fn run_and_judge(take start: Start, program: Program, options: Options) -> Outcome {
   proved require start.has_own_books()
 
-  destination = options.release.path()
   ending = program.run()
   if not ending.may_have_run and not start.follows_unfinished { unfinished.unmark(start.folder) }
 
@@ -290,14 +289,14 @@ fn run_and_judge(take start: Start, program: Program, options: Options) -> Outco
     :accepted(approval) => {
       summary = report.acceptance(approval.books)
       receipt = summary + report.checksums(start.inputs, approval.outputs)
-      release.publish(destination, approval, receipt) catch e {
+      release.publish(options.release.setting(), approval, receipt) catch e {
         return complain(
           :broken,
           "the run adds up, but releasing it failed: {release.reason_for(e)}",
         )
       }
 
-      io.write_stdout(summary + report.released_to(destination.display())) catch e {
+      io.write_stdout(summary + report.released_to(options.release.path().display())) catch e {
         return complain(:broken, "the outputs were released, but the report was lost: {e.reason}")
       }
 

@@ -72,8 +72,7 @@ pub fn barriers_of(folder: Folder, path: Str, file: File) -> List<Barrier> {
 
 fn barrier_of(opened: any Opened) -> Barrier {
   // With an access list, the mode doesn't say who is let in.
-  attributes = file_details.attributes(opened) catch io.Error { reason: :unsupported, .. } { [] }
-  if attributes.has("system.posix_acl_access".bytes) { return shut }
+  if has_attribute(opened, "system.posix_acl_access") { return shut }
 
   metadata = file_details.metadata_of(opened)
   Barrier {
@@ -81,6 +80,11 @@ fn barrier_of(opened: any Opened) -> Barrier {
     for_group: rights_in(metadata.mode >> 3, metadata.kind is :folder),
     for_others: rights_in(metadata.mode, metadata.kind is :folder),
   }
+}
+
+fn has_attribute(opened: any Opened, name: Str) -> Bool {
+  attributes = file_details.attributes(opened) catch io.Error { reason: :unsupported, .. } { [] }
+  attributes.has(name.bytes)
 }
 
 // Reads the last digit of a mode. Whoever can enter a folder has all that its files allow.
@@ -92,8 +96,40 @@ fn rights_in(mode: Int, is_folder: Bool) -> Rights {
   Rights { can_read: mode & 4 != 0, can_write: mode & 2 != 0 }
 }
 
+// Returns the barrier for a new folder at this path, with copies of files that were behind these.
+pub fn for_copy_at(path: Setting, barriers: [Barrier]) -> Barrier {
+  barrier = strictest(barriers, group_at("{path}"))
+
+  // A default list gives anyone it names what the group has, and takes the place of the umask.
+  if not may_have_default_list(path.parent_folder()) { return barrier }
+  is_public = (barriers + barriers_left_behind(path)).all(each => each.lets_everyone_read())
+  if is_public { barrier } else { shut }
+}
+
+fn Barrier.lets_everyone_read(self) -> Bool { @for_group.can_read and @for_others.can_read }
+
+// A folder that can be written but not read won't say.
+fn may_have_default_list(folder: Setting) -> Bool {
+  has_attribute(Folder.open_to_read("{folder}"), "system.posix_acl_default") catch _ { true }
+}
+
+// Returns the barriers of the working folder and those above it, up to one that holds `path` too.
+fn barriers_left_behind(path: Setting) -> List<Barrier> {
+  var barriers = List<Barrier>(), way: Setting = "."
+  {
+    while not io.is_within("{path}", "{way}") {
+      barriers.push(barrier_of(Folder.open_to_read("{way}")))
+      way = way.join_path("..")
+    }
+  } catch _ {
+    barriers.push(shut)
+  }
+
+  barriers
+}
+
 // Returns the group that something new at this path would get.
-pub fn group_at(path: Path) -> Int {
+fn group_at(path: Path) -> Int {
   parent = match FileInfo.open_parent(path, :read) {
     :ok(handle) => file_details.metadata_of(handle)
     :failed(reason) => fail io.error(path, reason)

@@ -124,7 +124,7 @@ pub fn reason_for(failure: error.Error) -> Text {
 }
 
 // Writes the bytes that were judged, and not the files, which anyone could have changed since.
-pub fn publish(to: Path, approval: Approval, receipt: Str) {
+pub fn publish(to: Setting, approval: Approval, receipt: Str) {
   claim if succeeds { file_trees.save_tree_with returned _ }
 
   // A release has the receipt and the approved bytes, each under its own name, and nothing else.
@@ -138,10 +138,9 @@ pub fn publish(to: Path, approval: Approval, receipt: Str) {
   claim never uses TreeWriter.add_file except [add_file]
 
   barriers = approval.outputs.flat_map(output => output.barriers)
-  group = privacy.group_at(to) catch e { fail e.error() }
-  mode = privacy.strictest(barriers, group).file_mode()
+  mode = privacy.for_copy_at(to, barriers).file_mode() catch e { fail e.error() }
 
-  file_trees.save_tree_with(to, tree_options(mode), (edit tree) => {
+  file_trees.save_tree_with("{to}", tree_options(mode), (edit tree) => {
     claim if succeeds {
       every output in approval.outputs {
         any add_file(_, name, _) returned _ { name == "outputs/" + output.file.path }

@@ -51,6 +51,22 @@ END
   done
 done
 
+# A clerk may be allowed to put a release in a folder, and not to look at its list.
+unprivileged=
+[ "$(id -u)" != 0 ] || unprivileged="setpriv --bounding-set=-all"
+if $unprivileged true 2> /dev/null; then
+  chmod 755 . out
+  access default ../pub u::7,u:1234:5,g::5,m::5,o::5
+  chmod 333 ../pub
+  for modes in 640:600 644:644; do
+    $unprivileged "$PROGRAM" --contract contract --release ../pub/$modes --settle 1ms \
+      sh -c "$all_slips > out/slips.csv; chmod ${modes%:*} out/slips.csv" > report 2>&1 ||
+      die "$modes: not released to a folder that can't be read"
+    [ "$(stat -c %a ../pub/$modes/RECEIPT.txt)" = "${modes#*:}" ] || die "$modes: a hidden list"
+  done
+  chmod 755 ../pub
+fi
+
 # The working folder's own list doesn't open the earlier outputs either.
 access default . u::7,u:1234:7,g::5,m::7,o::5
 rm -r .addup
