@@ -31,3 +31,50 @@ for mask in 022 077; do
   hand_over
   expect 0 ACCEPTED sh -c "$pay"
 done
+
+# Another clerk's unfinished run counts too, and this one can give the all-clear.
+echo 'document out/summary.txt' >> contract
+expect 1 REJECTED sh -c "$pay"
+hand_over
+pay="$pay; echo paid > out/summary.txt"
+expect 2 --all-clear sh -c "$pay"
+expect 0 ACCEPTED --all-clear sh -c "$pay"
+expect 0 ACCEPTED sh -c "$pay"
+
+# However the folder is shared, just those who can write in it can write in .addup, and nobody else
+# can read the earlier outputs. That goes for an .addup that was there already, too.
+access() { python3 "$(dirname "$0")/lib/access.py" "$@"; }
+has_lists=true
+access access contract u::6,u:1237:4,g::4,m::4,o::4 2> /dev/null || has_lists=false
+chmod 644 contract sheets/*
+chmod 777 out
+for sharing in 0:0:755 0:0:2775 0:50:2770 0:0:770 0:0:3775 0:0:1777 1234:0:2770 0:50:775 1234:50:777 \
+  0:0:u::7,u:1237:7,g::5,g:50:7,m::7,o::0 0:50:u::7,u:1237:7,g::7,m::5,o::5 \
+  1234:50:u::7,u:0:7,u:1237:5,g::7,m::7,o::0 1234:50:u::7,g::5,g:0:7,g:50:7,m::7,o::5
+do
+  IFS=: read -r owner group rights <<END
+$sharing
+END
+  case $sharing in *u::* | 1234:* | 0:50:775) $has_lists || continue ;; esac
+  for start in 022:none 077:none 000:none 027:old; do
+    rm -rf .addup
+    chown "$owner:$group" .
+    if $has_lists; then access access . u::7,g::7,o::0; fi
+    case $rights in
+      u::*) chmod 00700 . && access access . "$rights" ;;
+      *) chmod "0$rights" . ;;
+    esac
+
+    umask "${start%:*}"
+    [ "${start#*:}" = none ] || mkdir .addup
+    expect 0 ACCEPTED sh -c "$pay"
+    for user in 1234 "1235 50" "1236 0" 1237 "1238 0 50"; do
+      can_run=no can_write=no
+      if access write ../factory $user; then can_run=yes; fi
+      if access write ../factory/.addup $user && [ ! -k .addup ]; then can_write=yes; fi
+      [ $can_run = $can_write ] || die "$sharing, $start: can user $user write in .addup? $can_write"
+    done
+
+    [ "$(stat -c %A .addup/earlier-1 | tr S -)" = drwx------ ] || die "$sharing: earlier-1 is open"
+  done
+done
