@@ -87,6 +87,11 @@
   can't be is named. After a kill or a power cut they stay in .addup.
 - A rejected run's outputs stay where they are until the next run. Clearing out .addup is up to the
   clerks, and each earlier-N in it is private to the user who made it.
+- Anyone who can read and write the working folder can run there, whatever the umask. For that, each run
+  by .addup's owner gives it the working folder's permissions, less any sticky bit. If they change, or
+  .addup is from an older addup, the others may have to wait for such a run.
+- On a disk with no access lists, .addup can't let in the working folder's owner or group unless the clerk
+  who made it could give it to them. A folder of the clerks' own group never has that problem.
 - A copy that keeps its old time, as from `cp -p`, is stale. On a disk that records no time of
   creation, an old file that's moved in from elsewhere and then touched isn't noticed, and clearing
   out .addup during a run can make a new output look like an earlier one.

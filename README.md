@@ -181,8 +181,8 @@ after are only tested, as the next section says.
     needn't name a worker who is already listed as missing, or whose cell for it can't be read.
 - **Earlier files.** Before the program runs, the files that were found as earlier outputs are moved
   into .addup, without replacing anything, and no others are. None is moved back if the program is run.
-  Apart from those moves, addup only writes or deletes its own clock file there, and the release and a
-  trial of it.
+  Apart from those moves, addup only sets .addup's permissions, and writes or deletes its own clock and
+  the mark of an unfinished run there, and the release and a trial of it.
 
 ## What's only tested
 - Parsing the contract, and finding just the files that it names. So it isn't proved that a time sheet
@@ -204,6 +204,8 @@ after are only tested, as the next section says.
 - That a release is as private as its outputs. The step that combines their permissions has a proof,
   but reading those and setting the release's doesn't. Nor does keeping out the users that a default
   access list on the release's parent folder would let in.
+- That just those who can write in the working folder can write in .addup. That's tried as one user, and
+  with a model of Linux's permissions.
 - That a release appears whole or not at all and never replaces another. That's tried with a kill, a
   power cut and a failing disk at each step.
 

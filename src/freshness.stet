@@ -3,6 +3,7 @@ import io { File, Folder }
 import system { FileTime }
 import tasks
 import ./findings { Obstacle }
+import ./sharing
 import ./unfinished
 
 // The wrapper's own folder. No pattern can match what's in it, since it's hidden.
@@ -83,9 +84,10 @@ pub fn begin(folder: Folder, earlier_paths: [Text], was_marked: Bool) -> Baselin
     every Folder.rename_new(_, _, to) returned _ { to.starts_with(".addup/") }
   }
 
-  // The only files that it writes or deletes are its own clock and the mark.
+  // The only files that it writes or deletes are its own clock and the mark, in a folder it shares.
   claim before Folder.create_new(_, path) { path is ".addup/clock" | ".addup/unfinished" }
   claim before Folder.remove(_, path) { path is ".addup/clock" | ".addup/unfinished" }
+  claim before sharing.share(_, path) { path == ".addup" }
   claim never uses files except [
     files.read,
     Folder.make_folders,
@@ -93,6 +95,7 @@ pub fn begin(folder: Folder, earlier_paths: [Text], was_marked: Bool) -> Baselin
     Folder.sync,
     Folder.create_new,
     Folder.remove,
+    sharing.share,
   ]
 
   var earlier_outputs = Map<FileId, History>()
@@ -111,6 +114,7 @@ pub fn begin(folder: Folder, earlier_paths: [Text], was_marked: Bool) -> Baselin
   }
 
   folder.make_folders(own_folder)
+  sharing.share(folder, own_folder)
   shelf = unused_shelf(folder)
   {
     if not earlier_paths.is_empty() { set_aside(folder, shelf, earlier_paths) }

@@ -44,6 +44,7 @@ expect 0 ACCEPTED sh -c "$pay"
 # However the folder is shared, just those who can write in it can write in .addup, and nobody else
 # can read the earlier outputs. That goes for an .addup that was there already, too.
 access() { python3 "$(dirname "$0")/lib/access.py" "$@"; }
+writers() { access writers "$1" 1234 1235:50 1236:0 1237 1238:0:50; }
 has_lists=true
 access access contract u::6,u:1237:4,g::4,m::4,o::4 2> /dev/null || has_lists=false
 chmod 644 contract sheets/*
@@ -56,25 +57,21 @@ do
 $sharing
 END
   case $sharing in *u::* | 1234:* | 0:50:775) $has_lists || continue ;; esac
+  chown "$owner:$group" .
+  case $rights in
+    u::*) chmod 00700 . && access access . "$rights" ;;
+    *) chmod "0$rights" . ;;
+  esac
+
+  clerks=$(writers ../factory)
   for start in 022:none 077:none 000:none 027:old; do
     rm -rf .addup
-    chown "$owner:$group" .
-    if $has_lists; then access access . u::7,g::7,o::0; fi
-    case $rights in
-      u::*) chmod 00700 . && access access . "$rights" ;;
-      *) chmod "0$rights" . ;;
-    esac
-
     umask "${start%:*}"
     [ "${start#*:}" = none ] || mkdir .addup
     expect 0 ACCEPTED sh -c "$pay"
-    for user in 1234 "1235 50" "1236 0" 1237 "1238 0 50"; do
-      can_run=no can_write=no
-      if access write ../factory $user; then can_run=yes; fi
-      if access write ../factory/.addup $user && [ ! -k .addup ]; then can_write=yes; fi
-      [ $can_run = $can_write ] || die "$sharing, $start: can user $user write in .addup? $can_write"
-    done
-
+    admitted=$(writers ../factory/.addup)
+    [ "$admitted" = "$clerks" ] || die "$sharing, $start: .addup admits ($admitted), not ($clerks)"
+    [ ! -k .addup ] || die "$sharing, $start: a clerk can't remove another's mark"
     [ "$(stat -c %A .addup/earlier-1 | tr S -)" = drwx------ ] || die "$sharing: earlier-1 is open"
   done
 done

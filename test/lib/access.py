@@ -2,6 +2,7 @@
 
     access.py access|default PATH LIST       where LIST is like u::7,u:1234:5,g::5,m::5,o::0
     access.py read|write PATH USER GROUP...  exits with 0 if that user may, going by the path given
+    access.py writers PATH USER:GROUP...     prints those of these users who may write
 """
 import errno, os, struct, sys
 
@@ -49,5 +50,8 @@ if __name__ == "__main__":
     action, path, *rest = sys.argv[1:]
     if action in ("access", "default"):
         set_list(action, path, rest[0])
+    elif action == "writers":
+        users = [[int(number) for number in each.split(":")] for each in rest]
+        print(*(user for user, *groups in users if may("write", path, user, groups)))
     else:
         sys.exit(0 if may(action, path, int(rest[0]), [int(each) for each in rest[1:]]) else 3)
