@@ -85,8 +85,8 @@
 - Outputs have to be on the same disk as the working folder, so that they can be moved aside.
 - If the start fails or is interrupted once earlier outputs have been moved, they're put back. Any that
   can't be is named. After a kill or a power cut they stay in .addup.
-- A rejected run's outputs stay where they are until the next run. Clearing out .addup is up to the
-  clerks, and each earlier-N in it is private to the user who made it.
+- A rejected run's outputs stay where they are until the next run. Deleting the earlier-N folders in
+  .addup is up to the clerks, and each is private to the user who made it.
 - Anyone who can read and write the working folder can run there, whatever the umask. For that, each run
   by .addup's owner gives it the working folder's permissions, less any sticky bit. If they change, or
   .addup is from an older addup, the others may have to wait for such a run.

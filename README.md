@@ -100,8 +100,8 @@ isn't noticed, nor is a sheet that was cut exactly at the end of a row.**
 ## A run
 1. addup locks the folder and reads the inputs. It moves earlier outputs to .addup/earlier-N/, and
    notes the time by the disk's own clock. It stops and moves nothing if one of them is PROGRAM itself,
-   or is in an earlier release, which is any outputs/ folder that has a RECEIPT.txt beside it. So it does
-   if the contract names an output at or inside the run's own release.
+   or is in an earlier release, which is any outputs/ folder that has a RECEIPT.txt beside it. It also
+   stops if the contract names an output at or inside the run's own release.
 2. It runs the program, for at most `--timeout` if you give one. Processes that the program leaves
    behind get `--linger` (1m) to end. After that they're killed, and the run is rejected.
 3. It waits, again for up to `--linger`, until no process has an output open for writing, and none has
@@ -163,7 +163,11 @@ after are only tested, as the next section says.
 - **Freshness.** Going by its recorded times, every released output was created and last written after
   the noted start. None is an earlier output that was noted then, and nothing else makes a file stale.
   This doesn't show which run a file is from: **a document that a spooler prints late, for an earlier
-  run, counts as fresh.**
+  run, counts as fresh.** That's what the all-clear is for.
+- **The all-clear.** If the mark of an unfinished run is found, nothing is moved or started without
+  `--all-clear`. addup makes the mark before it starts the program. It removes it only once the run has
+  been judged with no document missing, stale or empty, or if the program couldn't be started and there
+  was no mark before.
 - **The order.** The inputs are read and the start is noted before the program runs, and it runs once.
   The outputs are read after it has ended. Each released one looked the same before a wait of `--settle`
   as just after it was read, and wasn't then seen open for writing. Last, the inputs are read again, and
@@ -193,6 +197,11 @@ after are only tested, as the next section says.
 - Noticing a line break in a cell, that blank rows don't count as workers, and that a blank amount is
   refused.
 - That the pay program isn't moved aside, and that a start which fails puts the earlier outputs back.
+- Recognizing a file that's in an earlier release, and an output that's in the run's own. It's proved
+  only that both checks have passed before anything is moved.
+- That an input which no rule uses is refused.
+- That the mark of an unfinished run is still there for the next one, after a kill too, and that no
+  all-clear is asked for after any other run.
 - That a good contract and good time sheets get as far as running the program, and that a good file
   or amount isn't reported as missing or damaged.
 - Noting the start by the disk's clock, reading files' times, seeing that a file is open, noticing and
@@ -202,8 +211,8 @@ after are only tested, as the next section says.
   src/verdict.tests compares the verdict, and who is named, with a plain model on generated contracts.
 - That a line of the report is printed when it has a control character, such as a tab in a name.
 - That a release is as private as its outputs. The step that combines their permissions has a proof,
-  but reading those and setting the release's doesn't. Nor does keeping out the users that a default
-  access list on the release's parent folder would let in.
+  and so does its choice of a private release under a default access list. Reading the permissions and
+  the list, and setting the release's, have none.
 - That just those who can write in the working folder can write in .addup. That's tried as one user, and
   with a model of Linux's permissions.
 - That a release appears whole or not at all and never replaces another. That's tried with a kill, a

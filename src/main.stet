@@ -28,6 +28,30 @@ claim before freshness.begin(_, earlier, _) {
     and earlier == matches.map(each => each.path)
 }
 
+// They've all been checked for being in a release, and the contract for writing in its own.
+claim before freshness.begin(_, earlier, _) {
+  release.check_apart returned _
+    and last release.check_unreleased(_, checked) returned _
+    and checked == earlier
+}
+
+// The mark of an unfinished run is looked for under the lock, and is there as the program starts.
+claim before unfinished.is_marked(_) { Folder.lock returned _ and unfinished.mark never called }
+
+claim before Program.run(_) {
+  unfinished.mark returned _ and unfinished.unmark never called
+}
+
+// It's removed only if this run made it and never started its program, or once a program that did
+// start has been judged, with no document lacking.
+claim before unfinished.unmark(_) {
+  (last unfinished.is_marked returned false
+      and every Program.run returned ending { not ending.may_have_run })
+    or (last Program.run returned ending
+      and ending.may_have_run
+      and last verdict.judge returned :accepted(_) | :rejected(_, false))
+}
+
 // The program runs once, and only when every input has been read, with no damaged row left out.
 claim before Program.run(_) {
   freshness.begin returned _
@@ -315,7 +339,14 @@ fn run(options: Options) -> Outcome {
   claim if result is :rejected | :not_run { release.publish never called }
   claim if result is :not_run { Program.run never called }
 
-  claim before writers.read_outputs(_, _, patience) { patience.settle == options.settle }
+  // After an unfinished run, nothing is moved or started without an all-clear.
+  claim before freshness.begin(_, _, _) {
+    options.all_clear or last unfinished.is_marked returned false
+  }
+
+  claim before writers.read_outputs(_, _, patience) {
+    Program.run returned _ and patience.settle == options.settle
+  }
 
   // A run that adds up is released and accepted, unless the release or the report can't be written.
   claim after verdict.judge returned :accepted(_) { release.publish called }

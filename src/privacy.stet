@@ -98,6 +98,21 @@ fn rights_in(mode: Int, is_folder: Bool) -> Rights {
 
 // Returns the barrier for a new folder at this path, with copies of files that were behind these.
 pub fn for_copy_at(path: Setting, barriers: [Barrier]) -> Barrier {
+  claim if succeeds {
+    every groups: [Int] {
+      every barrier in barriers {
+        is_within(rights_of(groups, result), rights_of(groups, barrier))
+      }
+    }
+  }
+
+  // A list could name anyone, so if anyone couldn't read a file, the copy is for its owner alone.
+  claim if succeeds and not may_have_default_list returned false {
+    result.file_mode() == 0o600 or every groups: [Int] {
+      every barrier in barriers { rights_of(groups, barrier).can_read }
+    }
+  }
+
   barrier = strictest(barriers, group_at("{path}"))
 
   // A default list gives anyone it names what the group has, and takes the place of the umask.

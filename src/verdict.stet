@@ -77,6 +77,23 @@ pub fn judge(
     }
   }
 
+  // A document is lacking if a worker has none, or a plain line has none, or a stale or empty one.
+  claim if result is :rejected(_, is_lacking) {
+    is_lacking
+      == ((any rule in records.contract.rules {
+        rule.check is :documents(wanted) and not meaning.everyone_has_one(records, wanted)
+      })
+        or any source in records.contract.sources {
+          source.table is none
+            and not records.contract.is_per_worker(source)
+            and ((every output in old outputs { output.file.source != source })
+              or any output in old outputs {
+                output.file.source == source
+                  and (output.file.bytes.is_empty() or not baseline.is_fresh(output.history))
+              })
+        })
+  }
+
   stale = outputs.filter_map(output => {
     if baseline.is_fresh(output.history) { return none }
     some(about_file(output.file.path, "is left from before this run"))
