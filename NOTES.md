@@ -1,13 +1,5 @@
 # Notes
 
-## Open questions about the spec
-- **Is a run unfinished if it wrote no slips table, and its documents are `for slips`?** That table then
-  has no workers, so the contract asks for no document, and no all-clear is needed. Any slips that the
-  program had sent to the spooler can still reach the next run. `for payable` doesn't have this gap.
-- **Does `document out/*` name an output at the release out/jan?** It's taken not to, since a `*` skips
-  folders, so releases can still be kept there. A FILE with anything after its `*` does name a release
-  that it matches, as `out/*.csv` does out/jan.csv, and that run is refused.
-
 ## Rules that must always hold
 1. Nobody is left out or paid twice: every worker on the time sheets appears exactly once among the
    slips and the exceptions, and nobody else appears there.
@@ -15,22 +7,18 @@
 3. A file left from an earlier run is never accepted, whatever the exit status says.
 4. Nothing is judged while it's still being written.
 5. Outputs are released only if the program succeeded and the whole contract holds. What's released
-   is just what was checked, and it appears whole or not at all.
-6. A refusal names everyone and everything that's missing.
-7. No time sheet, earlier output or earlier release is ever changed or deleted by the wrapper.
+   is just what was checked, under the names that it was written with, and it appears whole or not at all.
+6. A refusal names everyone and everything that's missing, including each worker who lacks a document.
+7. The wrapper never changes or deletes a time sheet, an earlier output or an earlier release, and never
+   moves anything out of a release.
 8. The pay program never runs on a time sheet that has no workers, is an exact copy of another,
    lacks its last line break, or has a line break in a worker's row.
 9. A run that's refused before it starts leaves every time sheet, earlier output and pay program where
    it was.
 10. In a released run, every worker in the table of a `document FILE for TABLE` line has exactly one
     fresh document there, which isn't empty and has bytes of its own. Nobody else has one.
-11. A rejection names every worker whose document is missing.
-12. A document is released under the name that it was written with.
-13. Writing a `/` as `-` in documents' names changes nothing for a run in which no worker's number has
-    a slash.
-14. After an unfinished run, the pay program never starts in that folder without an all-clear.
-15. Nothing is ever moved out of an earlier release.
-16. A default access list never opens a release to someone who couldn't read its outputs.
+11. After an unfinished run, the pay program never starts in that folder without an all-clear.
+12. A default access list never opens a release to someone who couldn't read its outputs.
 
 ## Other rules
 - The exceptions may be declared by the clerks, by the pay program or by both. They have no limit and
@@ -40,6 +28,8 @@
 - A document that isn't a regular file, or that keeps changing so that it can't be read, counts as
   missing for an all-clear, unless it's under a plain `*` that has another good file. A stale or empty
   file that's for nobody in its line's table doesn't call for one.
+- A run that wrote no slips table asks for no document `for slips`, so that line doesn't make it
+  unfinished. A line that's `for payable` does.
 - A kill or a power cut just before the program starts, or just after the verdict, may call for an
   all-clear too. So does a mark that can't be removed from .addup, and addup then says so.
 - A new copy of an old file is fresh, and is judged by its contents. A `same` rule on the pay period
@@ -100,6 +90,8 @@
 - Linux can't tell if another user's file, or one on a network disk, is open. There only `--settle`
   waits for a writer that the program didn't start.
 - The release folder's parent has to exist.
+- `document out/*` doesn't name a release at out/jan, since a `*` skips folders. A FILE with anything
+  after its `*` does name a release that it matches, as `out/*.csv` does out/jan.csv, and that run is refused.
 - A release is as private as the most private output, counting the output's group and its folders below
   the working folder. If one of those has an access list, only the clerk who ran addup can read it. To
   share releases with a group, put them in a folder of that group that has the set-group-ID bit.
