@@ -17,6 +17,7 @@ const contract_text = """
 
 const line_1 = "worker,name,pay\n1,Rina,10.00\n2,Lal,20.00\n"
 const line_2 = "worker,name,pay\n3,Mou,30.00\n"
+const both_lines: [(Str, Str)] = [("sheets/1.csv", line_1), ("sheets/2.csv", line_2)]
 const slips_of_line_1 = "worker,pay\n1,10.00\n2,20.00\n"
 const all_slips = slips_of_line_1 + "3,30.00\n"
 
@@ -35,11 +36,12 @@ fn write_slips(text: Str) {
 // Does as `cp -r ready/. out` would.
 fn deliver() {
   folder = io.Folder.open_to_edit(".")
-  for below in ["", "/letters", "/slip-A"] {
-    if not folder.exists("ready{below}") { continue }
-    folder.make_folders("out{below}")
-    for name in folder.list_names("ready{below}").filter(name => name is not "letters" | "slip-A") {
-      folder.save("out{below}/{name}", folder.read("ready{below}/{name}"))
+  folder.make_folders("out")
+  for entry in folder.walk("ready", _ => true) {
+    if entry.stat.kind is :folder {
+      folder.make_folders("out/{entry.name}")
+    } else {
+      folder.save("out/{entry.name}", folder.read("ready/{entry.name}"))
     }
   }
 }
@@ -63,7 +65,6 @@ fn pay_program(name: Str) -> u8 {
         write_slips(all_slips)
       }
       "restoring" => io.rename("backup.csv", "out/slips.csv")
-      "copying" => write_slips(io.read_text("backup.csv"))
       "bungling" => {
         write_slips("worker,pay\n1,10.01\n2\n")
         io.make_folders("out/bank.csv")
@@ -92,11 +93,17 @@ fn pay_program(name: Str) -> u8 {
   if name is "failing" | "bungling" { 5 } else { 0 }
 }
 
-fn in_factory(scene: fn()) {
+// A contract with these lines below those for the sheets and the slips.
+fn contract_with(lines: [Str]) -> Text {
+  "input sheets sheets/*.csv\noutput slips out/slips.csv\n" + lines.join("\n")
+}
+
+// Plays the scene in a working folder that has just this contract and these files.
+fn in_factory(contract: Str = contract_text, files: [(Str, Str)] = both_lines, scene: fn()) {
   scenarios.run(
     main,
     autostart: false,
-    files: [("contract", contract_text), ("sheets/1.csv", line_1), ("sheets/2.csv", line_2)],
+    files: ([("contract", contract)] + files).map(((path, text)) => (path, text.bytes)),
     other_programs: pay_program,
     scene,
   )
@@ -227,8 +234,7 @@ test "an old file that's moved into an output's place is rejected" with scenario
 }
 
 test "the contract is never moved as an earlier output" with scenarios {
-  in_factory(() => {
-    write_file("contract", contract_text + "\ndocument c*")
+  in_factory(contract_text + "\ndocument c*", () => {
     expect addup("honest") == not_run("the contract names itself as an output")
   })
 }
@@ -338,8 +344,7 @@ test "whatever fails, a release is whole or absent, and the earlier output is ke
 }
 
 test "documents have to be written too, and only this run's are released" with scenarios {
-  in_factory(() => {
-    write_file("contract", contract_text + "\ndocument out/*.pdf")
+  in_factory(contract_text + "\ndocument out/*.pdf", () => {
     write_file("out/9.pdf", "%PDF of a worker who has left")
     expect addup("honest").stdout == rejected(["out/*.pdf: wasn't written by this run"]).stdout
     expect addup("--all-clear jamming").stdout == rejected(["out/2.pdf: is empty"]).stdout
@@ -366,12 +371,11 @@ test "the clerks can declare exceptions beforehand" with scenarios {
 
 test "a new copy of last month's slips is caught by its period, though the pay is the same"
     with scenarios {
-  in_factory(() => {
-    write_file("contract", contract_text + "\nsame sheets.period slips.period")
+  in_factory(contract_text + "\nsame sheets.period slips.period", () => {
     scenarios.remove_file("sheets/1.csv")
     write_file("sheets/2.csv", "worker,name,pay,period\n3,Mou,30.00,Jan\n")
-    write_file("backup.csv", "worker,pay,period\n3,30.00,Dec\n")
-    expect addup("copying") == rejected([
+    write_file("ready/slips.csv", "worker,pay,period\n3,30.00,Dec\n")
+    expect addup("delivering") == rejected([
       "`same sheets.period slips.period` doesn't hold",
       "  `Jan` in 1 cell, from sheets/2.csv:2",
       "  `Dec` in 1 cell, from out/slips.csv:2",
@@ -380,8 +384,7 @@ test "a new copy of last month's slips is caught by its period, though the pay i
 }
 
 test "a spooler's scratch file that comes and goes is never released" with scenarios {
-  in_factory(() => {
-    write_file("contract", contract_text + "\ndocument out/*.pdf")
+  in_factory(contract_text + "\ndocument out/*.pdf", () => {
     operation = each(1..=340)
     (code, removal) = sim.pause_at_file_operation(
       operation,
@@ -434,8 +437,7 @@ test "whenever someone cuts the slips short or removes them, only whole ones are
 }
 
 test "a refusal lists every kind of fault at once" with scenarios {
-  in_factory(() => {
-    write_file("contract", contract_text + "\ndocument out/*.pdf\noutput bank out/bank.csv")
+  in_factory(contract_text + "\ndocument out/*.pdf\noutput bank out/bank.csv", () => {
     expect addup("bungling") == rejected([
       "the program exited with status 5",
       "out/*.pdf: wasn't written by this run",
@@ -536,8 +538,7 @@ test "nobody can read a release who couldn't read each output" (
   slips: Sharing,
   document: Sharing,
 ) with scenarios {
-  in_factory(() => {
-    write_file("contract", contract_text + "\ndocument print/jan/*.pdf")
+  in_factory(contract_text + "\ndocument print/jan/*.pdf", () => {
     wrapper = start_command("--contract contract --release jan --settle 20s honest")
     scenarios.wait(10s)
     write_file("print/jan/1.pdf", "%PDF")
@@ -568,22 +569,11 @@ const totals_contract = """
   total sheets.earned = slips.gross
   """
 
-// Has these files, and a program `copying` that writes these slips.
-fn in_factory_with(contract: Str, files: [(Str, Str)], slips: Str, scene: fn()) {
-  in_factory(() => {
-    for file in ["sheets/1.csv", "sheets/2.csv"] { scenarios.remove_file(file) }
-    write_file("contract", contract)
-    write_file("backup.csv", slips)
-    for (path, text) in files { write_file(path, text) }
-    scene()
-  })
-}
-
 // Expects just this report, with the program not run and every file where it was.
 fn expect_unusable(contract: Str, files: [(Str, Str)], slips: Str, report: [Str]) {
-  in_factory_with(contract, files, slips, () => {
+  in_factory(contract, files + [("ready/slips.csv", slips)], () => {
     write_file("out/slips.csv", "earlier")
-    expect addup("copying") == unusable(report)
+    expect addup("delivering") == unusable(report)
     expect read_file("out/slips.csv") == "earlier"  // The program would have replaced it.
     for (path, text) in files { expect read_file(path) == text }
   })
@@ -614,24 +604,22 @@ test "a second copy of a time sheet is refused" with scenarios {
   )
 }
 
-fn expect_accepted(contract: Str, files: [(Str, Str)], slips: Str, counts: Str) {
-  in_factory_with(contract, files, slips, () => {
-    expect addup("copying") == CommandResult {
-      stdout: "ACCEPTED: {counts}\n  `total sheets.earned = slips.gross` holds\nReleased to jan\n",
-    }
-  })
-}
-
 test "two shifts may be alike, and the exceptions may be just a heading" with scenarios {
-  expect_accepted(
+  in_factory(
     "input exceptions held.csv\n" + totals_contract,
     [
       ("held.csv", "worker,reason"),
       ("sheets/line-1.csv", "worker,earned\n1,10.00\n1,10.00\n"),
       ("sheets/line-2.csv", "worker,earned\n1,10.00\n2,20.50\n"),
+      ("ready/slips.csv", "worker,gross\n1,30.00\n2,20.50\n"),
     ],
-    "worker,gross\n1,30.00\n2,20.50\n",
-    "2 workers, 2 slips, 0 exceptions",
+    () => {
+      expect addup("delivering") == CommandResult {
+        stdout: "ACCEPTED: 2 workers, 2 slips, 0 exceptions\n"
+          + "  `total sheets.earned = slips.gross` holds\n"
+          + "Released to jan\n",
+      }
+    },
   )
 }
 
@@ -684,18 +672,18 @@ test "ditto marks can't join two of the clerks' exceptions" with scenarios {
 }
 
 test "headings, other inputs and outputs may hold line breaks" with scenarios {
-  in_factory_with(
+  in_factory(
     "input staff staff.csv\n" + totals_contract,
     [
       ("staff.csv", "worker,address\n1,\"House 4\nRoad 7\""),
       ("sheets/line-1.csv", "worker,\"kind of\nwork\",earned\r\n1,\"hems, 2\"\" wide\",10.00\r\n"),
+      ("ready/slips.csv", "worker,address,gross\n1,\"House 4\nRoad 7\",10.00\n"),
     ],
-    "worker,address,gross\n1,\"House 4\nRoad 7\",10.00\n",
     () => {
-      expect addup("copying") == not_run(unused_input("contract:1", "staff"))
+      expect addup("delivering") == not_run(unused_input("contract:1", "staff"))
 
       write_file("contract", "input staff staff.csv\n{totals_contract}\ntotal rows(staff) >= 1")
-      expect addup("copying") == CommandResult {
+      expect addup("delivering") == CommandResult {
         stdout: "ACCEPTED: 1 worker, 1 slip, 0 exceptions\n"
           + "  `total sheets.earned = slips.gross` holds\n"
           + "  `total rows(staff) >= 1` holds\n"
@@ -705,23 +693,20 @@ test "headings, other inputs and outputs may hold line breaks" with scenarios {
   )
 }
 
-const earlier_outputs: List<Text> = ["out/slips.csv", "print/1.pdf", "print/2.pdf"]
+const earlier_contract = contract_text + "\ndocument print/*.pdf"
 
-fn in_factory_with_earlier_outputs(scene: fn()) {
-  in_factory(() => {
-    write_file("contract", contract_text + "\ndocument print/*.pdf")
-    for path in earlier_outputs { write_file(path, "earlier {path}") }
-    scene()
-  })
-}
+const earlier_files: List<(Str, Str)> = both_lines + [
+  ("out/slips.csv", "earlier out/slips.csv"),
+  ("print/1.pdf", "earlier print/1.pdf"),
+  ("print/2.pdf", "earlier print/2.pdf"),
+]
 
 fn expect_nothing_moved() {
-  for path in earlier_outputs { expect read_file(path) == "earlier {path}" }
-  expect read_file("sheets/1.csv") == line_1 and read_file("sheets/2.csv") == line_2
+  for (path, text) in earlier_files { expect read_file(path) == text }
 }
 
 test "if one earlier output can't be moved aside, the others stay too" with scenarios {
-  in_factory_with_earlier_outputs(() => {
+  in_factory(earlier_contract, earlier_files, () => {
     main_host().run_function(() => file_details.chmod("print", 0o555) catch e { panic("{e}") })
     expect addup("honest") == not_run(
       "moving 3 earlier outputs to .addup/earlier-1\naddup: put 1 earlier output back\n"
@@ -733,7 +718,7 @@ test "if one earlier output can't be moved aside, the others stay too" with scen
 
 test "whichever change to the disk fails, a run that doesn't start has moved nothing"
     with scenarios {
-  in_factory_with_earlier_outputs(() => {
+  in_factory(earlier_contract, earlier_files, () => {
     change = each(0..=60)
     main_host().edit_disk(disk => { disk.failing_changes = [change] })
     code = addup("idle").exit_code
@@ -746,7 +731,7 @@ test "whichever change to the disk fails, a run that doesn't start has moved not
 }
 
 test "whenever Ctrl-C comes, a run that doesn't start has moved nothing" with scenarios {
-  in_factory_with_earlier_outputs(() => {
+  in_factory(earlier_contract, earlier_files, () => {
     wrapper = start_command("--contract contract --release jan endless")
     delay = each(0..=100)
     scenarios.wait(1ms * delay)
@@ -762,21 +747,15 @@ test "whenever Ctrl-C comes, a run that doesn't start has moved nothing" with sc
 const rina_and_shila = "worker,name,earned\n1,Rina,10.00\n2,Shila,20.00\n1,Rina,5.00\n"
 const joy_and_mou = "worker,name,earned\n3,Joy,30.00\n4,Mou,40.00\n"
 
-// Has these files, and a contract with these lines below those for the sheets and the slips.
-fn in_print_room(lines: [Str], files: [(Str, Str)], scene: fn()) {
-  contract = "input sheets sheets/*.csv\noutput slips out/slips.csv\n" + lines.join("\n")
-  in_factory_with(contract, files, "", scene)
-}
-
 test "each worker's document is released, and its line holds among the other rules" with scenarios {
-  in_print_room(
-    [
+  in_factory(
+    contract_with([
       "input exceptions held.csv",
       "show sheets.name",
       "document out/slip-*.pdf for slips",
       "total payable.earned = slips.gross",
       "document out/letters/*.txt for exceptions",
-    ],
+    ]),
     [
       ("sheets/line-1.csv", rina_and_shila),
       ("held.csv", "worker\n2\n"),
@@ -810,8 +789,8 @@ test "each worker's document is released, and its line holds among the other rul
 
 test "workers with no document are named in their table's order, and last month's won't do"
     with scenarios {
-  in_print_room(
-    ["show sheets.name", "document out/slip-*.pdf for slips"],
+  in_factory(
+    contract_with(["show sheets.name", "document out/slip-*.pdf for slips"]),
     [
       ("sheets/line-1.csv", rina_and_shila),
       ("sheets/line-2.csv", joy_and_mou),
@@ -838,8 +817,8 @@ test "workers with no document are named in their table's order, and last month'
 
 test "a document's number is exact text, and an exception can't have a printed slip"
     with scenarios {
-  in_print_room(
-    ["input exceptions held.csv", "document out/slip-*.pdf for slips"],
+  in_factory(
+    contract_with(["input exceptions held.csv", "document out/slip-*.pdf for slips"]),
     [
       ("sheets/line-1.csv", "worker\n007\n10\n"),
       ("held.csv", "worker\n10\n"),
@@ -859,8 +838,8 @@ test "a document's number is exact text, and an exception can't have a printed s
 }
 
 test "documents that are alike are listed in the byte order of their names" with scenarios {
-  in_print_room(
-    ["document out/*.pdf for slips"],
+  in_factory(
+    contract_with(["document out/*.pdf for slips"]),
     [
       ("sheets/line-1.csv", "worker\n2\n3\n4\n5\n6\n10\n"),
       ("ready/slips.csv", "worker\n2\n3\n4\n5\n6\n10\n"),
@@ -882,8 +861,8 @@ test "documents that are alike are listed in the byte order of their names" with
 }
 
 test "a stale or empty document counts as not there" with scenarios {
-  in_print_room(
-    ["show sheets.name", "document out/slip-*.pdf for slips"],
+  in_factory(
+    contract_with(["show sheets.name", "document out/slip-*.pdf for slips"]),
     [
       ("sheets/line-1.csv", rina_and_shila),
       ("sheets/line-2.csv", joy_and_mou),
@@ -909,14 +888,14 @@ test "a stale or empty document counts as not there" with scenarios {
 
 test "a table with no workers needs no documents, and a worker with two rows needs one"
     with scenarios {
-  in_print_room(
-    [
+  in_factory(
+    contract_with([
       "input exceptions held.csv",
       "input loans loans.csv",
       "worker loans.card",
       "document letters/*.txt for exceptions",
       "document out/loan-*.txt for loans",
-    ],
+    ]),
     [
       ("sheets/line-1.csv", rina_and_shila),
       ("held.csv", "worker\n"),
@@ -937,12 +916,12 @@ test "a table with no workers needs no documents, and a worker with two rows nee
 
 test "workers with no slip and no exception are only counted among those with no document"
     with scenarios {
-  in_print_room(
-    [
+  in_factory(
+    contract_with([
       "show sheets.name",
       "document out/slip-*.pdf for payable",
       "total sheets.earned = slips.gross",
-    ],
+    ]),
     [
       ("sheets/line-1.csv", rina_and_shila),
       ("sheets/line-2.csv", joy_and_mou),
@@ -966,8 +945,8 @@ test "workers with no slip and no exception are only counted among those with no
 }
 
 test "the program isn't run if a document for each worker has no *" with scenarios {
-  in_print_room(
-    ["document out/slips.pdf for slips"],
+  in_factory(
+    contract_with(["document out/slips.pdf for slips"]),
     [
       ("sheets/line-1.csv", rina_and_shila),
       ("ready/slips.csv", "worker\n1\n2\n"),
@@ -981,8 +960,8 @@ test "the program isn't run if a document for each worker has no *" with scenari
 }
 
 test "a table needs a worker column to have documents" with scenarios {
-  in_print_room(
-    ["input loans loans.csv", "document out/*.pdf for loans"],
+  in_factory(
+    contract_with(["input loans loans.csv", "document out/*.pdf for loans"]),
     [("sheets/line-1.csv", rina_and_shila), ("loans.csv", "card\n2\n")],
     () => {
       expect addup("delivering") == unusable(["loans.csv: has no column `worker`"])
@@ -996,8 +975,7 @@ const unprinted = "`document print/*.pdf for slips` doesn't hold"
 fn print_slip(worker: Int) { write_file("print/{worker}.pdf", "%PDF of {worker}") }
 
 test "a spooler that starts late and pauses is waited for, and no longer" with scenarios {
-  in_factory(() => {
-    write_file("contract", printed_contract)
+  in_factory(printed_contract, () => {
     wrapper = start_command("--contract contract --release jan honest")
     for worker in 1..=3 {
       scenarios.wait(15s)
@@ -1012,8 +990,7 @@ test "a spooler that starts late and pauses is waited for, and no longer" with s
 }
 
 test "settling and waiting for documents share one --linger" with scenarios {
-  in_factory(() => {
-    write_file("contract", printed_contract)
+  in_factory(printed_contract, () => {
     began = Clock.monotonic()
     wrapper = start_command("--contract contract --release jan honest")
     for size in 1..=40 {
@@ -1066,8 +1043,7 @@ fn Mishap.happen(self) -> Text {
 
 test "any other fault rejects the run at once, before or during the wait for documents"
     with scenarios {
-  in_factory(() => {
-    write_file("contract", printed_contract)
+  in_factory(printed_contract, () => {
     wrapper = start_command("--contract contract --release jan honest")
     scenarios.wait(500ms)
     print_slip(1)
@@ -1093,14 +1069,14 @@ test "documents aren't waited for if the program failed, or another output is mi
 
 test "a / in a worker's number is a - in their document's name, which is released as it is"
     with scenarios {
-  in_print_room(
-    [
+  in_factory(
+    contract_with([
       "input exceptions held.csv",
       "show sheets.name",
       "document out/slip-*.pdf for slips",
       "document out/letters/*.txt for exceptions",
       "total payable.earned = slips.gross",
-    ],
+    ]),
     [
       (
         "sheets/line-1.csv",
@@ -1134,8 +1110,8 @@ test "a / in a worker's number is a - in their document's name, which is release
 
 test "no other spelling of a / counts, and a report gives the number as the table has it"
     with scenarios {
-  in_print_room(
-    ["show sheets.name", "document out/slip-*.pdf for slips"],
+  in_factory(
+    contract_with(["show sheets.name", "document out/slip-*.pdf for slips"]),
     [
       ("sheets/line-1.csv", "worker,name\nA/12,Rina\nA/13,Shila\nA/14,Joy\nA/15,Mou\n"),
       ("out/slip-A-14.pdf", "Joy, last month\n"),
@@ -1161,8 +1137,8 @@ test "no other spelling of a / counts, and a report gives the number as the tabl
 }
 
 test "documents of numbers with a / can't be alike, or be for an exception" with scenarios {
-  in_print_room(
-    ["input exceptions held.csv", "document out/slip-*.pdf for slips"],
+  in_factory(
+    contract_with(["input exceptions held.csv", "document out/slip-*.pdf for slips"]),
     [
       ("sheets/line-1.csv", "worker\nA/1\nA/2\nB/4\n"),
       ("held.csv", "worker\nB/4\n"),
@@ -1182,8 +1158,8 @@ test "documents of numbers with a / can't be alike, or be for an exception" with
 }
 
 test "every / in a number is written as -, and no other character changes" with scenarios {
-  in_print_room(
-    ["document out/slip-*.pdf for slips"],
+  in_factory(
+    contract_with(["document out/slip-*.pdf for slips"]),
     [
       ("sheets/line-1.csv", "worker\n/12\n13/\n1//2\n../5\nC 7\nD\\8\n"),
       ("ready/slips.csv", "worker\n/12\n13/\n1//2\n../5\nC 7\nD\\8\n"),
@@ -1205,8 +1181,8 @@ test "every / in a number is written as -, and no other character changes" with 
 }
 
 test "a number with a / can't have a hidden file as its document" with scenarios {
-  in_print_room(
-    ["document out/*.pdf for slips"],
+  in_factory(
+    contract_with(["document out/*.pdf for slips"]),
     [
       ("sheets/line-1.csv", "worker\n./5\n/6\n"),
       ("ready/slips.csv", "worker\n./5\n/6\n"),
@@ -1221,8 +1197,8 @@ test "a number with a / can't have a hidden file as its document" with scenarios
 }
 
 test "an empty document counts as not there for a number with a /" with scenarios {
-  in_print_room(
-    ["document out/slip-*.pdf for payable"],
+  in_factory(
+    contract_with(["document out/slip-*.pdf for payable"]),
     [
       ("sheets/line-1.csv", "worker\nA/1\nA/2\n"),
       ("sheets/line-2.csv", "worker\nB/1\nB/2\n"),
@@ -1248,8 +1224,8 @@ test "an empty document counts as not there for a number with a /" with scenario
 test "a number that would hide its document never has one, and isn't waited for" with scenarios {
   (number, name) = each((".5", ".5.pdf"), ("./5", ".-5.pdf"), ("../5", "..-5.pdf"))
   workers = "worker\n{number}\nA/12\n"
-  in_print_room(
-    ["document out/*.pdf for slips"],
+  in_factory(
+    contract_with(["document out/*.pdf for slips"]),
     [("sheets/line-1.csv", workers), ("ready/slips.csv", workers), ("ready/{name}", "%PDF")],
     () => {
       wrapper = start_command("--contract contract --release jan delivering")
@@ -1261,8 +1237,8 @@ test "a number that would hide its document never has one, and isn't waited for"
 
 test "the document of a number with a / is waited for, and a file in a folder won't do"
     with scenarios {
-  in_print_room(
-    ["document out/*.pdf for slips", "document out/letters/*.pdf"],
+  in_factory(
+    contract_with(["document out/*.pdf for slips", "document out/letters/*.pdf"]),
     [
       ("sheets/line-1.csv", "worker\nletters/12\n"),
       ("ready/slips.csv", "worker\nletters/12\n"),
@@ -1288,8 +1264,8 @@ test "one file can't be two workers' document, so both are named and it isn't wa
   (rina, joy) = each(("A/1/2", "A-1-2"), ("A-1-2", "A/1/2"), ("A/1-2", "A-1/2"))
   is_printed = each(false, true)
   workers = "worker,name\n{rina},Rina\nB/4,Mou\n{joy},Joy\n"
-  in_print_room(
-    ["show sheets.name", "document out/*.pdf for slips"],
+  in_factory(
+    contract_with(["show sheets.name", "document out/*.pdf for slips"]),
     [("sheets/line-1.csv", workers), ("ready/slips.csv", workers), ("ready/B-4.pdf", "Mou\n")],
     () => {
       if is_printed { write_file("ready/A-1-2.pdf", "Joy\n") }
@@ -1308,12 +1284,12 @@ test "one file can't be two workers' document, so both are named and it isn't wa
 
 test "A/12 and A-12 are different workers, who may have documents under different lines"
     with scenarios {
-  in_print_room(
-    [
+  in_factory(
+    contract_with([
       "input exceptions held.csv",
       "document out/slip-*.pdf for slips",
       "document out/letters/*.txt for exceptions",
-    ],
+    ]),
     [
       ("sheets/line-1.csv", "worker\nA/12\nA-12\n"),
       ("held.csv", "worker\nA-12\n"),
@@ -1328,8 +1304,7 @@ test "A/12 and A-12 are different workers, who may have documents under differen
 }
 
 test "Ctrl-C ends the wait for documents, and releases nothing" with scenarios {
-  in_factory(() => {
-    write_file("contract", printed_contract)
+  in_factory(printed_contract, () => {
     wrapper = start_command("--contract contract --release jan honest")
     scenarios.wait(20s)
     wrapper.signal(:int)
@@ -1339,8 +1314,7 @@ test "Ctrl-C ends the wait for documents, and releases nothing" with scenarios {
 }
 
 test "a document may come at any moment, even as the others are being read" with scenarios {
-  in_factory(() => {
-    write_file("contract", printed_contract)
+  in_factory(printed_contract, () => {
     wrapper = start_command("--contract contract --release jan honest")
     scenarios.wait(500ms)
     for worker in 1..=2 { print_slip(worker) }
@@ -1363,12 +1337,11 @@ test "a document may come at any moment, even as the others are being read" with
 
 test "once the program has started, a power cut leaves the earlier outputs set aside"
     with scenarios {
-  in_factory_with_earlier_outputs(() => {
-    write_file("contract", printed_contract + "\ndocument summary.pdf")
+  in_factory(printed_contract + "\ndocument summary.pdf", earlier_files, () => {
     write_file("summary.pdf", "earlier summary.pdf")
     expect addup("idle").exit_code == 1
     power_loss()
-    for path in earlier_outputs + ["summary.pdf"] {
+    for path in ["out/slips.csv", "print/1.pdf", "print/2.pdf", "summary.pdf"] {
       expect read_file(".addup/earlier-1/{path}") == "earlier {path}" and read_file(path) is none
     }
   })
@@ -1384,11 +1357,13 @@ fn make_ready(pay: Str, is_printed: Bool) {
   if is_printed { write_file("ready/slip-1.pdf", "pay {pay}\n") }
 }
 
-const rinas_rules: [Str] = ["each slips.pay = sheets.pay", "document out/slip-*.pdf for slips"]
+const rinas_contract =
+  contract_with(["each slips.pay = sheets.pay", "document out/slip-*.pdf for slips"])
+
 const rinas_sheet: [(Str, Str)] = [("sheets/line-1.csv", "worker,pay\n1,10.00\n")]
 
 test "a slip that's printed late for a rejected run isn't released by the next" with scenarios {
-  in_print_room(rinas_rules, rinas_sheet, () => {
+  in_factory(rinas_contract, rinas_sheet, () => {
     make_ready("99.00", is_printed: false)
     expect addup("delivering").exit_code == 1
 
@@ -1401,7 +1376,7 @@ test "a slip that's printed late for a rejected run isn't released by the next" 
 }
 
 test "after an all-clear, only that run's own ending counts" with scenarios {
-  in_print_room(rinas_rules, rinas_sheet, () => {
+  in_factory(rinas_contract, rinas_sheet, () => {
     make_ready("99.00", is_printed: false)
     expect addup("--settle 20ms --linger 500ms delivering") == rejected([
       "`each slips.pay = sheets.pay` doesn't hold",
@@ -1525,7 +1500,7 @@ fn expect_all_clear_when_due(attempts: [Attempt]) {
     "document out/slip-*.pdf for sheets",
     "document out/letters/*",
   ]
-  in_print_room(rules, [], () => {
+  in_factory(contract_with(rules), [], () => {
     var is_due = false
     for number, attempt in attempts + [Attempt { fate: :accepted, is_all_clear: false }] {
       Attempt { fate, is_all_clear } = attempt
@@ -1561,7 +1536,7 @@ test "after any series of runs, an all-clear is needed just when it's due" (atte
 }
 
 test "whatever fails, a run that may have a slip on its way holds up the next" with scenarios {
-  in_print_room(rinas_rules, rinas_sheet, () => {
+  in_factory(rinas_contract, rinas_sheet, () => {
     make_ready("99.00", is_printed: false)
     _ = simulate(() => addup("--linger 1s delivering"))
     has_printed = read_file("out/slips.csv") is not none
@@ -1574,13 +1549,16 @@ test "whatever fails, a run that may have a slip on its way holds up the next" w
 }
 
 test "a time sheet that's declared under a mistyped name isn't passed over" with scenarios {
-  in_factory_with(
+  in_factory(
     "input sheets line1.csv\noutput slips out/slips.csv\ninput sheet line3.csv\n"
       + "worker sheet.worker\ntotal sheets.pay = slips.pay\n",
-    [("line1.csv", "worker,pay\n1,10.00\n"), ("line3.csv", "worker,pay\n3,30.00\n")],
-    "worker,pay\n1,10.00\n",
+    [
+      ("line1.csv", "worker,pay\n1,10.00\n"),
+      ("line3.csv", "worker,pay\n3,30.00\n"),
+      ("ready/slips.csv", "worker,pay\n1,10.00\n"),
+    ],
     () => {
-      expect addup("copying") == not_run(unused_input("contract:3", "sheet"))
+      expect addup("delivering") == not_run(unused_input("contract:3", "sheet"))
       expect Exec.calls.is_empty()
     },
   )
@@ -1631,8 +1609,7 @@ type Places = List<Place> where it.size <= 3
 test "whatever a contract names, an earlier release stays whole, and nothing else is refused" (
   places: Places,
 ) with scenarios {
-  in_factory(() => {
-    write_file("contract", contract_text + "\ndocument 1.pdf")
+  in_factory(contract_text + "\ndocument 1.pdf", () => {
     for path in [
       "old/notes",
       "work/outputs/1.pdf",
@@ -1698,8 +1675,7 @@ test "a release can't be an output or hold one, however it's spelled" with scena
     ("new/1.pdf", false),
     ("*ew", false),
   )
-  in_factory(() => {
-    write_file("contract", contract_text + "\ndocument {output}")
+  in_factory(contract_text + "\ndocument {output}", () => {
     write_file("pay/.keep", "")
     main_host()
       .run_function(() => file_details.make_symlink("pay", "alias") catch e { panic("{e}") })
