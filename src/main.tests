@@ -4,8 +4,8 @@ import io
 import sim
 import tasks
 import server/scenarios {
-  CommandResult, check_concurrent, main_host, power_loss, read_file, run_command, start_command,
-  write_file,
+  CommandResult, HostProcess, check_concurrent, main_host, power_loss, read_file, run_command,
+  start_command, write_file,
 }
 
 const contract_text = """
@@ -109,8 +109,35 @@ fn in_factory(contract: Str = contract_text, files: [(Str, Str)] = both_lines, s
   )
 }
 
-fn addup(arguments: Str) -> CommandResult {
-  run_command("--contract contract --release jan {arguments}")
+fn command_line(arguments: Str, release: Str = "jan", contract: Str = "contract") -> Text {
+  "--contract {contract} --release {release} {arguments}"
+}
+
+// `arguments` are any further options, and then the name of the pay program.
+fn addup(arguments: Str, release: Str = "jan", contract: Str = "contract") -> CommandResult {
+  run_command(command_line(arguments, release, contract))
+}
+
+// Has the short waits of the owner's cases.
+fn addup_briefly(arguments: Str) -> CommandResult {
+  addup("--settle 20ms --linger 500ms {arguments}")
+}
+
+// Returns at once, so that the test can act during the run.
+fn start_addup(arguments: Str, release: Str = "jan") -> HostProcess {
+  start_command(command_line(arguments, release))
+}
+
+fn has_release() -> Bool { main_host().run_function(() => io.exists("jan")) }
+
+fn set_mode(path: Path, mode: Int) {
+  require 0 <= mode <= 0o7777
+
+  main_host().run_function(() => file_details.chmod(path, mode))
+}
+
+fn make_link(path: Path, to: Path) {
+  main_host().run_function(() => file_details.make_symlink(to, path))
 }
 
 fn rejected(lines: [Str]) -> CommandResult {
@@ -192,15 +219,14 @@ test "the program isn't run on a bad contract or bad time sheets" with scenarios
     expect addup("honest") == not_run("the inputs can't be used\n  shets/*.csv: is missing")
     write_file("contract", contract_text + "\ntotal bank.pay = 1")
     expect addup("honest") == not_run("contract:5: no line above declares `bank`")
-    expect run_command("--contract other --release jan honest")
-      == not_run("other: no such file or folder")
+    expect addup("honest", contract: "other") == not_run("other: no such file or folder")
     expect Exec.calls.is_empty()
   })
 }
 
 test "an earlier run's outputs are kept, but never accepted" with scenarios {
   in_factory(() => {
-    expect run_command("--contract contract --release dec honest").exit_code == 0
+    expect addup("honest", release: "dec").exit_code == 0
     result = addup("idle")
     expect result.exit_code == 1
       and result.stdout.contains("out/slips.csv: wasn't written by this run")
@@ -216,7 +242,7 @@ test "an earlier run's outputs are kept, but never accepted" with scenarios {
 test "an earlier output that can't be read is moved aside all the same" with scenarios {
   in_factory(() => {
     write_file("out/slips.csv", all_slips)
-    main_host().run_function(() => file_details.chmod("out/slips.csv", 0) catch e { panic("{e}") })
+    set_mode("out/slips.csv", 0)
     expect addup("honest").exit_code == 0
   })
 }
@@ -242,7 +268,7 @@ test "the contract is never moved as an earlier output" with scenarios {
 test "a second run can't start in the same folder and supply the first one's outputs"
     with scenarios {
   in_factory(() => {
-    first = start_command("--contract contract --release jan --timeout 1m endless")
+    first = start_addup("--timeout 1m endless")
     scenarios.wait(1s)
     expect addup("honest") == not_run("another run is using this folder")
     expect first.wait_for_exit(1h) == 1
@@ -262,7 +288,7 @@ test "the time sheets have to stay as they went in" with scenarios {
 test "a service that finishes the outputs after the program has exited is waited for"
     with scenarios {
   in_factory(() => {
-    wrapper = start_command("--contract contract --release jan idle")
+    wrapper = start_addup("idle")
     for size in 1..=all_slips.size {
       scenarios.wait(600ms)
       write_file("out/slips.csv", all_slips[..size])
@@ -274,7 +300,7 @@ test "a service that finishes the outputs after the program has exited is waited
 
 test "an output that never settles is rejected, even if it's always right" with scenarios {
   in_factory(() => {
-    wrapper = start_command("--contract contract --release jan --linger 5s idle")
+    wrapper = start_addup("--linger 5s idle")
     for blank_lines in 0..20 {
       scenarios.wait(600ms)
       write_file("out/slips.csv", all_slips + "\n".repeat(blank_lines))
@@ -288,7 +314,7 @@ test "an output that never settles is rejected, even if it's always right" with 
 test "a rejected run releases nothing" with scenarios {
   in_factory(() => {
     expect addup(each("skipping", "failing", "idle", "tampering")).exit_code == 1
-    expect not main_host().run_function(() => io.exists("jan") catch _ { true })
+    expect not has_release()
   })
 }
 
@@ -303,7 +329,7 @@ test "an earlier release is never replaced" with scenarios {
 
 test "Ctrl-C stops the program, and releases nothing" with scenarios {
   in_factory(() => {
-    wrapper = start_command("--contract contract --release jan endless")
+    wrapper = start_addup("endless")
     scenarios.wait(1s)
     write_file("out/slips.csv", all_slips)
     wrapper.signal(:int)
@@ -315,8 +341,8 @@ test "Ctrl-C stops the program, and releases nothing" with scenarios {
 test "of two runs at once, each is judged by its own outputs" with scenarios {
   in_factory(
     () => check_concurrent(
-      "--contract contract --release jan {each("idle", "honest")}",
-      "--contract contract --release feb honest",
+      command_line(each("idle", "honest")),
+      command_line("honest", release: "feb"),
       busy: ["another run is using this folder"],
     )
   )
@@ -329,7 +355,7 @@ test "whatever fails, a release is whole or absent, and the earlier output is ke
     result = simulate(() => addup("honest"))
     power_loss()
 
-    is_released = main_host().run_function(() => io.exists("jan") catch e { panic("{e}") })
+    is_released = has_release()
     expect is_released or result.exit_code != 0
     if is_released {
       expect read_file("jan/outputs/out/slips.csv") == all_slips
@@ -390,7 +416,7 @@ test "a spooler's scratch file that comes and goes is never released" with scena
       operation,
       1m,
       () => {
-        wrapper = start_command("--contract contract --release jan --linger 1s printing")
+        wrapper = start_addup("--linger 1s printing")
         scenarios.wait(500ms)
         write_file("out/scratch.pdf", "%P")
         wrapper.wait_for_exit(1m)
@@ -405,7 +431,7 @@ test "a spooler's scratch file that comes and goes is never released" with scena
 
 test "Ctrl-C ends the wait for the outputs to settle, and releases nothing" with scenarios {
   in_factory(() => {
-    wrapper = start_command("--contract contract --release jan --settle 1h honest")
+    wrapper = start_addup("--settle 1h honest")
     scenarios.wait(1m)
     wrapper.signal(:int)
     expect wrapper.wait_for_exit(1s) == 130
@@ -458,7 +484,7 @@ test "a refusal lists every kind of fault at once" with scenarios {
 
 test "a release folder that appears during the run isn't replaced" with scenarios {
   in_factory(() => {
-    wrapper = start_command("--contract contract --release jan --settle 1m honest")
+    wrapper = start_addup("--settle 1m honest")
     scenarios.wait(10s)
     write_file("jan/RECEIPT.txt", "the first")
     expect wrapper.wait_for_exit(1h) == 3
@@ -471,14 +497,14 @@ test "a release folder that appears during the run isn't replaced" with scenario
 test "whatever fails, a skipped line is refused, and the time sheets and last release are kept"
     with scenarios {
   in_factory(() => {
-    expect run_command("--contract contract --release dec honest").exit_code == 0
+    expect addup("honest", release: "dec").exit_code == 0
     receipt = read_file("dec/RECEIPT.txt")
     power_loss()
     result = simulate(() => addup("skipping"))
     power_loss()
 
     expect result.exit_code != 0
-    expect not main_host().run_function(() => io.exists("jan") catch e { panic("{e}") })
+    expect not has_release()
     expect read_file("sheets/1.csv") == line_1 and read_file("sheets/2.csv") == line_2
     expect read_file("dec/outputs/out/slips.csv") == all_slips
     expect receipt is not none and read_file("dec/RECEIPT.txt") == receipt
@@ -509,21 +535,14 @@ fn Sharing.admits(self, teams: [Team]) -> Bool {
 
 // `rights` is one digit of a mode.
 fn share(path: Path, sharing: Sharing, rights: Int) {
-  main_host().run_function(() => {
-    {
-      file_details.chown(path, none, sharing.team.id)
-      shared = (if sharing.with_team { 0o10 } else { 0 }) + if sharing.with_others { 1 } else { 0 }
-      file_details.chmod(path, 0o700 + shared * rights)
-    } catch e {
-      panic("{e}")
-    }
-  })
+  main_host().run_function(() => file_details.chown(path, none, sharing.team.id))
+  shared = (if sharing.with_team { 0o10 } else { 0 }) + if sharing.with_others { 1 } else { 0 }
+  set_mode(path, 0o700 + shared * rights)
 }
 
 fn sharing_of(path: Path) -> Sharing {
   main_host().run_function(() => {
-    file = (file_details.metadata(path, follow: false) catch e { panic("{e}") })
-      else panic("it was released")
+    file = file_details.metadata(path, follow: false) else panic("it was released")
     Sharing {
       team: Team.all.first_where(team => team.id == file.group) else panic("there are two teams"),
       with_team: file.mode & 0o40 != 0,
@@ -539,7 +558,7 @@ test "nobody can read a release who couldn't read each output" (
   document: Sharing,
 ) with scenarios {
   in_factory(contract_text + "\ndocument print/jan/*.pdf", () => {
-    wrapper = start_command("--contract contract --release jan --settle 20s honest")
+    wrapper = start_addup("--settle 20s honest")
     scenarios.wait(10s)
     write_file("print/jan/1.pdf", "%PDF")
     share("print", outer, 5)
@@ -707,7 +726,7 @@ fn expect_nothing_moved() {
 
 test "if one earlier output can't be moved aside, the others stay too" with scenarios {
   in_factory(earlier_contract, earlier_files, () => {
-    main_host().run_function(() => file_details.chmod("print", 0o555) catch e { panic("{e}") })
+    set_mode("print", 0o555)
     expect addup("honest") == not_run(
       "moving 3 earlier outputs to .addup/earlier-1\naddup: put 1 earlier output back\n"
         + "addup: print/1.pdf: access is denied"
@@ -732,7 +751,7 @@ test "whichever change to the disk fails, a run that doesn't start has moved not
 
 test "whenever Ctrl-C comes, a run that doesn't start has moved nothing" with scenarios {
   in_factory(earlier_contract, earlier_files, () => {
-    wrapper = start_command("--contract contract --release jan endless")
+    wrapper = start_addup("endless")
     delay = each(0..=100)
     scenarios.wait(1ms * delay)
     wrapper.signal(:int)
@@ -764,7 +783,7 @@ test "each worker's document is released, and its line holds among the other rul
       ("ready/letters/2.txt", "Dear Shila\n"),
     ],
     () => {
-      expect addup("--settle 20ms --linger 500ms delivering") == CommandResult {
+      expect addup_briefly("delivering") == CommandResult {
         stdout: "ACCEPTED: 2 workers, 1 slip, 1 exception\n"
           + "  no slip for 2 (Shila), as declared at held.csv:2\n"
           + "  `document out/slip-*.pdf for slips` holds\n"
@@ -805,7 +824,7 @@ test "workers with no document are named in their table's order, and last month'
         "  4 (Mou): no out/slip-4.pdf",
         "  3 (Joy): no out/slip-3.pdf",
       ])
-      expect addup("--settle 20ms --linger 500ms delivering") == CommandResult {
+      expect addup_briefly("delivering") == CommandResult {
         ..report,
         stderr: "addup: moving 1 earlier output to .addup/earlier-1\n",
       }
@@ -827,7 +846,7 @@ test "a document's number is exact text, and an exception can't have a printed s
       ("ready/slip-10.pdf", "ten\n"),
     ],
     () => {
-      expect addup("--settle 20ms --linger 500ms delivering") == rejected([
+      expect addup_briefly("delivering") == rejected([
         "`document out/slip-*.pdf for slips` doesn't hold",
         "  007: no out/slip-007.pdf",
         "  out/slip-10.pdf: for nobody in slips",
@@ -851,7 +870,7 @@ test "documents that are alike are listed in the byte order of their names" with
       ("ready/10.pdf", "B\n"),
     ],
     () => {
-      expect addup("--settle 20ms --linger 500ms delivering") == rejected([
+      expect addup_briefly("delivering") == rejected([
         "`document out/*.pdf for slips` doesn't hold",
         "  the same bytes: out/10.pdf and out/3.pdf and out/5.pdf",
         "  the same bytes: out/2.pdf and out/4.pdf",
@@ -873,7 +892,7 @@ test "a stale or empty document counts as not there" with scenarios {
       ("ready/slip-4.pdf", ""),
     ],
     () => {
-      expect addup("--settle 20ms --linger 500ms reusing") == rejected([
+      expect addup_briefly("reusing") == rejected([
         "out/slip-2.pdf: is left from before this run",
         "out/slip-3.pdf: is empty",
         "out/slip-4.pdf: is empty",
@@ -904,7 +923,7 @@ test "a table with no workers needs no documents, and a worker with two rows nee
       ("ready/loan-2.txt", "Shila owes 12.00\n"),
     ],
     () => {
-      expect addup("--settle 20ms --linger 500ms delivering") == CommandResult {
+      expect addup_briefly("delivering") == CommandResult {
         stdout: "ACCEPTED: 2 workers, 2 slips, 0 exceptions\n"
           + "  `document letters/*.txt for exceptions` holds\n"
           + "  `document out/loan-*.txt for loans` holds\n"
@@ -928,7 +947,7 @@ test "workers with no slip and no exception are only counted among those with no
       ("ready/slips.csv", "worker,gross\n1,15.00\n2,20.00\n"),
     ],
     () => {
-      expect addup("--settle 20ms --linger 500ms delivering") == rejected([
+      expect addup_briefly("delivering") == rejected([
         "2 workers with no slip and no exception",
         "  everyone in sheets/line-2.csv:",
         "    3 (Joy), at sheets/line-2.csv:2",
@@ -953,7 +972,7 @@ test "the program isn't run if a document for each worker has no *" with scenari
       ("ready/slips.pdf", "Rina and Shila\n"),
     ],
     () => {
-      expect addup("--settle 20ms --linger 500ms delivering")
+      expect addup_briefly("delivering")
         == not_run("contract:3: `out/slips.pdf` needs a *, to stand for the worker's number")
     },
   )
@@ -976,7 +995,7 @@ fn print_slip(worker: Int) { write_file("print/{worker}.pdf", "%PDF of {worker}"
 
 test "a spooler that starts late and pauses is waited for, and no longer" with scenarios {
   in_factory(printed_contract, () => {
-    wrapper = start_command("--contract contract --release jan honest")
+    wrapper = start_addup("honest")
     for worker in 1..=3 {
       scenarios.wait(15s)
       print_slip(worker)
@@ -992,7 +1011,7 @@ test "a spooler that starts late and pauses is waited for, and no longer" with s
 test "settling and waiting for documents share one --linger" with scenarios {
   in_factory(printed_contract, () => {
     began = Clock.monotonic()
-    wrapper = start_command("--contract contract --release jan honest")
+    wrapper = start_addup("honest")
     for size in 1..=40 {
       scenarios.wait(500ms)
       write_file("print/1.pdf", "%".repeat(size))
@@ -1024,10 +1043,7 @@ fn Mishap.happen(self) -> Text {
     }
     :link => {
       scenarios.remove_file("print/1.pdf")
-      main_host().run_function(() => file_details.make_symlink("2.pdf", "print/1.pdf") catch e {
-        panic("{e}")
-      })
-
+      make_link("print/1.pdf", to: "2.pdf")
       "print/1.pdf: isn't a regular file\n  {unprinted}\n    1 (Rina): no print/1.pdf"
     }
     :wrong_pay => {
@@ -1044,7 +1060,7 @@ fn Mishap.happen(self) -> Text {
 test "any other fault rejects the run at once, before or during the wait for documents"
     with scenarios {
   in_factory(printed_contract, () => {
-    wrapper = start_command("--contract contract --release jan honest")
+    wrapper = start_addup("honest")
     scenarios.wait(500ms)
     print_slip(1)
     scenarios.wait(each(0s, 20s))
@@ -1063,7 +1079,7 @@ test "documents aren't waited for if the program failed, or another output is mi
     (program, line) =
       each(("failing", ""), ("skipping", ""), ("idle", ""), ("honest", "document out/*.txt"))
     write_file("contract", "{printed_contract}\n{line}")
-    expect start_command("--contract contract --release jan {program}").wait_for_exit(2s) == 1
+    expect start_addup("{program}").wait_for_exit(2s) == 1
   })
 }
 
@@ -1091,7 +1107,7 @@ test "a / in a worker's number is a - in their document's name, which is release
       ("ready/letters/B-4.txt", "Dear Mou\n"),
     ],
     () => {
-      expect addup("--settle 20ms --linger 500ms delivering") == CommandResult {
+      expect addup_briefly("delivering") == CommandResult {
         stdout: "ACCEPTED: 4 workers, 3 slips, 1 exception\n"
           + "  no slip for B/4 (Mou), as declared at held.csv:2\n"
           + "  `document out/slip-*.pdf for slips` holds\n"
@@ -1128,7 +1144,7 @@ test "no other spelling of a / counts, and a report gives the number as the tabl
         "  A/14 (Joy): no out/slip-A-14.pdf",
         "  out/slip-A_12.pdf: for nobody in slips",
       ])
-      expect addup("--settle 20ms --linger 500ms delivering") == CommandResult {
+      expect addup_briefly("delivering") == CommandResult {
         ..report,
         stderr: "addup: moving 1 earlier output to .addup/earlier-1\n",
       }
@@ -1148,7 +1164,7 @@ test "documents of numbers with a / can't be alike, or be for an exception" with
       ("ready/slip-B-4.pdf", "Mou\n"),
     ],
     () => {
-      expect addup("--settle 20ms --linger 500ms delivering") == rejected([
+      expect addup_briefly("delivering") == rejected([
         "`document out/slip-*.pdf for slips` doesn't hold",
         "  out/slip-B-4.pdf: for nobody in slips",
         "  the same bytes: out/slip-A-1.pdf and out/slip-A-2.pdf",
@@ -1171,7 +1187,7 @@ test "every / in a number is written as -, and no other character changes" with 
       ("ready/slip-D\\8.pdf", "slip 6\n"),
     ],
     () => {
-      expect addup("--settle 20ms --linger 500ms delivering") == CommandResult {
+      expect addup_briefly("delivering") == CommandResult {
         stdout: "ACCEPTED: 6 workers, 6 slips, 0 exceptions\n"
           + "  `document out/slip-*.pdf for slips` holds\n"
           + "Released to jan\n",
@@ -1190,7 +1206,7 @@ test "a number with a / can't have a hidden file as its document" with scenarios
       ("ready/-6.pdf", "six\n"),
     ],
     () => {
-      expect addup("--settle 20ms --linger 500ms delivering")
+      expect addup_briefly("delivering")
         == rejected(["`document out/*.pdf for slips` doesn't hold", "  ./5: no out/.-5.pdf"])
     },
   )
@@ -1207,7 +1223,7 @@ test "an empty document counts as not there for a number with a /" with scenario
       ("ready/slip-A-2.pdf", ""),
     ],
     () => {
-      expect addup("--settle 20ms --linger 500ms delivering") == rejected([
+      expect addup_briefly("delivering") == rejected([
         "out/slip-A-2.pdf: is empty",
         "2 workers with no slip and no exception",
         "  everyone in sheets/line-2.csv:",
@@ -1228,7 +1244,7 @@ test "a number that would hide its document never has one, and isn't waited for"
     contract_with(["document out/*.pdf for slips"]),
     [("sheets/line-1.csv", workers), ("ready/slips.csv", workers), ("ready/{name}", "%PDF")],
     () => {
-      wrapper = start_command("--contract contract --release jan delivering")
+      wrapper = start_addup("delivering")
       expect wrapper.wait_for_exit(2s) == 1
       expect wrapper.stdout().ends_with("{number}: no out/{name}\n    A/12: no out/A-12.pdf\n")
     },
@@ -1245,7 +1261,7 @@ test "the document of a number with a / is waited for, and a file in a folder wo
       ("ready/letters/12.pdf", "%PDF"),
     ],
     () => {
-      wrapper = start_command("--contract contract --release jan delivering")
+      wrapper = start_addup("delivering")
       scenarios.wait(30s)
       if each(false, true) {
         write_file("out/letters-12.pdf", "%PDF, late")
@@ -1269,7 +1285,7 @@ test "one file can't be two workers' document, so both are named and it isn't wa
     [("sheets/line-1.csv", workers), ("ready/slips.csv", workers), ("ready/B-4.pdf", "Mou\n")],
     () => {
       if is_printed { write_file("ready/A-1-2.pdf", "Joy\n") }
-      wrapper = start_command("--contract contract --release jan delivering")
+      wrapper = start_addup("delivering")
       expect wrapper.wait_for_exit(2s) == 1 and read_file("jan/RECEIPT.txt") is none
 
       lacking = "    {rina} (Rina): no out/A-1-2.pdf\n    {joy} (Joy): no out/A-1-2.pdf\n"
@@ -1305,7 +1321,7 @@ test "A/12 and A-12 are different workers, who may have documents under differen
 
 test "Ctrl-C ends the wait for documents, and releases nothing" with scenarios {
   in_factory(printed_contract, () => {
-    wrapper = start_command("--contract contract --release jan honest")
+    wrapper = start_addup("honest")
     scenarios.wait(20s)
     wrapper.signal(:int)
     expect wrapper.wait_for_exit(1s) == 130
@@ -1315,7 +1331,7 @@ test "Ctrl-C ends the wait for documents, and releases nothing" with scenarios {
 
 test "a document may come at any moment, even as the others are being read" with scenarios {
   in_factory(printed_contract, () => {
-    wrapper = start_command("--contract contract --release jan honest")
+    wrapper = start_addup("honest")
     scenarios.wait(500ms)
     for worker in 1..=2 { print_slip(worker) }
     (operation, began) = (each(1..=450), Clock.monotonic())
@@ -1368,7 +1384,7 @@ test "a slip that's printed late for a rejected run isn't released by the next" 
     expect addup("delivering").exit_code == 1
 
     make_ready("10.00", is_printed: false)
-    wrapper = start_command("--contract contract --release jan delivering")
+    wrapper = start_addup("delivering")
     scenarios.wait(4s)
     write_file("out/slip-1.pdf", "pay 99.00\n")
     expect wrapper.wait_for_exit(1h) == 2 and read_file("jan/outputs/out/slip-1.pdf") is none
@@ -1378,7 +1394,7 @@ test "a slip that's printed late for a rejected run isn't released by the next" 
 test "after an all-clear, only that run's own ending counts" with scenarios {
   in_factory(rinas_contract, rinas_sheet, () => {
     make_ready("99.00", is_printed: false)
-    expect addup("--settle 20ms --linger 500ms delivering") == rejected([
+    expect addup_briefly("delivering") == rejected([
       "`each slips.pay = sheets.pay` doesn't hold",
       "  1: 99.00 against 10.00, a difference of 89.00",
       "`document out/slip-*.pdf for slips` doesn't hold",
@@ -1386,10 +1402,10 @@ test "after an all-clear, only that run's own ending counts" with scenarios {
     ])
 
     make_ready("10.00", is_printed: true)
-    expect addup("--settle 20ms --linger 500ms delivering") == not_run(needs_all_clear)
+    expect addup_briefly("delivering") == not_run(needs_all_clear)
 
     make_ready("12.00", is_printed: true)
-    result = addup("--settle 20ms --linger 500ms --all-clear delivering")
+    result = addup_briefly("--all-clear delivering")
     expect result.exit_code == 1
       and result.stdout
         == rejected([
@@ -1398,7 +1414,7 @@ test "after an all-clear, only that run's own ending counts" with scenarios {
         ]).stdout
 
     make_ready("10.00", is_printed: true)
-    expect addup("--settle 20ms --linger 500ms delivering").stdout
+    expect addup_briefly("delivering").stdout
       == "ACCEPTED: 1 worker, 1 slip, 0 exceptions\n"
         + "  `each slips.pay = sheets.pay` holds\n"
         + "  `document out/slip-*.pdf for slips` holds\n"
@@ -1460,20 +1476,11 @@ fn Fate.arrange(self) {
   }
 }
 
-fn set_mode(path: Path, mode: Int) {
-  require 0 <= mode <= 0o7777
-
-  main_host().run_function(() => file_details.chmod(path, mode) catch e { panic("{e}") })
-}
-
 // Runs addup, and has it meet this fate unless it's refused.
 fn Fate.meet(self, release: Str, options: Str) -> CommandResult {
   if self is :failed_start { set_mode("out/letters", 0o555) }
   if self is :not_runnable { Exec.spawn.answer_next(:not_runnable) }
-  wrapper = start_command(
-    "--contract contract --release {release} --settle 5s --linger 10s --timeout 20s {options} "
-      + @program
-  )
+  wrapper = start_addup("--settle 5s --linger 10s --timeout 20s {options} {@program}", release)
   scenarios.wait(2s)
   if wrapper.exit_code() is none {
     match self {
@@ -1576,7 +1583,7 @@ test "a file isn't moved out of an earlier release" with scenarios {
   in_factory(() => {
     expect addup("honest").exit_code == 0
     write_file("again", "input sheets sheets/*.csv\noutput slips jan/outputs/out/slips.csv")
-    expect run_command("--contract again --release feb idle")
+    expect addup("idle", release: "feb", contract: "again")
       == not_run(in_release("jan/outputs/out/slips.csv"))
     expect read_file("jan/outputs/out/slips.csv") == all_slips
   })
@@ -1584,8 +1591,7 @@ test "a file isn't moved out of an earlier release" with scenarios {
 
 test "the program isn't run if it would write its outputs in the release" with scenarios {
   in_factory(() => {
-    expect run_command("--contract contract --release ./out honest")
-      == not_run(cannot_hold("./out", "out/slips.csv"))
+    expect addup("honest", release: "./out") == not_run(cannot_hold("./out", "out/slips.csv"))
     expect read_file("out/slips.csv") is none
   })
 }
@@ -1620,7 +1626,7 @@ test "whatever a contract names, an earlier release stays whole, and nothing els
       write_file(path, "other")
     }
 
-    first = start_command("--contract contract --release old/jan --settle 5s honest")
+    first = start_addup("--settle 5s honest", release: "old/jan")
     scenarios.wait(2s)
     write_file("1.pdf", "%PDF")
     expect first.wait_for_exit(1m) == 0
@@ -1677,9 +1683,8 @@ test "a release can't be an output or hold one, however it's spelled" with scena
   )
   in_factory(contract_text + "\ndocument {output}", () => {
     write_file("pay/.keep", "")
-    main_host()
-      .run_function(() => file_details.make_symlink("pay", "alias") catch e { panic("{e}") })
-    result = run_command("--contract contract --release {release} idle")
+    make_link("alias", to: "pay")
+    result = addup("idle", release)
     expect result.stderr.contains("can't hold the outputs, but the contract names {output}\n")
       == is_refused
     if is_refused { expect result.exit_code == 2 and Exec.calls.is_empty() }
