@@ -1,157 +1,18 @@
-// These tests run the real main on a simulated machine. The scripts in test/ use real processes.
+// Tests of a run as a whole, on a simulated machine. Those of each rule are in scenes/.
 import file_details
-import io
 import sim
-import tasks
 import server/scenarios {
-  CommandResult, HostProcess, check_concurrent, main_host, power_loss, read_file, run_command,
-  start_command, write_file,
+  CommandResult, check_concurrent, main_host, power_loss, read_file, write_file,
 }
-
-const contract_text = """
-  input sheets sheets/*.csv
-  output slips out/slips.csv
-  show sheets.name
-  each slips.pay = sheets.pay
-  """
-
-const line_1 = "worker,name,pay\n1,Rina,10.00\n2,Lal,20.00\n"
-const line_2 = "worker,name,pay\n3,Mou,30.00\n"
-const both_lines: [(Str, Str)] = [("sheets/1.csv", line_1), ("sheets/2.csv", line_2)]
-const slips_of_line_1 = "worker,pay\n1,10.00\n2,20.00\n"
-const all_slips = slips_of_line_1 + "3,30.00\n"
-
-const accepted =
-  "ACCEPTED: 3 workers, 3 slips, 0 exceptions\n  `each slips.pay = sheets.pay` holds\n"
+import ./scenes/factory {
+  accepted, addup, addup_briefly, all_slips, both_lines, command_line, contract_text, contract_with,
+  has_release, in_factory, line_1, line_2, make_link, not_run, printed_contract, rejected, set_mode,
+  slips_of_line_1, start_addup, unusable,
+}
 
 const no_workers = "has no workers. If its line was idle, leave it out"
 const cut_short = "doesn't end with a line break, so it may be cut short. If it's whole, add one"
 const joined = "has a line break inside a cell. A ditto mark (\") may have joined two rows"
-
-fn write_slips(text: Str) {
-  io.make_folders("out")
-  io.save("out/slips.csv", text)
-}
-
-// Does as `cp -r ready/. out` would.
-fn deliver() {
-  folder = io.Folder.open_to_edit(".")
-  folder.make_folders("out")
-  for entry in folder.walk("ready", _ => true) {
-    if entry.stat.kind is :folder {
-      folder.make_folders("out/{entry.name}")
-    } else {
-      folder.save("out/{entry.name}", folder.read("ready/{entry.name}"))
-    }
-  }
-}
-
-// The pay programs that the tests run, by name.
-fn pay_program(name: Str) -> u8 {
-  {
-    match name {
-      "honest" | "failing" => write_slips(all_slips)
-      "skipping" => write_slips(slips_of_line_1)
-      "idle" => {}
-      "printing" | "jamming" => {
-        write_slips(all_slips)
-        io.save("out/1.pdf", "%PDF")
-        io.save("out/2.pdf", if name == "jamming" { "" } else { "%PDF" })
-      }
-      "tampering" => {
-        io.remove("sheets/2.csv")
-        io.save("sheets/1.csv", line_1 + "4,Joy,5.00\n")
-        io.save("sheets/3.csv", line_2)
-        write_slips(all_slips)
-      }
-      "restoring" => io.rename("backup.csv", "out/slips.csv")
-      "bungling" => {
-        write_slips("worker,pay\n1,10.01\n2\n")
-        io.make_folders("out/bank.csv")
-        io.save("sheets/2.csv", line_2 + "\n")
-      }
-      "delivering" => deliver()
-      "reusing" => {
-        deliver()
-        io.rename("old.pdf", "out/slip-2.pdf")
-      }
-      "resending" => {
-        deliver()
-        io.rename("old.pdf", "out/letters/old.txt")
-      }
-      "hanging" => {
-        deliver()
-        _ = tasks.sleep(24h)
-      }
-      "endless" => { _ = tasks.sleep(24h) }
-      else => panic("there's no such pay program")
-    }
-  } catch _ {
-    return 70
-  }
-
-  if name is "failing" | "bungling" { 5 } else { 0 }
-}
-
-// A contract with these lines below those for the sheets and the slips.
-fn contract_with(lines: [Str]) -> Text {
-  "input sheets sheets/*.csv\noutput slips out/slips.csv\n" + lines.join("\n")
-}
-
-// Plays the scene in a working folder that has just this contract and these files.
-fn in_factory(contract: Str = contract_text, files: [(Str, Str)] = both_lines, scene: fn()) {
-  scenarios.run(
-    main,
-    autostart: false,
-    files: ([("contract", contract)] + files).map(((path, text)) => (path, text.bytes)),
-    other_programs: pay_program,
-    scene,
-  )
-}
-
-fn command_line(arguments: Str, release: Str = "jan", contract: Str = "contract") -> Text {
-  "--contract {contract} --release {release} {arguments}"
-}
-
-// `arguments` are any further options, and then the name of the pay program.
-fn addup(arguments: Str, release: Str = "jan", contract: Str = "contract") -> CommandResult {
-  run_command(command_line(arguments, release, contract))
-}
-
-// Has the short waits of the owner's cases.
-fn addup_briefly(arguments: Str) -> CommandResult {
-  addup("--settle 20ms --linger 500ms {arguments}")
-}
-
-// Returns at once, so that the test can act during the run.
-fn start_addup(arguments: Str, release: Str = "jan") -> HostProcess {
-  start_command(command_line(arguments, release))
-}
-
-fn has_release() -> Bool { main_host().run_function(() => io.exists("jan")) }
-
-fn set_mode(path: Path, mode: Int) {
-  require 0 <= mode <= 0o7777
-
-  main_host().run_function(() => file_details.chmod(path, mode))
-}
-
-fn make_link(path: Path, to: Path) {
-  main_host().run_function(() => file_details.make_symlink(to, path))
-}
-
-fn rejected(lines: [Str]) -> CommandResult {
-  stdout = "REJECTED: nothing was released\n" + lines.map(line => "  {line}\n").join("")
-  CommandResult { exit_code: 1, stdout }
-}
-
-fn not_run(message: Str) -> CommandResult {
-  CommandResult { exit_code: 2, stderr: "addup: {message}\n" }
-}
-
-fn unusable(lines: [Str]) -> CommandResult {
-  not_run("the inputs can't be used\n  {lines.join("\n  ")}")
-}
 
 fn unused_input(place: Str, table: Str) -> Text {
   "{place}: no rule uses the input `{table}`. If it's only there for the receipt, "
@@ -988,7 +849,6 @@ test "a table needs a worker column to have documents" with scenarios {
   )
 }
 
-const printed_contract = contract_text + "\ndocument print/*.pdf for slips"
 const unprinted = "`document print/*.pdf for slips` doesn't hold"
 
 fn print_slip(worker: Int) { write_file("print/{worker}.pdf", "%PDF of {worker}") }
