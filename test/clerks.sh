@@ -43,7 +43,6 @@ expect 0 ACCEPTED sh -c "$pay"
 
 # However the folder is shared, just those who can write in it can write in .addup, and nobody else
 # can read the earlier outputs. That goes for an .addup that was there already, too.
-access() { python3 "$(dirname "$0")/lib/access.py" "$@"; }
 writers() { access writers "$1" 1234 1235:50 1236:0 1237 1238:0:50; }
 has_lists=true
 access access contract u::6,u:1237:4,g::4,m::4,o::4 2> /dev/null || has_lists=false

@@ -2,14 +2,13 @@
 # Releases into a folder that has a default access list, which all that's made in it inherits.
 set -eu
 mkdir factory pub
-access() { python3 "$(dirname "$0")/lib/access.py" "$@"; }
-if ! access default pub u::7,u:1234:5,g::5,m::5,o::5 2> /dev/null; then
+cd factory
+. "$(dirname "$0")/lib/factory.sh"
+if ! access default ../pub u::7,u:1234:5,g::5,m::5,o::5 2> /dev/null; then
   echo "skipped: this disk has no access lists"
   exit 0
 fi
 
-cd factory
-. "$(dirname "$0")/lib/factory.sh"
 chmod 755 .. . out ../pub
 
 release_with_mode() {

@@ -3,7 +3,7 @@
 set -eu
 . "$(dirname "$0")/lib/factory.sh"
 
-is_running() { kill -0 "$(cat "$1")" 2> /dev/null; }
+has_ended() { ! kill -0 "$(cat "$1")" 2> /dev/null; }
 
 expect 0 'ACCEPTED: 3 workers' sh -c "$all_slips > out/slips.csv"
 expect 1 'everyone in sheets/2.csv' sh -c "$line_1 > out/slips.csv"
@@ -30,7 +30,7 @@ expect 1 'more than one slip' sh -c "$all_slips > out/slips.csv; (sleep 1; $line
 # A process that never ends is killed, and it may have had more to write.
 expect 1 'still running after 200ms' --linger 200ms \
   sh -c "$all_slips > out/slips.csv; setsid sleep 100 & echo \$! > pid"
-! is_running pid || die "a leftover process survived"
+has_ended pid || die "a leftover process survived"
 
 # A program that answers the timeout's signal by exiting with 0 hasn't succeeded.
 expect 1 'stopped after 1s' --timeout 1s \
@@ -42,9 +42,8 @@ for signal in TERM KILL; do
   "$PROGRAM" --contract contract --release released --all-clear \
     sh -c 'setsid sleep 100 & echo $! > pid; wait' > report 2>&1 &
   wrapper=$!
-  for _ in $(seq 300); do [ -s pid ] && break; sleep 0.1; done
+  eventually [ -s pid ] || die "$signal: the program never started"
   kill -$signal $wrapper
   if wait $wrapper 2> /dev/null; then die "$signal: the wrapper exited with 0"; fi
-  for _ in $(seq 300); do is_running pid || break; sleep 0.1; done
-  ! is_running pid || die "$signal: a process survived"
+  eventually has_ended pid || die "$signal: a process survived"
 done

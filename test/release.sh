@@ -20,15 +20,12 @@ expect 0 ACCEPTED sh -c "$all_slips > out/slips.csv"
 chmod 755 out
 
 # An access list can shut a user out and leave the mode as it was, as `setfacl -m u:1234:-` does.
-cat > shut-out <<'END'
-import os, struct, sys
-entries = [(1, 7, -1), (2, 0, 1234), (4, 5, -1), (16, 5, -1), (32, 5, -1)]
-packed = struct.pack("<I", 2) + b"".join(struct.pack("<HHi", *entry) for entry in entries)
-os.setxattr(sys.argv[1], "system.posix_acl_access", packed)
-END
-if python3 shut-out shut-out 2> /dev/null; then
+shut_out=u::7,u:1234:0,g::5,m::5,o::5
+touch probe
+if access access probe $shut_out 2> /dev/null; then
   for path in out/slips.csv out; do
-    expect 0 ACCEPTED sh -c "$all_slips > out/slips.csv; python3 shut-out $path"
+    expect 0 ACCEPTED sh -c "$all_slips > out/slips.csv; python3 \"\$0\" access $path $shut_out" \
+      "$access_script"
     [ "$(stat -c %a released/outputs/out/slips.csv)" = 600 ] || die "$path: its list was ignored"
   done
   rm -r out

@@ -12,7 +12,7 @@ mkfifo finish
   'timeout 60 sh -c "read _ < finish; echo wrong > out/summary.txt" & echo $PPID > pid; wait' \
   > report 2>&1 &
 wrapper=$!
-for _ in $(seq 300); do [ -s pid ] && break; sleep 0.1; done
+eventually [ -s pid ] || die "the program never started"
 kill -STOP $wrapper
 kill -KILL "$(cat pid)" $wrapper
 wait $wrapper 2> /dev/null || true
@@ -21,7 +21,7 @@ expect 2 --all-clear sh -c "$honest"
 
 echo > finish
 rm finish
-for _ in $(seq 300); do [ -s out/summary.txt ] && break; sleep 0.1; done
+eventually [ -s out/summary.txt ] || die "the killed run's process wrote nothing"
 expect 0 ACCEPTED --all-clear sh -c "$honest"
 [ "$(cat released/outputs/out/summary.txt)" = right ] || die "the killed run's file was released"
 expect 0 ACCEPTED sh -c "$honest"

@@ -20,6 +20,19 @@ die() {
   exit 1
 }
 
+# eventually COMMAND... waits until the command succeeds, for up to 30 seconds.
+eventually() {
+  for _ in $(seq 300); do
+    if "$@"; then return; fi
+    sleep 0.1
+  done
+  return 1
+}
+
+# Sets an access list, or asks what a user may do. access.py has the arguments.
+access_script=$(dirname "$0")/lib/access.py
+access() { python3 "$access_script" "$@"; }
+
 # expect CODE TEXT ARGUMENT... runs addup, and checks its exit code, that it printed TEXT, and that
 # it released the slips only if it accepted them.
 expect() {
