@@ -1,8 +1,8 @@
 // Tests of a run as a whole, on a simulated machine. Those of each rule are in scenes/.
 import server/scenarios { CommandResult, check_concurrent, read_file, write_file }
 import ./scenes/factory {
-  accepted, addup, all_slips, command_line, contract_text, in_factory, not_run, rejected,
-  start_addup,
+  accepted, addup, addup_briefly, contract_with, all_slips, command_line, contract_text, in_factory,
+  not_run, rejected, start_addup,
 }
 
 test "a run that adds up is accepted" with scenarios {
@@ -47,6 +47,63 @@ test "a program that exits happily after skipping a sewing line is rejected" wit
       "  1 of the missing workers",
     ])
   })
+}
+
+test "workers who are missing, repeated and unknown each have a heading" with scenarios {
+  in_factory(
+    contract_with(["input exceptions held.csv", "show sheets.name"]),
+    [
+      ("sheets/1.csv", "worker,name\n1,Rina\n2,Lal\n3,Mou\n"),
+      ("held.csv", "worker\n2\n"),
+      ("ready/slips.csv", "worker\n1\n2\n9\n"),
+    ],
+    () => {
+      expect addup_briefly("quitting") == rejected([
+        "the program exited with status 4",
+        "1 worker with no slip and no exception",
+        "  1 of the 3 in sheets/1.csv:",
+        "    3 (Mou), at sheets/1.csv:4",
+        "1 worker with more than one slip or exception",
+        "  2 (Lal), at out/slips.csv:3 and held.csv:2",
+        "1 worker not on the time sheets",
+        "  9, at out/slips.csv:4",
+      ])
+    },
+  )
+}
+
+test "each broken rule is reported with its own decimals, and those that hold aren't"
+    with scenarios {
+  in_factory(
+    contract_with([
+      `worker sheets."Card No"`,
+      "same sheets.period slips.period",
+      "total sheets.pay = slips.pay",
+      "each slips.pay = sheets.pay",
+      "decimals 3",
+      "total sheets.hours = slips.hours",
+      "total rows(slips) = workers(sheets)",
+    ]),
+    [
+      (
+        "sheets/1.csv",
+        "Card No,period,hours,pay\n1,Jan,8,10.00\n2,Jan,7.125,20.00\n1,Jan,4,5.00\n",
+      ),
+      ("ready/slips.csv", "worker,period,hours,pay\n1,Jan,12,15.01\n2,Dec,7.124,19.99\n"),
+    ],
+    () => {
+      expect addup_briefly("delivering") == rejected([
+        "`same sheets.period slips.period` doesn't hold",
+        "  `Jan` in 4 cells, from sheets/1.csv:2",
+        "  `Dec` in 1 cell, from out/slips.csv:3",
+        "`each slips.pay = sheets.pay` doesn't hold",
+        "  1: 15.01 against 15.00, a difference of 0.01",
+        "  2: 19.99 against 20.00, a difference of 0.01",
+        "`total sheets.hours = slips.hours` doesn't hold",
+        "  19.125 against 19.124, a difference of 0.001",
+      ])
+    },
+  )
 }
 
 test "a refusal lists every kind of fault at once" with scenarios {

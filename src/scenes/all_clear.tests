@@ -166,6 +166,39 @@ test "after an all-clear, only that run's own ending counts" with scenarios {
   })
 }
 
+test "a run that wrote no slips lacks no document for them, so it needs no all-clear"
+    with scenarios {
+  in_factory(contract_with(["document out/slip-*.pdf for slips"]), rinas_sheet, () => {
+    write_file("out/slips.csv", "worker,pay\n1,10.00\n")
+    report = rejected([
+      "out/slips.csv: wasn't written by this run",
+      "1 worker with no slip and no exception",
+      "  everyone in sheets/line-1.csv:",
+      "    1, at sheets/line-1.csv:2",
+    ])
+    expect addup_briefly("idle")
+      == CommandResult { ..report, stderr: "addup: moving 1 earlier output to .addup/earlier-1\n" }
+
+    make_ready("10.00", is_printed: true)
+    expect addup_briefly("delivering") == CommandResult {
+      stdout: "ACCEPTED: 1 worker, 1 slip, 0 exceptions\n"
+        + "  `document out/slip-*.pdf for slips` holds\n"
+        + "Released to jan\n",
+    }
+  })
+}
+
+test "an empty document holds up the next run, even under another contract" with scenarios {
+  in_factory(contract_with(["document out/summary.txt"]), rinas_sheet, () => {
+    make_ready("10.00", is_printed: false)
+    write_file("ready/summary.txt", "")
+    expect addup_briefly("delivering") == rejected(["out/summary.txt: is empty"])
+
+    write_file("other", contract_with([]))
+    expect addup("delivering", contract: "other") == not_run(needs_all_clear)
+  })
+}
+
 test "a run needs an all-clear just if the last one that started its program is unfinished"
     with scenarios {
   expect_all_clear_when_due([Attempt { fate: each(Fate.all), is_all_clear: false }])

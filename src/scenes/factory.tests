@@ -111,6 +111,10 @@ fn pay_program(name: Str) -> u8 {
         io.save("sheets/2.csv", line_2 + "\n")
       }
       "delivering" => deliver()
+      "quitting" => {
+        deliver()
+        return 4
+      }
       "reusing" => {
         deliver()
         io.rename("old.pdf", "out/slip-2.pdf")

@@ -1,8 +1,8 @@
 // A release appears whole or not at all, is never changed, and is kept apart from the outputs.
 import server/scenarios { power_loss, read_file, write_file }
 import ./factory {
-  addup, all_slips, contract_text, has_release, in_factory, line_1, line_2, make_link, not_run,
-  start_addup,
+  addup, all_slips, both_lines, contract_text, has_release, in_factory, line_1, line_2, make_link,
+  not_run, start_addup,
 }
 
 fn in_release(path: Str) -> Text {
@@ -189,4 +189,23 @@ test "a release can't be an output or hold one, however it's spelled" with scena
       == is_refused
     if is_refused { expect result.exit_code == 2 and Exec.calls.is_empty() }
   })
+}
+
+test "releases can be kept among the outputs of a * that ends its line" with scenarios {
+  in_factory(
+    "input sheets sheets/*.csv\noutput slips out/tables/slips.csv\ndocument out/*",
+    both_lines + [
+      ("out/summary.txt", "last month\n"),
+      ("out/dec/RECEIPT.txt", "ACCEPTED\n"),
+      ("out/dec/outputs/slips.csv", all_slips),
+      ("ready/tables/slips.csv", all_slips),
+      ("ready/summary.txt", "paid\n"),
+    ],
+    () => {
+      expect addup("delivering", release: "out/jan").stdout
+        == "ACCEPTED: 3 workers, 3 slips, 0 exceptions\nReleased to out/jan\n"
+      expect read_file("out/jan/outputs/out/summary.txt") == "paid\n"
+      expect read_file("out/dec/outputs/slips.csv") == all_slips
+    },
+  )
 }
