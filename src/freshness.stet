@@ -3,11 +3,7 @@ import io { File, Folder }
 import system { FileTime }
 import tasks
 import ./findings { Obstacle }
-import ./sharing
-import ./unfinished
-
-// The wrapper's own folder. No pattern can match what's in it, since it's hidden.
-const own_folder = ".addup"
+import ./own_folder
 
 pub data FileId { device: Int, inode: Int }
 
@@ -65,39 +61,8 @@ fn History.new(stat: io.Stat, created: FileTime?) -> History {
   }
 }
 
-// Moves the earlier outputs out of the way, and notes the time. If they stayed, a file that the
-// program only touched or added to would look just like one that it wrote again.
-// Last, it marks the run as unfinished. If it fails, it leaves the mark only if it `was_marked`.
-pub fn begin(folder: Folder, earlier_paths: [Text], was_marked: Bool) -> Baseline {
-  // Each of these files is moved into the wrapper's folder, to a name that's free, and no other is.
-  claim if succeeds {
-    every path in earlier_paths { Folder.rename_new(from: path) returned _ }
-  }
-
-  claim before Folder.rename_new(_, from, to) {
-    (earlier_paths.has(from) and to.starts_with(".addup/"))
-      or (earlier_paths.has(to) and from.starts_with(".addup/"))
-  }
-
-  // They're only moved back if the program won't be run.
-  claim if succeeds {
-    every Folder.rename_new(_, _, to) returned _ { to.starts_with(".addup/") }
-  }
-
-  // The only files that it writes or deletes are its own clock and the mark, in a folder it shares.
-  claim before Folder.create_new(_, path) { path is ".addup/clock" | ".addup/unfinished" }
-  claim before Folder.remove(_, path) { path is ".addup/clock" | ".addup/unfinished" }
-  claim before sharing.share(_, path) { path == ".addup" }
-  claim never uses files except [
-    files.read,
-    Folder.make_folders,
-    Folder.rename_new,
-    Folder.sync,
-    Folder.create_new,
-    Folder.remove,
-    sharing.share,
-  ]
-
+// Returns the histories of the earlier outputs, which have to be regular files.
+pub fn histories_of(folder: Folder, earlier_paths: [Text]) -> Map<FileId, History> {
   var earlier_outputs = Map<FileId, History>()
   for path in earlier_paths {
     stat = folder.stat(path) else continue
@@ -113,76 +78,16 @@ pub fn begin(folder: Folder, earlier_paths: [Text], was_marked: Bool) -> Baselin
     earlier_outputs[earlier.id] = earlier
   }
 
-  folder.make_folders(own_folder)
-  sharing.share(folder, own_folder)
-  shelf = unused_shelf(folder)
-  {
-    if not earlier_paths.is_empty() { set_aside(folder, shelf, earlier_paths) }
-    time = finished_tick(folder)
-    unfinished.mark(folder)
-    Baseline { time, earlier_outputs }
-  } catch e {
-    as_cleanup(() => put_back(folder, shelf, earlier_paths))
-    if not was_marked { unfinished.unmark(folder) }
-    fail e
-  }
-}
-
-// Each run gets a new folder for the earlier outputs, so that nothing is ever replaced.
-fn unused_shelf(folder: Folder) -> Text {
-  var number = 1
-  while folder.exists("{own_folder}/earlier-{number}") { number += 1 }
-  "{own_folder}/earlier-{number}"
-}
-
-// The shelf is private, because the files may have relied on their old folder for that.
-fn set_aside(folder: Folder, shelf: Str, paths: [Text]) {
-  folder.make_folders(shelf, mode: 0o700)
-  io.print_error(
-    "addup: moving {paths.size.with_noun("earlier output", "earlier outputs")} to {shelf}"
-  )
-
-  var made = Set<Text>()
-  for path in paths {
-    destination = "{shelf}/{path}"
-    parent = destination.cut_last('/').0
-    if made.add(parent) { folder.make_folders(parent) }
-    folder.rename_new(path, destination, durable: false)
-  }
-
-  // With a document for each worker, a sync for each move could take minutes.
-  for parent in made {
-    folder.sync(parent)
-    folder.sync(parent.trim_prefix(shelf).trim_prefix("/"))
-  }
-}
-
-// Undoes as much of `set_aside` as was done. It doesn't sync, since time is short after a Ctrl-C.
-fn put_back(folder: Folder, shelf: Str, paths: [Text]) {
-  var count = 0
-  for path in paths {
-    source = "{shelf}/{path}"
-    {
-      if not folder.exists(source) { continue }
-      folder.rename_new(source, path, durable: false)
-      count += 1
-    } catch e {
-      io.print_error("addup: couldn't put {path} back from {shelf}: {e.reason}")
-    }
-  }
-
-  if count > 0 {
-    io.print_error("addup: put {count.with_noun("earlier output", "earlier outputs")} back")
-  }
+  earlier_outputs
 }
 
 // A disk's clock moves in ticks, of up to two seconds. Returns the current one once it's over, so
 // that every earlier file has that time or less, and every later file has more.
-fn finished_tick(folder: Folder) -> FileTime {
+pub fn finished_tick(folder: Folder) -> FileTime {
   tick = disk_time(folder)
   for _ in 0..1000 {
     if disk_time(folder) > tick { return tick }
-    if tasks.sleep(5ms) is not :woke { fail folder.error(own_folder, :canceled) }
+    if tasks.sleep(5ms) is not :woke { fail folder.error(own_folder.path, :canceled) }
   }
 
   fail Obstacle {
@@ -191,7 +96,7 @@ fn finished_tick(folder: Folder) -> FileTime {
 }
 
 fn disk_time(folder: Folder) -> FileTime {
-  path = "{own_folder}/clock"
+  path = own_folder.clock
   folder.remove(path, durable: false)  // A run that was killed may have left it.
   time = folder.create_new(path, replacing: none).stat().modified
   folder.remove(path, durable: false)

@@ -11,16 +11,17 @@ import ./runner { Program }
 import ./freshness { Baseline }
 import ./release
 import ./report
+import ./starting
 import ./unfinished
 import ./verdict { Verdict }
 import ./workspace { Capture, files_of, has_copies }
 import ./writers { Patience, Watch }
 
 // The start is noted under the folder's lock, and before the program runs.
-claim before freshness.begin(_, _, _) { Folder.lock returned _ and Program.run never called }
+claim before starting.begin(_, _, _) { Folder.lock returned _ and Program.run never called }
 
 // What's set aside is just what has an output's name.
-claim before freshness.begin(_, earlier, _) {
+claim before starting.begin(_, earlier, _) {
   last read_contract returned contract
     and last workspace.find(_, searched, role) returned matches
     and identical(searched, contract)
@@ -29,7 +30,7 @@ claim before freshness.begin(_, earlier, _) {
 }
 
 // They've all been checked for being in a release, and the contract for writing in its own.
-claim before freshness.begin(_, earlier, _) {
+claim before starting.begin(_, earlier, _) {
   release.check_apart returned _
     and last release.check_unreleased(_, checked) returned _
     and checked == earlier
@@ -54,7 +55,7 @@ claim before unfinished.unmark(_) {
 
 // The program runs once, and only when every input has been read, with no damaged row left out.
 claim before Program.run(_) {
-  freshness.begin returned _
+  starting.begin returned _
     and Program.run never called
     and last read_contract returned contract
     and last writers.read_inputs returned inputs
@@ -90,7 +91,7 @@ claim before writers.check_inputs_kept(_, _, kept) {
 
 // `judge` gets the starting state, the outputs, and all that those steps found and nothing else.
 claim before verdict.judge(books, baseline, outputs, observed) {
-  last freshness.begin returned noted
+  last starting.begin returned noted
     and last Program.run returned ending
     and last writers.read_outputs returned written
     and last writers.check_inputs_kept(_, _, inputs) returned changes
@@ -112,7 +113,7 @@ claim before release.publish(_, approval, _) {
 // What's released had settled and is fresh, and adds up with the inputs, which haven't changed.
 claim before release.publish(_, approval, _) {
   last read_contract returned contract
-    and last freshness.begin returned baseline
+    and last starting.begin returned baseline
     and last writers.read_outputs returned written
     and last writers.check_inputs_kept(_, _, inputs) returned changes
     and written.found.is_empty()
@@ -129,7 +130,7 @@ claim never uses files except [
   files.read,
   Folder.open_to_edit,
   Folder.lock,
-  freshness.begin,
+  starting.begin,
   Program.run,
   unfinished.unmark,
   release.check_available,
@@ -268,7 +269,7 @@ fn prepare(
   }
 
   release.check_unreleased(folder, earlier)
-  baseline = freshness.begin(folder, earlier, follows_unfinished)
+  baseline = starting.begin(folder, earlier, follows_unfinished)
   Start { folder, lock, contract, inputs, books, baseline, follows_unfinished }
 }
 
@@ -340,7 +341,7 @@ fn run(options: Options) -> Outcome {
   claim if result is :not_run { Program.run never called }
 
   // After an unfinished run, nothing is moved or started without an all-clear.
-  claim before freshness.begin(_, _, _) {
+  claim before starting.begin(_, _, _) {
     options.all_clear or last unfinished.is_marked returned false
   }
 
