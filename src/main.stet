@@ -12,7 +12,7 @@ import ./freshness { Baseline }
 import ./release
 import ./report
 import ./starting
-import ./unfinished
+import ./unfinished { Clearance }
 import ./verdict { Verdict }
 import ./workspace { Capture, files_of, has_copies }
 import ./writers { Patience, Watch }
@@ -179,7 +179,7 @@ type Start {
   inputs: List<Capture>,
   books: Books,
   baseline: Baseline,
-  follows_unfinished: Bool,
+  clearance: Clearance,
 }
 
 spec fn Start.has_own_books(self) -> Bool {
@@ -236,15 +236,7 @@ fn prepare(
     fail Obstacle { message: "another run is using this folder" }
   }
 
-  // A file can't show which run it's from, so only the clerk can say that none is on its way.
-  follows_unfinished = unfinished.is_marked(folder)
-  if follows_unfinished and not is_all_clear {
-    fail Obstacle {
-      message: "an earlier run in this folder is unfinished, and its files may still come. "
-        + "Empty the print queue and stop any leftover processes, and then give --all-clear",
-    }
-  }
-
+  clearance = unfinished.get_clearance(folder, is_all_clear)
   release.check_apart(destination, contract)
   release.check_available("{destination}")
 
@@ -269,8 +261,8 @@ fn prepare(
   }
 
   release.check_unreleased(folder, earlier)
-  baseline = starting.begin(folder, earlier, follows_unfinished)
-  Start { folder, lock, contract, inputs, books, baseline, follows_unfinished }
+  baseline = starting.begin(folder, earlier, clearance)
+  Start { folder, lock, contract, inputs, books, baseline, clearance }
 }
 
 // Judges the run once its outputs have settled, and after each change while documents are due.
@@ -300,11 +292,11 @@ fn run_and_judge(take start: Start, program: Program, options: Options) -> Outco
   proved require start.has_own_books()
 
   ending = program.run()
-  if not ending.may_have_run and not start.follows_unfinished { unfinished.unmark(start.folder) }
+  if not ending.may_have_run { start.clearance.give_back(start.folder) }
 
   patience = Patience { settle: options.settle, deadline: Clock.monotonic() + options.linger }
   judged = await_verdict(edit start, ending.failure, patience)
-  if ending.may_have_run and not judged.lacks_document() { unfinished.unmark(start.folder) }
+  if ending.may_have_run { unfinished.note_verdict(start.folder, judged) }
 
   match judged {
     :rejected(found, _) => {

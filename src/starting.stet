@@ -4,11 +4,11 @@ import ./freshness { Baseline }
 import ./own_folder
 import ./sharing
 import ./shelves
-import ./unfinished
+import ./unfinished { Clearance }
 
 // Sets the earlier outputs aside, notes the time and marks the run as unfinished. If it fails, it
-// puts them back, and leaves the mark only if it `was_marked`.
-pub fn begin(folder: Folder, earlier_paths: [Text], was_marked: Bool) -> Baseline {
+// undoes that.
+pub fn begin(folder: Folder, earlier_paths: [Text], clearance: Clearance) -> Baseline {
   // Each of these files is moved into the wrapper's folder, to a name that's free, and no other is.
   claim if succeeds {
     every path in earlier_paths { Folder.rename_new(from: path) returned _ }
@@ -48,7 +48,7 @@ pub fn begin(folder: Folder, earlier_paths: [Text], was_marked: Bool) -> Baselin
     Baseline { time, earlier_outputs }
   } catch e {
     as_cleanup(() => shelves.put_back(folder, shelf, earlier_paths))
-    if not was_marked { unfinished.unmark(folder) }
+    clearance.give_back(folder)
     fail e
   }
 }
