@@ -5,16 +5,14 @@ import sockets
 import tasks
 import ./audit
 import ./books { Books, Records, damage_in, looks_whole }
-import ./contracts { Contract }
 import ./findings { Finding, Obstacle }
 import ./runner { Program }
-import ./freshness { Baseline }
 import ./release
 import ./report
-import ./starting
-import ./unfinished { Clearance }
+import ./starting { Start }
+import ./unfinished
 import ./verdict { Verdict }
-import ./workspace { Capture, files_of, has_copies }
+import ./workspace { files_of, has_copies }
 import ./writers { Patience, Watch }
 
 // The start is noted under the folder's lock, and before the program runs.
@@ -22,7 +20,7 @@ claim before starting.begin(_, _, _) { Folder.lock returned _ and Program.run ne
 
 // What's set aside is just what has an output's name.
 claim before starting.begin(_, earlier, _) {
-  last read_contract returned contract
+  last starting.read_contract returned contract
     and last workspace.find(_, searched, role) returned matches
     and identical(searched, contract)
     and role is :output
@@ -57,7 +55,7 @@ claim before unfinished.unmark(_) {
 claim before Program.run(_) {
   starting.begin returned _
     and Program.run never called
-    and last read_contract returned contract
+    and last starting.read_contract returned contract
     and last writers.read_inputs returned inputs
     and inputs.found.is_empty()
     and damage_in(contract, files_of(inputs.files)).is_empty()
@@ -65,7 +63,7 @@ claim before Program.run(_) {
 
 // Every time sheet that the program runs on has workers, and ends with a line break.
 claim before Program.run(_) {
-  last read_contract returned contract
+  last starting.read_contract returned contract
     and last writers.read_inputs returned inputs
     and every input in inputs.files {
       if input.file.is_time_sheet() { looks_whole(contract, input.file) }
@@ -79,14 +77,14 @@ claim before Program.run(_) {
 
 // Only the contract that was read says which files to read.
 claim before workspace.read_all(_, named_by, _) {
-  last read_contract returned contract and identical(named_by, contract)
+  last starting.read_contract returned contract and identical(named_by, contract)
 }
 
 // The outputs are read once the program has ended. Then the inputs are compared with what went in.
 claim before writers.read_outputs(_, _, _) { Program.run returned _ }
 
 claim before writers.check_inputs_kept(_, _, kept) {
-  writers.read_outputs returned _ and any prepare returned start { kept == start.inputs }
+  writers.read_outputs returned _ and any starting.prepare returned start { kept == start.inputs }
 }
 
 // `judge` gets the starting state, the outputs, and all that those steps found and nothing else.
@@ -112,7 +110,7 @@ claim before release.publish(_, approval, _) {
 
 // What's released had settled and is fresh, and adds up with the inputs, which haven't changed.
 claim before release.publish(_, approval, _) {
-  last read_contract returned contract
+  last starting.read_contract returned contract
     and last starting.begin returned baseline
     and last writers.read_outputs returned written
     and last writers.check_inputs_kept(_, _, inputs) returned changes
@@ -171,100 +169,6 @@ table Outcome | exit_code: u8 {
 
 const rejection = "REJECTED: nothing was released"
 
-// The starting state of a run whose program is ready to start.
-type Start {
-  folder: Folder,
-  lock: io.Lock,
-  contract: Contract,
-  inputs: List<Capture>,
-  books: Books,
-  baseline: Baseline,
-  clearance: Clearance,
-}
-
-spec fn Start.has_own_books(self) -> Bool {
-  identical(@books.contract, @contract) and @books.files == files_of(@inputs)
-}
-
-fn read_contract(file: Path) -> Contract {
-  contracts.parse(io.read_text(file)) catch contracts.Mistake(e) {
-    line = if e.line is some(number) { ":{number}" } else { "" }
-    fail Obstacle { message: "{file.display()}{line}: {e.message}" }
-  }
-}
-
-// Returns the books of these inputs, and what's wrong with each by itself.
-fn open_books(contract: Contract, inputs: [Capture]) -> (Books, List<Finding>) {
-  claim identical(result.0.contract, contract) and result.0.files == files_of(inputs)
-  claim result.1 == damage_in(contract, files_of(inputs))
-  claim not result.1.is_empty() or every input in inputs {
-    if input.file.is_time_sheet() { looks_whole(contract, input.file) }
-  }
-
-  var books = Books.new(contract), found = List<Finding>()
-  for at, input in inputs {
-    invariant identical(books.contract, contract) and books.files == files_of(inputs[..at])
-    invariant found == damage_in(contract, files_of(inputs[..at]))
-    invariant not found.is_empty() or every done in inputs[..at] {
-      if done.file.is_time_sheet() { looks_whole(contract, done.file) }
-    }
-
-    books.add(input.file, edit found)
-  }
-
-  (books, found)
-}
-
-fn prepare(
-  contract_name: Setting,
-  destination: Setting,
-  program: Program,
-  is_all_clear: Bool,
-) -> Start {
-  claim if succeeds {
-    last writers.read_inputs returned read and result.inputs == read.files
-  }
-
-  contract_file: Path = "{contract_name}"
-  if workspace.is_linked_out(contract_name) { fail io.error(contract_file, :denied) }
-  contract = read_contract(contract_file)
-  program.check_exists()
-  folder = Folder.open_to_edit(".")
-
-  // Two runs at once could each take the other's outputs for their own.
-  lock = folder.lock(0s) catch io.Error { reason: :busy, .. } {
-    fail Obstacle { message: "another run is using this folder" }
-  }
-
-  clearance = unfinished.get_clearance(folder, is_all_clear)
-  release.check_apart(destination, contract)
-  release.check_available("{destination}")
-
-  collected = writers.read_inputs(folder, contract)
-  inputs = take collected.files
-  (books, damage) = open_books(contract, inputs)
-  found = collected.found + damage + workspace.find_copies(inputs)
-  if not found.is_empty() { fail Obstacle { message: "the inputs can't be used", found } }
-
-  earlier = workspace.find(folder, contract, :output).map(each => each.path)
-  contract_stat = io.stat(contract_file) else fail io.error(contract_file, :missing)
-  program_stat = program.stat()
-  for path in earlier {
-    stat = folder.stat(path) else continue
-    if stat.is_same_file(contract_stat) {
-      fail Obstacle { message: "the contract names itself as an output" }
-    }
-
-    if program_stat is some(started) and stat.is_same_file(started) {
-      fail Obstacle { message: "the contract names the pay program, {path}, as an output" }
-    }
-  }
-
-  release.check_unreleased(folder, earlier)
-  baseline = starting.begin(folder, earlier, clearance)
-  Start { folder, lock, contract, inputs, books, baseline, clearance }
-}
-
 // Judges the run once its outputs have settled, and after each change while documents are due.
 fn await_verdict(edit start: Start, failure: Finding?, patience: Patience) -> Verdict {
   proved require start.has_own_books()
@@ -284,7 +188,7 @@ fn await_verdict(edit start: Start, failure: Finding?, patience: Patience) -> Ve
     judged = verdict.judge(books, start.baseline, take outputs.files, observed)
     if is_last or not judged.is_pending() { return judged }
     if not watch.wait_for_change(start.folder, start.contract, patience) { return judged }
-    books = open_books(start.contract, start.inputs).0
+    books = starting.open_books(start.contract, start.inputs).0
   }
 }
 
@@ -346,7 +250,7 @@ fn run(options: Options) -> Outcome {
   claim if release.publish returned _ and io.write_stdout never failed { result is :accepted }
 
   // It only ends without a verdict if one of these steps failed.
-  claim if result is :not_run { prepare failed _ }
+  claim if result is :not_run { starting.prepare failed _ }
   claim if result is :broken {
     writers.read_outputs failed _
       or writers.check_inputs_kept failed _
@@ -368,7 +272,7 @@ fn run(options: Options) -> Outcome {
     options.timeout else forever,
     options.linger,
   )
-  start = prepare(
+  start = starting.prepare(
     options.contract.setting(),
     options.release.setting(),
     program,
