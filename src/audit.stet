@@ -50,10 +50,17 @@ pub spec fn names_every_rule(found: [Finding], records: Records) -> Bool {
   }
 }
 
+// The findings have a shortfall just if some worker lacks a document.
+spec fn shows_shortfall(found: [Finding], records: Records) -> Bool {
+  (any finding in found { finding.shortfall is not :nothing })
+    == any rule in records.contract.rules { meaning.has_worker_lacking(records, rule) }
+}
+
 pub fn check(books: Books) -> List<Finding> {
   claim result.is_empty() == adds_up(books.records())
   claim names_everyone(result, books.records())
   claim names_every_rule(result, books.records())
+  claim shows_shortfall(result, books.records())
 
   gaps = find_gaps(books)
   (names, missing) = (books.names(), Set.of(gaps.missing))
@@ -88,6 +95,7 @@ fn find_gaps(books: Books) -> Gaps {
 fn check_rules(books: Books, names: Names, missing: Set<Text>) -> List<Finding> {
   proved require every worker in missing { meaning.is_left_out(books.records(), worker) }
   claim names_every_rule(result, books.records())
+  claim shows_shortfall(result, books.records())
   claim result.is_empty()
     == every rule in books.contract.rules { meaning.holds(books.records(), rule) }
 
@@ -96,6 +104,7 @@ fn check_rules(books: Books, names: Names, missing: Set<Text>) -> List<Finding> 
 
 fn describe_gaps(books: Books, names: Names, gaps: Gaps) -> List<Finding> {
   claim result.is_empty() == gaps.is_empty()
+  claim every finding in result { finding.shortfall is :nothing }
   claim every worker in gaps.missing {
     if rows_for(worker, books.records().rows(sheets)) > 0 {
       is_listed(result, worker, "with no slip and no exception")

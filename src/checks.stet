@@ -3,7 +3,7 @@ import ./amounts
 import ./books { Books, Names, Records }
 import ./contracts { Balance, Column, Documents, Quantity, Rule, Term }
 import ./documents
-import ./findings { Finding, names_worker }
+import ./findings { Finding, Shortfall, names_worker }
 import ./meaning { has_row_for }
 import ./sums { Entry, Mismatch, Side }
 import ./tables { Cell, Field, Row }
@@ -45,15 +45,17 @@ pub fn check(rule: Rule, books: Books, names: Names, missing: Set<Text>) -> Find
   proved require every worker in missing { meaning.is_left_out(books.records(), worker) }
   claim (result is none) == meaning.holds(books.records(), rule)
   claim if result is some(finding) { explains(finding, rule, books.records()) }
+  claim (result is some(finding) and finding.shortfall is not :nothing)
+    == meaning.has_worker_lacking(books.records(), rule)
 
   unchecked = Finding { text: "can't check `{rule.written}`, as some of its cells can't be read" }
-  var is_pending = false
+  var shortfall = Shortfall.nothing
   details = match rule.check {
     :same(columns) => different_texts(books, columns) else return unchecked
     :balance(balance) => mismatches(books, balance, names, missing) else return unchecked
     :documents(wanted) => {
       faults = documents.find_faults(books, wanted, workers_of(books, wanted.table))
-      is_pending = faults.are_pending(wanted)
+      shortfall = faults.shortfall(wanted)
       faults.describe(wanted, names, missing)
     }
   }
@@ -61,17 +63,8 @@ pub fn check(rule: Rule, books: Books, names: Names, missing: Set<Text>) -> Find
   if details.is_empty() {
     none
   } else {
-    Finding { text: "`{rule.written}` doesn't hold", details, is_pending }
+    Finding { text: "`{rule.written}` doesn't hold", details, shortfall }
   }
-}
-
-// Whether this is a `document FILE for TABLE` rule, and one of its workers has no document.
-pub fn lacks_document(rule: Rule, books: Books) -> Bool {
-  claim result
-    == (rule.check is :documents(wanted) and not meaning.everyone_has_one(books.records(), wanted))
-
-  rule.check is :documents(wanted)
-    and documents.is_any_lacking(books, wanted, workers_of(books, wanted.table))
 }
 
 // Returns the rows of a table, which may be `payable`.

@@ -2,7 +2,7 @@
 import system
 import ./books { Books, Names, Snapshot }
 import ./contracts { Documents }
-import ./findings { names_worker }
+import ./findings { Shortfall, names_worker }
 import ./meaning
 import ./patterns { Pattern }
 
@@ -52,14 +52,6 @@ pub fn find_faults(books: Books, wanted: Documents, workers: [Text]) -> Faults {
     strays: find_strays(files, wanted.pattern, workers),
     alike: find_alike(files),
   }
-}
-
-// Whether one of the `workers` has no document.
-pub fn is_any_lacking(books: Books, wanted: Documents, workers: [Text]) -> Bool {
-  claim result
-    == any worker in workers { not meaning.has_document(books.records(), wanted, worker) }
-
-  not find_lacking(books.documents(wanted.pattern), wanted.pattern, workers).is_empty()
 }
 
 fn in_byte_order(files: [Snapshot]) -> List<Snapshot> {
@@ -148,12 +140,15 @@ fn find_alike(files: [Snapshot]) -> List<List<Text>> {
   paths_by_bytes.values().filter(paths => paths.size > 1)
 }
 
-// Whether more files could put everything right.
-pub fn Faults.are_pending(self, wanted: Documents) -> Bool {
-  @sharing.is_empty()
+pub fn Faults.shortfall(self, wanted: Documents) -> Shortfall {
+  claim (result is :nothing) == @lacking.is_empty()
+
+  if @lacking.is_empty() { return :nothing }
+  would_more_files_do = @sharing.is_empty()
     and @strays.is_empty()
     and @alike.is_empty()
     and @lacking.all(worker => wanted.pattern.can_hold(worker))
+  if would_more_files_do { :pending } else { :lacking }
 }
 
 // The `missing` workers have been listed already, so it only counts those who lack a document.

@@ -1,8 +1,14 @@
 // The reasons why a run is refused.
 
+// What a finding, or a whole rejection, has to do with documents that aren't there.
+pub type Shortfall =
+  | nothing  // No document is lacking.
+  | lacking  // One that the contract asks for is missing, stale or empty.
+  | pending  // Some workers lack theirs, and nothing else is wrong, so they're worth waiting for.
+
 // `details` are the lines that are listed below `text`, such as each worker who breaks a rule.
-// It `is_pending` if all that it says is that some workers' documents don't exist yet.
-pub data Finding { text: Text, details: List<Text> = [], is_pending: Bool = false }
+// Only the finding of a `document FILE for TABLE` rule has a `shortfall`.
+pub data Finding { text: Text, details: List<Text> = [], shortfall: Shortfall = :nothing }
 
 pub fn about_file(path: Str, problem: Str) -> Finding { Finding { text: "{path}: {problem}" } }
 

@@ -48,7 +48,7 @@ claim before unfinished.unmark(_) {
       and every Program.run returned ending { not ending.may_have_run })
     or (last Program.run returned ending
       and ending.may_have_run
-      and last verdict.judge returned :accepted(_) | :rejected(_, false))
+      and last verdict.judge returned :accepted(_) | :rejected(_, :nothing))
 }
 
 // The program runs once, and only when every input has been read, with no damaged row left out.

@@ -200,6 +200,11 @@ pub spec fn everyone_has_one(records: Records, wanted: Documents) -> Bool {
   every row in rows_of(records, wanted.table) { has_document(records, wanted, row.worker) }
 }
 
+// Whether this is a `document FILE for TABLE` rule, and one of its workers has no document.
+pub spec fn has_worker_lacking(records: Records, rule: Rule) -> Bool {
+  rule.check is :documents(wanted) and not everyone_has_one(records, wanted)
+}
+
 pub spec fn is_for_someone(records: Records, wanted: Documents, file: Snapshot) -> Bool {
   any row in rows_of(records, wanted.table) { is_named_for(file, wanted.pattern, row.worker) }
 }

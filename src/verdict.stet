@@ -1,9 +1,8 @@
 // Decides whether a run is accepted, from what was seen of it. It uses no ports.
 import ./audit
-import ./books { Books, Snapshot, damage_in }
-import ./checks
-import ./contracts { Source }
-import ./findings { Finding, about_file, includes, says_of_file }
+import ./books { Books, Records, Snapshot, damage_in }
+import ./contracts { Contract, Source }
+import ./findings { Finding, Shortfall, about_file, includes, says_of_file }
 import ./freshness { Baseline }
 import ./meaning
 import ./workspace { Capture, files_of }
@@ -11,18 +10,32 @@ import ./workspace { Capture, files_of }
 // The outputs of a run that adds up. Only `judge` can make one.
 pub type Approval { pub readonly outputs: List<Capture>, pub readonly books: Books }
 
-// A run `lacks_document` if one that the contract asks for is missing, stale or empty.
-pub type Verdict = accepted(Approval) | rejected(List<Finding>, lacks_document: Bool)
+pub type Verdict = accepted(Approval) | rejected(List<Finding>, Shortfall)
 
-// Whether all that's wrong is that some workers' documents don't exist yet.
-pub fn Verdict.is_pending(self) -> Bool {
-  self is :rejected(found, _) and found.all(finding => finding.is_pending)
-}
+pub fn Verdict.is_pending(self) -> Bool { self is :rejected(_, :pending) }
 
-pub fn Verdict.lacks_document(self) -> Bool { self is :rejected(_, true) }
+pub fn Verdict.lacks_document(self) -> Bool { self is :rejected(_, :lacking | :pending) }
 
 spec fn fresh_files(baseline: Baseline, outputs: [Capture]) -> [Snapshot] {
   files_of(outputs.filter(output => baseline.is_fresh(output.history)))
+}
+
+// Whether a document that the contract asks for is missing, stale or empty. `records` has just the
+// fresh files.
+spec fn is_document_lacking(records: Records, baseline: Baseline, outputs: [Capture]) -> Bool {
+  (any rule in records.contract.rules { meaning.has_worker_lacking(records, rule) })
+    or any source in records.contract.sources {
+      source.table is none
+        and not records.contract.is_per_worker(source)
+        and has_none_or_a_bad_one(source, baseline, outputs)
+    }
+}
+
+spec fn has_none_or_a_bad_one(source: Source, baseline: Baseline, outputs: [Capture]) -> Bool {
+  (every output in outputs { output.file.source != source }) or any output in outputs {
+    output.file.source == source
+      and (output.file.bytes.is_empty() or not baseline.is_fresh(output.history))
+  }
 }
 
 // `inputs` holds the records that went in, and `observed` is what's known to be wrong already.
@@ -77,21 +90,8 @@ pub fn judge(
     }
   }
 
-  // A document is lacking if a worker has none, or a plain line has none, or a stale or empty one.
-  claim if result is :rejected(_, is_lacking) {
-    is_lacking
-      == ((any rule in records.contract.rules {
-        rule.check is :documents(wanted) and not meaning.everyone_has_one(records, wanted)
-      })
-        or any source in records.contract.sources {
-          source.table is none
-            and not records.contract.is_per_worker(source)
-            and ((every output in old outputs { output.file.source != source })
-              or any output in old outputs {
-                output.file.source == source
-                  and (output.file.bytes.is_empty() or not baseline.is_fresh(output.history))
-              })
-        })
+  claim if result is :rejected(_, shortfall) {
+    (shortfall is not :nothing) == is_document_lacking(records, baseline, old outputs)
   }
 
   stale = outputs.filter_map(output => {
@@ -109,22 +109,30 @@ pub fn judge(
     if baseline.is_fresh(output.history) { books.add(output.file, edit damage) }
   }
 
-  found = observed + stale + damage + audit.check(books)
+  audited = audit.check(books)
+  is_worker_lacking = audited.any(finding => finding.shortfall is not :nothing)
+  found = observed + stale + damage + audited
   if found.is_empty() { return :accepted(Approval { outputs, books }) }
-  :rejected(found, is_any_undelivered(books, baseline, outputs))
+  if not is_worker_lacking and not lacks_plain_document(books.contract, baseline, outputs) {
+    return :rejected(found, :nothing)
+  }
+
+  is_pending = found.all(finding => finding.shortfall is :pending)
+  :rejected(found, if is_pending { :pending } else { :lacking })
 }
 
-fn is_any_undelivered(books: Books, baseline: Baseline, outputs: [Capture]) -> Bool {
-  contract = books.contract
-  contract.rules.any(rule => checks.lacks_document(rule, books)) or contract.sources.any(source => {
+// Whether a `document FILE` line has no file, or a stale or empty one. The audit can't say, since
+// such a line has no rule.
+fn lacks_plain_document(contract: Contract, baseline: Baseline, outputs: [Capture]) -> Bool {
+  contract.sources.any(source => {
     source.table is none
       and not contract.is_per_worker(source)
-      and not is_delivered(source, baseline, outputs)
+      and not has_good_files(source, baseline, outputs)
   })
 }
 
 // Whether a line has files, and each is fresh and isn't empty.
-fn is_delivered(source: Source, baseline: Baseline, outputs: [Capture]) -> Bool {
+fn has_good_files(source: Source, baseline: Baseline, outputs: [Capture]) -> Bool {
   outputs.any(output => output.file.source == source) and outputs.all(output => {
     output.file.source != source
       or (baseline.is_fresh(output.history) and not output.file.bytes.is_empty())

@@ -2,7 +2,6 @@
 // README.md, and calls none of the tool's code.
 import system { FileTime }
 import ./books { Snapshot }
-import ./contracts { Contract }
 import ./freshness { FileId, History }
 
 // With so few values, generated runs are often right, or nearly right.
@@ -354,6 +353,13 @@ fn Factory.misprints(self, printing: Printing, stem: Str) -> List<Text> {
   lines
 }
 
+// Goes by the report: a run is worth waiting for if each of these lines is about a lacking
+// document.
+fn shortfall_in(details: [Text]) -> Shortfall {
+  count = details.count(line => line.contains(": no ") or line.ends_with("missing workers"))
+  if count == 0 { :nothing } else if count == details.size { :pending } else { :lacking }
+}
+
 fn compare_printings_with_model(factory: Factory, printings: [Printing]) {
   var rules = List<Text>(), pages = Map<Text, Page>(), expected = List<Finding>()
   for index, printing in printings {
@@ -365,8 +371,8 @@ fn compare_printings_with_model(factory: Factory, printings: [Printing]) {
 
     details = factory.misprints(printing, "{index}-")
     if not details.is_empty() {
-      is_pending = details.all(line => line.contains(": no ") or line.ends_with("missing workers"))
-      expected.push(Finding { text: "`{rule}` doesn't hold", details, is_pending })
+      shortfall = shortfall_in(details)
+      expected.push(Finding { text: "`{rule}` doesn't hold", details, shortfall })
     }
   }
 
@@ -446,9 +452,9 @@ test "every way to print for numbers with slashes agrees with the model" {
       details = card_misprints(cards, printed)
       match judge(inputs, baseline, outputs, damage) {
         :accepted(_) => expect details.is_empty() and printed.size == cards.size
-        :rejected(found, _) => {
-          is_pending = details.all(line => line.contains(": no "))
-          expect found == [Finding { text: "`{rule}` doesn't hold", details, is_pending }]
+        :rejected(found, shortfall) => {
+          expect shortfall == shortfall_in(details)
+          expect found == [Finding { text: "`{rule}` doesn't hold", details, shortfall }]
         }
       }
     }
