@@ -2,6 +2,7 @@
 import file_details { Opened }
 import io { File, Folder }
 import unix
+import ./places
 
 pub data Rights { can_read: Bool, can_write: Bool }
 
@@ -130,11 +131,11 @@ fn may_have_default_list(folder: Setting) -> Bool {
 
 // Returns the barriers of the working folder and those above it, up to one that holds `path` too.
 fn barriers_left_behind(path: Setting) -> List<Barrier> {
-  var barriers = List<Barrier>(), way: Setting = "."
+  var barriers = List<Barrier>()
   {
-    while not io.is_within("{path}", "{way}") {
-      barriers.push(barrier_of(Folder.open_to_read("{way}")))
-      way = way.join_path("..")
+    for level in places.levels_upward() {
+      if io.is_within("{path}", "{level.path}") { break }
+      barriers.push(barrier_of(Folder.open_to_read("{level.path}")))
     }
   } catch _ {
     barriers.push(shut)

@@ -5,6 +5,7 @@ import io { Folder }
 import system { TreeOptions }
 import ./contracts { Contract, Source }
 import ./findings { Obstacle }
+import ./places
 import ./privacy
 import ./verdict { Approval }
 
@@ -33,8 +34,9 @@ pub fn check_available(to: Path) {
 
 // Fails if the program would write an output at or inside the release, where it could be paid from.
 pub fn check_apart(to: Setting, contract: Contract) {
-  names = real_names(to)
-  (here, release, name) = (with_slashes(real_names(".")), with_slashes(names), names.last() else "")
+  names = places.real_names(to)
+  (here, release, name) =
+    (with_slashes(places.real_names(".")), with_slashes(names), names.last() else "")
   for Source { role, pattern, .. } in contract.sources {
     if role is :input { continue }
 
@@ -49,33 +51,7 @@ pub fn check_apart(to: Setting, contract: Contract) {
   }
 }
 
-// Returns the names that lead from / to this path. Those past what can be found are as written.
-fn real_names(path: Setting) -> List<Text> {
-  var way: Setting = if path.starts_with("/") { "/" } else { "." }
-  var names = match Disk.real_path("{way}") {
-    :ok(real) => names_in(real)
-    :failed(reason) => fail io.error("{way}", reason)
-  }
-
-  for name in path.split_settings("/") {
-    way = way.join_path(name)
-    if Disk.real_path("{way}") is :ok(real) {
-      names = names_in(real)
-    } else if name == ".." {
-      _ = names.pop()
-    } else if name != "." {
-      names.append(names_in(name))
-    }
-  }
-
-  names
-}
-
 fn with_slashes(names: [Text]) -> Text { names.map(name => "{name}/").join("") }
-
-fn names_in(path: Str) -> List<Text> {
-  path.split('/').filter(name => not name.is_empty()).map(name => copy name)
-}
 
 // Fails if one of these files, which are about to be moved aside, is part of an earlier release.
 pub fn check_unreleased(folder: Folder, paths: [Text]) {
@@ -106,13 +82,8 @@ fn is_released(folder: Folder, path: Str) -> Bool {
 
 // Whether the working folder is a release's outputs/, or is below that.
 fn is_working_in_release() -> Bool {
-  var top: Setting = ".."
-  for name in reverse real_names(".") {
-    if name == "outputs" and io.exists("{top}/RECEIPT.txt") { return true }
-    top = top.join_path("..")
-  }
-
-  false
+  places.levels_upward()
+    .any(level => level.name == "outputs" and io.exists("{level.parent}/RECEIPT.txt"))
 }
 
 pub fn reason_for(failure: error.Error) -> Text {

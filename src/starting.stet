@@ -6,6 +6,7 @@ import ./contracts { Contract }
 import ./findings { Finding, Obstacle }
 import ./freshness { Baseline }
 import ./own_folder
+import ./places
 import ./release
 import ./runner { Program }
 import ./sharing
@@ -59,7 +60,7 @@ pub fn prepare(
 
 fn read_contract(name: Setting) -> Contract {
   file: Path = "{name}"
-  if workspace.is_linked_out(name) { fail io.error(file, :denied) }
+  if places.is_linked_out(name) { fail io.error(file, :denied) }
   contracts.parse(io.read_text(file)) catch contracts.Mistake(e) {
     line = if e.line is some(number) { ":{number}" } else { "" }
     fail Obstacle { message: "{file.display()}{line}: {e.message}" }

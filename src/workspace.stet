@@ -67,20 +67,6 @@ fn paths_of(folder: Folder, pattern: Pattern) -> List<Text> {
 
 fn is_folder(folder: Folder, path: Str) -> Bool { folder.stat(path)?.kind == :folder }
 
-// Whether a link in the working folder takes this path to somewhere outside it.
-pub fn is_linked_out(path: Setting) -> Bool {
-  var way: Setting = if path.starts_with("/") { "/" } else { "." }
-  for name in path.split_settings("/") {
-    was_inside = is_inside(way)
-    way = way.join_path(name)
-    if was_inside and name != ".." and not is_inside(way) { return not is_inside(path) }
-  }
-
-  false
-}
-
-fn is_inside(path: Setting) -> Bool { io.is_within("{path}", ".") }
-
 // A file's bytes and its history, which come from one open handle and so are of the same file.
 pub data Capture { file: Snapshot, history: History, barriers: List<Barrier> }
 
