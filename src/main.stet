@@ -9,6 +9,7 @@ import ./findings { Finding, Obstacle }
 import ./runner { Program }
 import ./release
 import ./report
+import ./separation
 import ./starting { Start }
 import ./unfinished
 import ./verdict { Verdict }
@@ -29,8 +30,8 @@ claim before starting.begin(_, earlier, _) {
 
 // They've all been checked for being in a release, and the contract for writing in its own.
 claim before starting.begin(_, earlier, _) {
-  release.check_apart returned _
-    and last release.check_unreleased(_, checked) returned _
+  separation.check_apart returned _
+    and last separation.check_unreleased(_, checked) returned _
     and checked == earlier
 }
 

@@ -9,6 +9,7 @@ import ./own_folder
 import ./places
 import ./release
 import ./runner { Program }
+import ./separation
 import ./sharing
 import ./shelves
 import ./unfinished { Clearance }
@@ -46,13 +47,13 @@ pub fn prepare(
   folder = Folder.open_to_edit(".")
   lock = take_lock(folder)
   clearance = unfinished.get_clearance(folder, is_all_clear)
-  release.check_apart(destination, contract)
+  separation.check_apart(destination, contract)
   release.check_available("{destination}")
   (inputs, books) = read_usable_inputs(folder, contract)
 
   earlier = workspace.find(folder, contract, :output).map(each => each.path)
   check_unneeded(folder, earlier, "{contract_file}", program)
-  release.check_unreleased(folder, earlier)
+  separation.check_unreleased(folder, earlier)
 
   baseline = begin(folder, earlier, clearance)
   Start { folder, lock, contract, inputs, books, baseline, clearance }
