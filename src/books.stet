@@ -1,6 +1,6 @@
 // All the tables and documents of one run: the records that went in, and those that came out.
 import ./contracts { Contract, Source }
-import ./findings { Finding, about_file }
+import ./findings { Finding, about_file, names_worker }
 import ./patterns { Pattern }
 import ./tables { Field, Layout, Reading, Row }
 
@@ -12,6 +12,31 @@ pub fn Snapshot.is_time_sheet(self) -> Bool {
   claim result == (@source.table == "sheets")
 
   @source.table == contracts.sheets
+}
+
+// The paths of the files that have these bytes.
+pub spec fn paths_with(bytes: [u8], files: [Snapshot]) -> [Text] {
+  files.filter(file => file.bytes == bytes).map(file => file.path)
+}
+
+// Returns the paths of each set of files that have the same bytes, in the order of the files.
+pub fn find_alike(files: [Snapshot]) -> List<List<Text>> {
+  claim result.is_empty() == every file in files { paths_with(file.bytes, files).size <= 1 }
+  claim every file in files {
+    alike = paths_with(file.bytes, files)
+    if alike.size > 1 { result.any(paths => paths == alike) }
+  }
+
+  var paths_by_bytes = Map<[u8], List<Text>>()
+  for at, file in files {
+    invariant every bytes: [u8] {
+      (paths_by_bytes.get(bytes) else []) == paths_with(bytes, files[..at])
+    }
+
+    paths_by_bytes.get_or_insert(file.bytes, []).push(file.path)
+  }
+
+  paths_by_bytes.values().filter(paths => paths.size > 1)
 }
 
 // Returns a file's rows, of which a document has none, and what's wrong with the file by itself.
@@ -162,4 +187,23 @@ pub fn Names.of(self, worker: Str) -> Text {
   claim result == worker or result.starts_with(worker + " (")
 
   @by_worker.get(worker) else worker
+}
+
+// Returns a line for each of the workers, with their fault. Those who are `missing` have been
+// listed already, so they're only counted.
+pub fn Names.list_faults(
+  self,
+  workers: [Text],
+  missing: Set<Text>,
+  fault_of: fn(Text) -> Text,
+) -> List<Text> {
+  claim result.is_empty() == workers.is_empty()
+  claim every worker in workers { missing.has(worker) or names_worker(result, worker) }
+
+  var lines = workers
+    .filter(worker => not missing.has(worker))
+    .map(worker => "{@of(worker)}: {fault_of(worker)}")
+  unlisted = workers.size - lines.size
+  if unlisted > 0 { lines.push("{unlisted} of the missing workers") }
+  lines
 }

@@ -161,36 +161,15 @@ fn mismatches(books: Books, balance: Balance, names: Names, missing: Set<Text>) 
 
   var by_worker = sums.compare_each(left, balance.comparison, right)
   by_worker.retain((worker, _) => not unreadable.has(worker))
-  lines = describe_each(by_worker, balance.decimals, names, missing)
+  lines = names.list_faults(
+    by_worker.keys(),
+    missing,
+    worker => describe(by_worker[worker], balance.decimals),
+  )
   if unreadable.is_empty() { return lines }
   if lines.is_empty() { return none }
   count = unreadable.size.with_noun("worker", "workers")
   lines + ["{count} can't be checked, as some of their cells can't be read"]
-}
-
-fn describe_each(
-  by_worker: Map<Text, Mismatch>,
-  decimals: amounts.Decimals,
-  names: Names,
-  missing: Set<Text>,
-) -> List<Text> {
-  claim result.is_empty() == by_worker.is_empty()
-  claim every worker, _ in by_worker { missing.has(worker) or names_worker(result, worker) }
-
-  var lines = List<Text>()
-  for worker, found in by_worker {
-    invariant every done, _ in by_worker {
-      _rest.has(done) or missing.has(done) or names_worker(lines, done)
-    }
-
-    if not missing.has(worker) {
-      lines.push("{names.of(worker)}: {describe(found, decimals)}")
-    }
-  }
-
-  unlisted = by_worker.size - lines.size
-  if unlisted > 0 { lines.push("{unlisted} of the missing workers") }
-  lines
 }
 
 // Returns the workers who have a cell that the rule needs, and that can't be read.

@@ -1,6 +1,6 @@
 // Works out a `document FILE for TABLE` rule: each worker has a file of their own, and nobody else.
 import system
-import ./books { Books, Names, Snapshot }
+import ./books { Books, Names, Snapshot, find_alike }
 import ./contracts { Documents }
 import ./findings { Shortfall, names_worker }
 import ./meaning
@@ -124,22 +124,6 @@ fn find_strays(files: [Snapshot], pattern: Pattern, workers: [Text]) -> List<Tex
   files.map(file => file.path).filter(path => not expected.has(path))
 }
 
-fn find_alike(files: [Snapshot]) -> List<List<Text>> {
-  claim result.is_empty() == meaning.no_two_are_alike(files)
-
-  var paths_by_bytes = Map<[u8], List<Text>>()
-  for at, file in files {
-    invariant every bytes: [u8] {
-      (paths_by_bytes.get(bytes) else []).size
-        == files[..at].count(other => other.bytes.value == bytes)
-    }
-
-    paths_by_bytes.get_or_insert(file.bytes, []).push(file.path)
-  }
-
-  paths_by_bytes.values().filter(paths => paths.size > 1)
-}
-
 pub fn Faults.shortfall(self, wanted: Documents) -> Shortfall {
   claim (result is :nothing) == @lacking.is_empty()
 
@@ -157,12 +141,7 @@ pub fn Faults.describe(self, wanted: Documents, names: Names, missing: Set<Text>
   claim every worker in @lacking { missing.has(worker) or names_worker(result, worker) }
   claim every worker in @sharing { names_worker(result, worker) }
 
-  var lines = @lacking
-    .filter(worker => not missing.has(worker))
-    .map(worker => "{names.of(worker)}: no {wanted.pattern.path_for(worker)}")
-  unlisted = @lacking.size - lines.size
-  if unlisted > 0 { lines.push("{unlisted} of the missing workers") }
-  lines
+  names.list_faults(@lacking, missing, worker => "no {wanted.pattern.path_for(worker)}")
     + @sharing.map(worker => {
       "{names.of(worker)}: {wanted.pattern.path_for(worker)} would be another worker's too"
     })

@@ -92,18 +92,8 @@ pub fn find_copies(inputs: [Capture]) -> List<Finding> {
     if alike.size > 1 { result.any(finding => finding.details == alike) }
   }
 
-  var paths_by_bytes = Map<[u8], List<Text>>()
-  for at, input in inputs {
-    invariant every bytes: [u8] {
-      (paths_by_bytes.get(bytes) else []) == sheets_with(bytes, inputs[..at])
-    }
-
-    if input.file.is_time_sheet() {
-      paths_by_bytes.get_or_insert(input.file.bytes, []).push(input.file.path)
-    }
-  }
-
-  paths_by_bytes.values().filter(paths => paths.size > 1).map(paths => Finding {
+  sheets = inputs.filter(input => input.file.is_time_sheet()).map(input => input.file)
+  books.find_alike(sheets).map(paths => Finding {
     text: "{paths.size} time sheets are copies of one another",
     details: paths,
   })
