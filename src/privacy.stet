@@ -2,6 +2,7 @@
 import file_details { Opened }
 import io { File, Folder }
 import unix
+import ./access_lists
 import ./places
 
 pub data Rights { can_read: Bool, can_write: Bool }
@@ -73,7 +74,7 @@ pub fn barriers_of(folder: Folder, path: Str, file: File) -> List<Barrier> {
 
 fn barrier_of(opened: any Opened) -> Barrier {
   // With an access list, the mode doesn't say who is let in.
-  if has_attribute(opened, "system.posix_acl_access") { return shut }
+  if access_lists.has_list(opened) { return shut }
 
   metadata = file_details.metadata_of(opened)
   Barrier {
@@ -81,11 +82,6 @@ fn barrier_of(opened: any Opened) -> Barrier {
     for_group: rights_in(metadata.mode >> 3, metadata.kind is :folder),
     for_others: rights_in(metadata.mode, metadata.kind is :folder),
   }
-}
-
-fn has_attribute(opened: any Opened, name: Str) -> Bool {
-  attributes = file_details.attributes(opened) catch io.Error { reason: :unsupported, .. } { [] }
-  attributes.has(name.bytes)
 }
 
 // Reads the last digit of a mode. Whoever can enter a folder has all that its files allow.
@@ -126,7 +122,7 @@ fn Barrier.lets_everyone_read(self) -> Bool { @for_group.can_read and @for_other
 
 // A folder that can be written but not read won't say.
 fn may_have_default_list(folder: Setting) -> Bool {
-  has_attribute(Folder.open_to_read("{folder}"), "system.posix_acl_default") catch _ { true }
+  access_lists.has_default_list(Folder.open_to_read("{folder}")) catch _ { true }
 }
 
 // Returns the barriers of the working folder and those above it, up to one that holds `path` too.
