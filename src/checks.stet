@@ -24,7 +24,7 @@ pub spec fn explains(finding: Finding, rule: Rule, records: Records) -> Bool {
 spec fn names_lacking(lines: [Text], wanted: Documents, records: Records) -> Bool {
   every row in meaning.rows_of(records, wanted.table) {
     (meaning.has_document(records, wanted, row.worker)
-        and not meaning.shares_name(records, wanted, row.worker))
+        and not meaning.has_name_clash(records, wanted, row.worker))
       or meaning.is_left_out(records, row.worker)
       or names_worker(lines, row.worker)
   }

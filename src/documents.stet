@@ -9,13 +9,13 @@ import ./patterns { Pattern }
 // Each list is in the order of the report.
 pub data Faults {
   lacking: List<Text>,      // the workers who have no document
-  sharing: List<Text>,      // the workers whose document has another's name, like A/12 and A-12
+  clashing: List<Text>,     // the workers whose document has another's name, like A/12 and A-12
   strays: List<Text>,       // the paths of the files that are for nobody
   alike: List<List<Text>>,  // the paths of each set of files that have the same bytes
 }
 
 pub spec fn Faults.is_empty(self) -> Bool {
-  @lacking.is_empty() and @sharing.is_empty() and @strays.is_empty() and @alike.is_empty()
+  @lacking.is_empty() and @clashing.is_empty() and @strays.is_empty() and @alike.is_empty()
 }
 
 // `workers` are those of the rule's table.
@@ -31,12 +31,12 @@ pub fn find_faults(books: Books, wanted: Documents, workers: [Text]) -> Faults {
   }
 
   claim every worker: Text {
-    result.sharing.has(worker)
-      == (workers.has(worker) and meaning.shares_name(records, wanted, worker))
+    result.clashing.has(worker)
+      == (workers.has(worker) and meaning.has_name_clash(records, wanted, worker))
   }
 
   claim result.lacking.is_empty() == meaning.everyone_has_one(records, wanted)
-  claim result.sharing.is_empty() == meaning.nobody_shares_one(records, wanted)
+  claim result.clashing.is_empty() == meaning.no_names_clash(records, wanted)
   claim result.strays.is_empty() == meaning.nobody_else_has_one(records, wanted)
   claim result.alike.is_empty() == meaning.no_two_are_alike(records.documents(wanted.pattern))
 
@@ -48,7 +48,7 @@ pub fn find_faults(books: Books, wanted: Documents, workers: [Text]) -> Faults {
 
   Faults {
     lacking: find_lacking(files, wanted.pattern, workers),
-    sharing: find_sharing(wanted.pattern, workers),
+    clashing: find_clashing(wanted.pattern, workers),
     strays: find_strays(files, wanted.pattern, workers),
     alike: find_alike(files),
   }
@@ -79,7 +79,7 @@ spec fn has_namesake(pattern: Pattern, workers: [Text], worker: Text) -> Bool {
   }
 }
 
-fn find_sharing(pattern: Pattern, workers: [Text]) -> List<Text> {
+fn find_clashing(pattern: Pattern, workers: [Text]) -> List<Text> {
   claim every worker: Text {
     result.has(worker) == (workers.has(worker) and has_namesake(pattern, workers, worker))
   }
@@ -128,7 +128,7 @@ pub fn Faults.shortfall(self, wanted: Documents) -> Shortfall {
   claim (result is :nothing) == @lacking.is_empty()
 
   if @lacking.is_empty() { return :nothing }
-  would_more_files_do = @sharing.is_empty()
+  would_more_files_do = @clashing.is_empty()
     and @strays.is_empty()
     and @alike.is_empty()
     and @lacking.all(worker => wanted.pattern.can_hold(worker))
@@ -139,10 +139,10 @@ pub fn Faults.shortfall(self, wanted: Documents) -> Shortfall {
 pub fn Faults.describe(self, wanted: Documents, names: Names, missing: Set<Text>) -> List<Text> {
   claim result.is_empty() == @is_empty()
   claim every worker in @lacking { missing.has(worker) or names_worker(result, worker) }
-  claim every worker in @sharing { names_worker(result, worker) }
+  claim every worker in @clashing { names_worker(result, worker) }
 
   names.list_faults(@lacking, missing, worker => "no {wanted.pattern.path_for(worker)}")
-    + @sharing.map(worker => {
+    + @clashing.map(worker => {
       "{names.of(worker)}: {wanted.pattern.path_for(worker)} would be another worker's too"
     })
     + @strays.map(path => "{path}: for nobody in {wanted.table}")

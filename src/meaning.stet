@@ -181,15 +181,15 @@ pub spec fn is_named_for(file: Snapshot, pattern: Pattern, worker: Text) -> Bool
 }
 
 // Whether another worker in the table needs a document of the same name.
-pub spec fn shares_name(records: Records, wanted: Documents, worker: Text) -> Bool {
+pub spec fn has_name_clash(records: Records, wanted: Documents, worker: Text) -> Bool {
   any row in rows_of(records, wanted.table) {
     row.worker != worker
       and document_path(wanted.pattern, row.worker) == document_path(wanted.pattern, worker)
   }
 }
 
-pub spec fn nobody_shares_one(records: Records, wanted: Documents) -> Bool {
-  every row in rows_of(records, wanted.table) { not shares_name(records, wanted, row.worker) }
+pub spec fn no_names_clash(records: Records, wanted: Documents) -> Bool {
+  every row in rows_of(records, wanted.table) { not has_name_clash(records, wanted, row.worker) }
 }
 
 pub spec fn has_document(records: Records, wanted: Documents, worker: Text) -> Bool {
@@ -222,7 +222,7 @@ pub spec fn holds(records: Records, rule: Rule) -> Bool {
     :balance(balance) => is_balanced(records, balance)
     :same(columns) => are_all_same(cells_in(records, columns))
     :documents(wanted) => everyone_has_one(records, wanted)
-      and nobody_shares_one(records, wanted)
+      and no_names_clash(records, wanted)
       and nobody_else_has_one(records, wanted)
       and no_two_are_alike(records.documents(wanted.pattern))
   }
@@ -262,11 +262,11 @@ pub proof fn nobody_gets_anothers(
   }
 }
 
-// Numbers with no slash are written as they are, so they never share a name.
+// Numbers with no slash are written as they are, so their names never clash.
 pub proof fn only_slashes_matter(records: Records, wanted: Documents) {
   require wanted.pattern.suffix is not none
   require every row in rows_of(records, wanted.table) { not row.worker.bytes.has('/') }
 
   claim every row in rows_of(records, wanted.table) { with_dashes(row.worker) == row.worker.bytes }
-  claim nobody_shares_one(records, wanted)
+  claim no_names_clash(records, wanted)
 }

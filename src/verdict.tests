@@ -416,16 +416,16 @@ table Card   | number: Str | written: Str {
 
 // What the report says below `document slip-*.pdf for sheets`, if the `printed` all differ.
 fn card_misprints(cards: [Card], printed: [Text]) -> List<Text> {
-  var lacking = List<Text>(), sharing = List<Text>()
+  var lacking = List<Text>(), clashing = List<Text>()
   for card in cards {
     if not printed.has(card.written) { lacking.push("{card.number}: no slip-{card.written}.pdf") }
     if cards.any(other => other != card and other.written == card.written) {
-      sharing.push("{card.number}: slip-{card.written}.pdf would be another worker's too")
+      clashing.push("{card.number}: slip-{card.written}.pdf would be another worker's too")
     }
   }
 
   strays = printed.filter(name => cards.all(card => card.written != name))
-  lacking + sharing + strays.map(name => "slip-{name}.pdf: for nobody in sheets")
+  lacking + clashing + strays.map(name => "slip-{name}.pdf: for nobody in sheets")
 }
 
 fn subsets<T: Copy>(items: [T]) -> List<List<T>> {
@@ -443,7 +443,7 @@ test "every way to print for numbers with slashes agrees with the model" {
   for cards in subsets(Card.all)[1..] {
     rows = cards.map(card => "{card.number}\n").join("")
     for printed in subsets(names) {
-      // Each worker has two rows on the sheet, and so mustn't be taken for two who share a name.
+      // Each worker has two rows on the sheet, and so mustn't be taken for two whose names clash.
       var inputs = Books.new(contract), damage = List<Finding>()
       inputs.add(capture(contract, "line-1", "worker\n{rows}{rows}", 50).file, edit damage)
       outputs = [capture(contract, "slips", "worker\n{rows}", 150)]

@@ -47,7 +47,7 @@ fn unsettled(before: Map<Text, Look>, after: Map<Text, Look>) -> List<Text> {
 }
 
 // Reports the files that didn't stay as they were while these were read.
-fn find_unfinished(
+fn find_disturbed(
   files: [Capture],
   before: Map<Text, Look>,
   after: Map<Text, Look>,
@@ -90,9 +90,9 @@ fn read_since(
   claim before workspace.read_all(_, _, side) { side == role }
 
   var collected = workspace.read_all(folder, contract, role)
-  unfinished = find_unfinished(collected.files, earlier, survey(folder, contract, role))
-  if not unfinished.is_empty() { collected.is_disturbed = true }
-  collected.found.append(unfinished)
+  disturbed = find_disturbed(collected.files, earlier, survey(folder, contract, role))
+  if not disturbed.is_empty() { collected.is_disturbed = true }
+  collected.found.append(disturbed)
   collected
 }
 

@@ -9,23 +9,23 @@ table Team | id: Int {
   payroll  | 50
 }
 
-data Sharing { team: Team, with_team: Bool, with_others: Bool }
+data Audience { team: Team, with_team: Bool, with_others: Bool }
 
-fn Sharing.admits(self, teams: [Team]) -> Bool {
+fn Audience.admits(self, teams: [Team]) -> Bool {
   if teams.has(@team) { @with_team } else { @with_others }
 }
 
 // `rights` is one digit of a mode.
-fn share(path: Path, sharing: Sharing, rights: Int) {
-  main_host().run_function(() => file_details.chown(path, none, sharing.team.id))
-  shared = (if sharing.with_team { 0o10 } else { 0 }) + if sharing.with_others { 1 } else { 0 }
-  set_mode(path, 0o700 + shared * rights)
+fn open_to(path: Path, audience: Audience, rights: Int) {
+  main_host().run_function(() => file_details.chown(path, none, audience.team.id))
+  digits = (if audience.with_team { 0o10 } else { 0 }) + if audience.with_others { 1 } else { 0 }
+  set_mode(path, 0o700 + digits * rights)
 }
 
-fn sharing_of(path: Path) -> Sharing {
+fn audience_of(path: Path) -> Audience {
   main_host().run_function(() => {
     file = file_details.metadata(path, follow: false) else panic("it was released")
-    Sharing {
+    Audience {
       team: Team.all.first_where(team => team.id == file.group) else panic("there are two teams"),
       with_team: file.mode & 0o40 != 0,
       with_others: file.mode & 0o4 != 0,
@@ -34,29 +34,29 @@ fn sharing_of(path: Path) -> Sharing {
 }
 
 test "nobody can read a release who couldn't read each output" (
-  outer: Sharing,
-  inner: Sharing,
-  slips: Sharing,
-  document: Sharing,
+  outer: Audience,
+  inner: Audience,
+  slips: Audience,
+  document: Audience,
 ) with scenarios {
   in_factory(contract_text + "\ndocument print/jan/*.pdf", () => {
     wrapper = start_addup("--settle 20s honest")
     scenarios.wait(10s)
     write_file("print/jan/1.pdf", "%PDF")
-    share("print", outer, 5)
-    share("print/jan", inner, 5)
-    share("print/jan/1.pdf", document, 4)
-    share("out/slips.csv", slips, 4)
+    open_to("print", outer, 5)
+    open_to("print/jan", inner, 5)
+    open_to("print/jan/1.pdf", document, 4)
+    open_to("out/slips.csv", slips, 4)
     expect wrapper.wait_for_exit(1h) == 0
 
-    released = sharing_of("jan/outputs/print/jan/1.pdf")
-    expect sharing_of("jan/outputs/out/slips.csv") == released
-    expect sharing_of("jan/RECEIPT.txt") == released
+    released = audience_of("jan/outputs/print/jan/1.pdf")
+    expect audience_of("jan/outputs/out/slips.csv") == released
+    expect audience_of("jan/RECEIPT.txt") == released
 
     // A release is open to its team, or to the rest, just if all of those could read the outputs.
     users: List<List<Team>> = [[:staff], [:staff, :payroll], [], [:payroll]]
     could_read = users.map(teams => [outer, inner, slips, document].all(each => each.admits(teams)))
-    expect released == Sharing {
+    expect released == Audience {
       team: :staff,
       with_team: could_read[0] and could_read[1],
       with_others: could_read[2] and could_read[3],
