@@ -39,7 +39,6 @@ pub data Rule { written: Text, check: Check }
 
 pub data Contract {
   rules: List<Rule> = [],
-  decimals: Decimals = 2,
   sources: List<Source> = [],
   worker_columns: Map<Text, Text> = Map(),  // By table, for those where it isn't "worker".
   labels: List<Text> = [],  // The columns of `sheets` that are shown beside a worker number.
@@ -50,8 +49,12 @@ pub data Mistake { line: Int? = none, message: Text }
 
 pub fn parse(text: Str) -> Contract {
   var contract = Contract {}, first_lines = Map<Text, Int>()
+  var decimals: Decimals = 2
   for index, line in text.lines() {
-    contract.add_line(split_words(line)) catch Mistake(e) { fail Mistake { ..e, line: index + 1 } }
+    contract.add_line(split_words(line), edit decimals) catch Mistake(e) {
+      fail Mistake { ..e, line: index + 1 }
+    }
+
     if contract.sources.last()?.table is some(table) {
       _ = first_lines.get_or_insert(table, index + 1)
     }
@@ -129,7 +132,9 @@ fn split_words(line: Str) -> List<Text> {
   words
 }
 
-fn Contract.add_line(edit self, words: [Text]) {
+// `decimals` is what the last such line said. It only affects the rules below it, so one contract
+// can have money and hours.
+fn Contract.add_line(edit self, words: [Text], edit decimals: Decimals) {
   match words {
     [] => {}
     ["input", table, file] => @add_source(:input, table, file)
@@ -139,9 +144,9 @@ fn Contract.add_line(edit self, words: [Text]) {
     ["document", _, "for", ..] => fail mistake("expected `document FILE for TABLE`")
     ["worker", column] => @set_worker_column(@column(column))
     ["show", _, ..] => for word in words[1..] { @add_label(@column(word)) }
-    ["decimals", number] => @set_decimals(number)
-    ["total", _, ..] => @add_rule(words, :balance(@balance(:total, words[1..])))
-    ["each", _, ..] => @add_rule(words, :balance(@balance(:each_worker, words[1..])))
+    ["decimals", number] => decimals = parse_decimals(number)
+    ["total", _, ..] => @add_rule(words, :balance(@balance(:total, words[1..], decimals)))
+    ["each", _, ..] => @add_rule(words, :balance(@balance(:each_worker, words[1..], decimals)))
     ["same", _, ..] => @add_rule(words, :same(words[1..].map(word => @column(word))))
     [keyword, ..] => fail mistake(usage(keyword))
   }
@@ -230,11 +235,9 @@ fn Contract.add_label(edit self, column: Column) {
   @labels.push(column.name)
 }
 
-// A later `decimals` line only affects the rules below it, so one contract can have money and
-// hours.
-fn Contract.set_decimals(edit self, word: Str) {
+fn parse_decimals(word: Str) -> Decimals {
   number = word.to_int() else fail mistake(usage("decimals"))
-  @decimals = Decimals.of(number) else fail mistake(usage("decimals"))
+  Decimals.of(number) else fail mistake(usage("decimals"))
 }
 
 fn Contract.add_rule(edit self, words: [Text], take check: Check) {
@@ -245,12 +248,12 @@ fn comparison_of(word: Str) -> Comparison? {
   Comparison.all.first_where(comparison => comparison.symbol == word)
 }
 
-fn Contract.balance(self, scope: Scope, words: [Text]) -> Balance {
+fn Contract.balance(self, scope: Scope, words: [Text], amount_decimals: Decimals) -> Balance {
   at = words.find_where(word => comparison_of(word) is not none)
     else fail mistake(usage(if scope is :total { "total" } else { "each" }))
 
   is_count = words.any(word => word.starts_with("rows(") or word.starts_with("workers("))
-  decimals: Decimals = if is_count { 0 } else { @decimals }
+  decimals: Decimals = if is_count { 0 } else { amount_decimals }
   balance = Balance {
     scope,
     decimals,
