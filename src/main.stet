@@ -168,6 +168,11 @@ table Outcome | exit_code: u8 {
   broken      | 3
 }
 
+// How long addup has to stop after a signal, before it's ended outright. That has to outlast the
+// program's own grace, so that its processes are killed, and the 5 s that Stet gives to cleanups
+// such as putting the earlier outputs back.
+const time_to_stop = runner.grace * 3
+
 const rejection = "REJECTED: nothing was released"
 
 // Judges the run once its outputs have settled, and after each change while documents are due.
@@ -242,6 +247,8 @@ fn run(options: Options) -> Outcome {
     options.all_clear or last unfinished.is_marked returned false
   }
 
+  // The outputs get as long to settle as the clerk asked for. The first part repeats a claim at the
+  // top of this file as a step toward it, since that one is otherwise proved only by a long search.
   claim before writers.read_outputs(_, _, patience) {
     Program.run returned _ and patience.settle == options.settle
   }
@@ -292,8 +299,7 @@ fn run(options: Options) -> Outcome {
 
 fn main() -> u8 {
   options = cli.read<Options>("addup") catch e { return cli.report(e) }
-  (outcome, received) =
-    sockets.until_signal([:int, :term, :hup], runner.grace * 3, () => run(options))
+  (outcome, received) = sockets.until_signal([:int, :term, :hup], time_to_stop, () => run(options))
   if received is some(signal) { Signals.exit_with_signal(signal) }
   outcome.exit_code
 }

@@ -17,8 +17,8 @@ pub fn Program.new(
   Program { name, command: exec.any_program(name, arguments), timeout, linger }
 }
 
-// Fails if the program can't be started, so that a typing mistake is found before anything is
-// moved.
+// Fails if the program can't be found or isn't executable, so that a typing mistake shows before
+// anything is moved. It doesn't look inside the file, so a wrong #! line only shows in `run`.
 pub fn Program.check_exists(self) {
   exec.check_exists(@command) catch e {
     fail Obstacle { message: "can't run `{@command.words().join(" ")}`: {e}" }
