@@ -166,6 +166,7 @@ fn mismatches(books: Books, balance: Balance, names: Names, missing: Set<Text>) 
     missing,
     worker => describe(by_worker[worker], balance.decimals),
   )
+  prove every worker, _ in by_worker { missing.has(worker) or names_worker(lines, worker) }
   if unreadable.is_empty() { return lines }
   if lines.is_empty() { return none }
   count = unreadable.size.with_noun("worker", "workers")

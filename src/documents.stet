@@ -1,6 +1,6 @@
 // Works out a `document FILE for TABLE` rule: each worker has a file of their own, and nobody else.
 import system
-import ./books { Books, Names, Snapshot, find_alike }
+import ./books { Books, Names, Snapshot, find_alike, paths_with }
 import ./contracts { Documents }
 import ./findings { Shortfall, names_worker }
 import ./meaning
@@ -44,6 +44,10 @@ pub fn find_faults(books: Books, wanted: Documents, workers: [Text]) -> Faults {
   prove every file: Snapshot {
     (any worker in workers { meaning.is_named_for(file, wanted.pattern, worker) })
       == meaning.is_for_someone(records, wanted, file)
+  }
+
+  prove every file in files {
+    paths_with(file.bytes, files).size == files.count(other => other.bytes == file.bytes)
   }
 
   Faults {

@@ -84,6 +84,13 @@ pub spec fn has_copies(inputs: [Capture]) -> Bool {
   any input in inputs { sheets_with(input.file.bytes, inputs).size > 1 }
 }
 
+proof fn sheets_can_be_picked_first(bytes: [u8], inputs: [Capture]) {
+  claim sheets_with(bytes, inputs)
+    == books.paths_with(bytes, files_of(inputs.filter(input => input.file.is_time_sheet())))
+
+  if not inputs.is_empty() { sheets_can_be_picked_first(bytes, inputs[..inputs.size - 1]) }
+}
+
 // Names each set of time sheets that have the same bytes, since their workers would be paid twice.
 pub fn find_copies(inputs: [Capture]) -> List<Finding> {
   claim result.is_empty() == not has_copies(inputs)
@@ -93,6 +100,12 @@ pub fn find_copies(inputs: [Capture]) -> List<Finding> {
   }
 
   sheets = inputs.filter(input => input.file.is_time_sheet()).map(input => input.file)
+  prove every input in inputs {
+    books.paths_with(input.file.bytes, sheets) == sheets_with(input.file.bytes, inputs)
+  } by {
+    sheets_can_be_picked_first(input.file.bytes, inputs)
+  }
+
   books.find_alike(sheets).map(paths => Finding {
     text: "{paths.size} time sheets are copies of one another",
     details: paths,
