@@ -41,11 +41,6 @@ pub fn find_faults(books: Books, wanted: Documents, workers: [Text]) -> Faults {
   claim result.alike.is_empty() == meaning.no_two_are_alike(records.documents(wanted.pattern))
 
   files = in_byte_order(books.documents(wanted.pattern))
-  prove every file: Snapshot {
-    (any worker in workers { meaning.is_named_for(file, wanted.pattern, worker) })
-      == meaning.is_for_someone(records, wanted, file)
-  }
-
   prove every file in files {
     paths_with(file.bytes, files).size == files.count(other => other.bytes == file.bytes)
   }

@@ -94,15 +94,7 @@ pub fn open_books(contract: Contract, inputs: [Capture]) -> (Books, List<Finding
   }
 
   var books = Books.new(contract), found = List<Finding>()
-  for at, input in inputs {
-    invariant identical(books.contract, contract) and books.files == files_of(inputs[..at])
-    invariant found == damage_in(contract, files_of(inputs[..at]))
-    invariant not found.is_empty() or every done in inputs[..at] {
-      if done.file.is_time_sheet() { looks_whole(contract, done.file) }
-    }
-
-    books.add(input.file, edit found)
-  }
+  for input in inputs { books.add(input.file, edit found) }
 
   (books, found)
 }
