@@ -189,21 +189,27 @@ pub fn Names.of(self, worker: Str) -> Text {
   @by_worker.get(worker) else worker
 }
 
-// Returns a line for each of the workers, with their fault. Those who are `missing` have been
-// listed already, so they're only counted.
-pub fn Names.list_faults(
+// Returns a line for each worker's fault. Those who are `missing` have been listed already, so
+// they're only counted.
+pub fn Names.list_faults<T>(
   self,
-  workers: [Text],
+  by_worker: Map<Text, T>,
   missing: Set<Text>,
-  fault_of: fn(Text) -> Text,
+  describe: fn(T) -> Text,
 ) -> List<Text> {
-  claim result.is_empty() == workers.is_empty()
-  claim every worker in workers { missing.has(worker) or names_worker(result, worker) }
+  claim result.is_empty() == by_worker.is_empty()
+  claim every worker, _ in by_worker { missing.has(worker) or names_worker(result, worker) }
 
-  var lines = workers
-    .filter(worker => not missing.has(worker))
-    .map(worker => "{@of(worker)}: {fault_of(worker)}")
-  unlisted = workers.size - lines.size
+  var lines = List<Text>()
+  for worker, fault in by_worker {
+    invariant every done, _ in by_worker {
+      _rest.has(done) or missing.has(done) or names_worker(lines, done)
+    }
+
+    if not missing.has(worker) { lines.push("{@of(worker)}: {describe(fault)}") }
+  }
+
+  unlisted = by_worker.size - lines.size
   if unlisted > 0 { lines.push("{unlisted} of the missing workers") }
   lines
 }

@@ -161,12 +161,7 @@ fn mismatches(books: Books, balance: Balance, names: Names, missing: Set<Text>) 
 
   var by_worker = sums.compare_each(left, balance.comparison, right)
   by_worker.retain((worker, _) => not unreadable.has(worker))
-  lines = names.list_faults(
-    by_worker.keys(),
-    missing,
-    worker => describe(by_worker[worker], balance.decimals),
-  )
-  prove every worker, _ in by_worker { missing.has(worker) or names_worker(lines, worker) }
+  lines = names.list_faults(by_worker, missing, found => describe(found, balance.decimals))
   if unreadable.is_empty() { return lines }
   if lines.is_empty() { return none }
   count = unreadable.size.with_noun("worker", "workers")

@@ -140,7 +140,8 @@ pub fn Faults.describe(self, wanted: Documents, names: Names, missing: Set<Text>
   claim every worker in @lacking { missing.has(worker) or names_worker(result, worker) }
   claim every worker in @clashing { names_worker(result, worker) }
 
-  names.list_faults(@lacking, missing, worker => "no {wanted.pattern.path_for(worker)}")
+  absent = Map.of(@lacking, worker => (worker, wanted.pattern.path_for(worker)))
+  names.list_faults(absent, missing, path => "no {path}")
     + @clashing.map(worker => {
       "{names.of(worker)}: {wanted.pattern.path_for(worker)} would be another worker's too"
     })
