@@ -1,16 +1,45 @@
 # addup
 
-A Linux wrapper that accepts a pay program's success only if its output files are fresh, complete and
-consistent with the time sheets. It notes the starting state, runs the program, waits for lingering
-writers and checks a contract. Then it either releases the outputs, or lists who and what is missing.
+A pay program can skip a whole sewing line and still report success. addup is a Linux command that runs
+the pay program for you, and believes it only if its output files are fresh, complete and consistent with
+the time sheets. You say what that means in a short file, called the contract. If the run adds up, addup
+copies the outputs to a new folder, called the release, and you pay from there. If it doesn't, addup
+releases nothing, and lists who and what is missing.
 
     addup --contract FILE --release FOLDER [options] PROGRAM [ARGUMENT...]
 
-## Try it
-Build it with `stet release -o out/addup`. The example's pay program skips the sewing line whose
-number it's given, and still exits with 0:
+## Running a month's pay
+Build addup once, with `stet release -o out/addup`. The folder example/ has three sewing lines' time
+sheets, a small pay program and this contract:
 
     $ cd example
+    $ cat contract.txt
+    # The monthly pay run. Paths start from the folder that addup is run in.
+    input  sheets      sheets/line-*.csv
+    output slips       out/slips.csv
+    output exceptions  out/exceptions.csv
+    output bank        out/bank.csv
+
+    document out/slip-*.txt for slips
+
+    show sheets.name
+
+    same  sheets.period slips.period
+    each  slips.hours = payable.hours
+    each  slips.gross = slips.net + slips.deductions
+    each  rows(bank) = rows(slips)
+    each  bank.amount = slips.net
+    total sheets.earned = slips.gross + exceptions.held
+    total rows(exceptions) <= 2
+
+The first lines name the files that go in and those that have to come out, and the last ones say how they
+have to agree. Every worker on the time sheets also has to have exactly one slip or one exception, which
+is a row that says that the worker gets no slip this month.
+
+Run addup in the folder that has the time sheets, and give it the command that you'd run without it. The
+example's pay program skips the sewing line whose number it's given, and still exits with 0. addup
+rejects that run:
+
     $ ../out/addup --contract contract.txt --release january ./payroll.sh 3
     REJECTED: nothing was released
       2 workers with no slip and no exception
@@ -22,8 +51,26 @@ number it's given, and still exits with 0:
       `total sheets.earned = slips.gross + exceptions.held` doesn't hold
         18090.75 against 12570.25, a difference of 5520.50
 
-Without the `3` it's accepted. The new folder january/ then has the checked files under outputs/, and
-a RECEIPT.txt with the exceptions, the rules and each file's checksum. Pay only from that folder.
+Put the fault right, here by leaving out the `3`, and run it again. addup first moves the rejected run's
+files out of the way:
+
+    $ ../out/addup --contract contract.txt --release january ./payroll.sh
+    addup: moving 6 earlier outputs to .addup/earlier-1
+    ACCEPTED: 6 workers, 5 slips, 1 exception
+      no slip for 2002 (Mou Das), as declared at out/exceptions.csv:2
+      `document out/slip-*.txt for slips` holds
+      `same sheets.period slips.period` holds
+      `each slips.hours = payable.hours` holds
+      `each slips.gross = slips.net + slips.deductions` holds
+      `each rows(bank) = rows(slips)` holds
+      `each bank.amount = slips.net` holds
+      `total sheets.earned = slips.gross + exceptions.held` holds
+      `total rows(exceptions) <= 2` holds
+    Released to january
+
+The new folder january/ has the checked files under outputs/, and a RECEIPT.txt with the exceptions, the
+rules and each file's checksum. **Pay only from that folder.** A release is never replaced, so give next
+month's another name. If addup asks for `--all-clear`, read [After an unfinished run](#after-an-unfinished-run).
 
 | Exit code | Meaning |
 |-|-|
@@ -33,9 +80,8 @@ a RECEIPT.txt with the exceptions, the rules and each file's checksum. Pay only 
 | 3 | After the program started, a file or the report couldn't be read or written. The message says which. |
 
 ## The contract
-It has one statement on each line, as in [example/contract.txt](example/contract.txt). `#` starts a
-comment, and a name with spaces goes in quotes, as in `sheets."Card No"`. Tables are CSV files with a
-heading row. Declare each before you use it.
+A contract has one statement on each line. `#` starts a comment, and a name with spaces goes in quotes,
+as in `sheets."Card No"`. Tables are CSV files with a heading row. Declare each before you use it.
 
 | Line | Meaning |
 |-|-|
@@ -72,14 +118,12 @@ with a worker column. If it has no workers, no file is needed. Each such line is
       the same bytes: out/slip-1.pdf and out/slip-2.pdf and out/slip-4.pdf
 
 - A file that's stale, empty or not a regular file counts as not there.
-- **Nothing else is asked of what's in them.** Two slips that were swapped aren't noticed, nor are
-  copies of one slip that differ by as little as a time stamp.
 - Numbers are exact text, so slip-7.pdf isn't worker 007's, except that **each `/` is written as `-`.**
   A/12's document is slip-A-12.pdf, and 3/B/07's is slip-3-B-07.pdf. No other spelling counts. In the
   tables and the report, A/12 is still A/12.
 - **Two workers in TABLE can't need the same name,** as A/12 and A-12 would. Such a run is always
   rejected, without waiting, and each is named, as in `A/12 (Rina): out/slip-A-12.pdf would be another
-  worker's too`. If only one of them is in TABLE, the file is taken to be that one's.
+  worker's too`.
 - A number that would make its document a hidden file, such as ./5 under `out/*.pdf`, never has one.
   That run is rejected without waiting too.
 
@@ -94,8 +138,7 @@ before it moves or runs anything, and lists them in one report with any other da
 | doesn't end with a line break | It may be cut short. If it's whole, add one. |
 | has a line break in a cell below its heading | Look for ditto marks (`"`), which join two rows. |
 
-The last also goes for exceptions that are an input. **A copy that was edited or saved in another form
-isn't noticed, nor is a sheet that was cut exactly at the end of a row.**
+The last also goes for exceptions that are an input.
 
 ## A run
 1. addup locks the folder and reads the inputs. It moves earlier outputs to .addup/earlier-N/, and
@@ -112,19 +155,6 @@ isn't noticed, nor is a sheet that was cut exactly at the end of a row.**
    settled, it checks the whole run again.
 5. It writes the bytes that it checked to the release folder, which appears whole or not at all.
 
-Three things can get a wrong run released:
-- **A document that comes late for an earlier run,** within the limits of an all-clear, below.
-- **A writer that the program didn't start,** such as a print spooler, is waited for only for `--settle`
-  while it has no output open. If it pauses for longer between documents, only the first ones are
-  released, and if it starts later, the run is rejected. Set `--settle` above its longest pause, or
-  use `document FILE for TABLE`. Even that can't tell if a document was closed half written.
-- **Runs in a folder and in one below it** can overlap, since each locks only its own. If both contracts
-  name the same output, one run can be accepted for the other's work.
-
-It guards against mistakes, and not against a program that's out to deceive it. Everything is held in
-memory: 100 MB of time sheets (2.6 million rows) take about 1 GB and 4 seconds. 10,000 workers with a
-small document each take about 3 seconds.
-
 ## After an unfinished run
 A file can't show which run it's from, so a slip that's printed late would pass for the next run's. A run
 is *unfinished* if its program was started, and it was then either
@@ -136,17 +166,68 @@ and stop any leftover processes, and then give `--all-clear`.** Once that run st
 own ending counts. The option does nothing else, and is allowed when it isn't needed. Other rejections
 need no all-clear.
 
-A late document can still be released by the next run:
-- **If the all-clear is given too soon.** addup takes your word for it, so don't put it in a script.
-- **If .addup is cleared out,** since the file .addup/unfinished is all that remembers. Delete only the
-  earlier-N folders.
-- **If it's from a late writer after any other run,** whether that was accepted, or rejected with none of
-  its documents missing. That includes a run that wrote no slips, if its documents are `for slips`.
+## Limits
+addup guards against mistakes, and not against a program that's out to deceive it.
+
+### A wrong run can be released
+These faults in the inputs aren't noticed:
+- A copy of a time sheet passes if it was edited or saved in another form, and so does a sheet that was cut
+  exactly at the end of a row.
+- `*.csv` skips a sheet that was saved as .CSV. If the pay program skips it too, that line goes unpaid.
+- Copies aren't noticed in inputs other than time sheets, and ditto marks aren't noticed in inputs other
+  than time sheets and exceptions. Ditto marks in a heading aren't noticed in any file.
+- A zero-width space in a worker's number makes a second worker.
+- An input that's changed during the run passes if it's changed back before the end.
+- A contract that's cut short loses rules, and so does one with a lone carriage return in a comment.
+
+Nor are these faults in the outputs:
+- A document only has to be fresh and not empty, and a worker's has to differ from the others. Two slips
+  that were swapped pass, and so do copies of one slip that differ by as little as a time stamp.
+- If A/12 and A-12 are both workers, and only one is in a `for TABLE` line's table, slip-A-12.pdf is
+  taken to be that one's.
+- A process that the program left behind may crash halfway through a document, and the half is released.
+- A writer that the program didn't start, such as a print spooler, is waited for only for `--settle` while
+  it has no output open. If it pauses for longer between documents, only the first ones are released. Set
+  `--settle` above its longest pause, or use `document FILE for TABLE`. Even that can't tell if a document
+  was closed half written.
+- Runs in a folder and in one below it can overlap, since each locks only its own. If both contracts name
+  the same output, one run can be accepted for the other's work.
+
+A document that's printed late for an earlier run can still be released by the next one:
+- That happens if the all-clear is given too soon. addup takes your word for it, so don't put it in a script.
+- It happens if .addup is cleared out, since the file .addup/unfinished is all that remembers. Delete only
+  the earlier-N folders.
+- It also happens after a run that was accepted, or rejected with none of its documents missing, since that
+  needs no all-clear. A run that wrote no slips is one of those if its documents are `for slips`, but not
+  if they're `for payable`.
+
+### A good run can fail
+- `--timeout` also cuts `--linger` short. If processes that the program left behind are still at work when
+  it runs out, the report says that the program was stopped.
+- A program that locks the working folder hangs, since addup holds that lock.
+- An output that went through `tar` early in a run is often called stale, since tar drops the fraction of
+  a second from its time.
+- A run is rejected if a spooler starts later than `--settle`, unless its documents are `for TABLE`.
+
+### Stopping a run
+If Ctrl-C or another signal comes at the very end of step 1, the pay program may still be started. Nothing
+is released, but the earlier outputs stay in .addup, and the run is unfinished. That moment is very short
+unless the disk stalls.
+
+### Privacy and the receipt
+- A private working folder doesn't by itself make a release outside it private. Make the outputs private
+  too, or put the release in a private folder.
+- The receipt misspells file names that aren't UTF-8, so `sha256sum -c` can't check those files.
+
+### Size and speed
+- Everything is held in memory. 100 MB of time sheets (2.6 million rows) take about 1 GB and 4 seconds.
+- 10,000 workers with a small document each take about 3 seconds.
+- Thousands of time sheets that are named one by one are slow: 3,000 took 19 seconds. A `*` is much quicker.
 
 ## What's proved
 The proofs start from the contract as it was parsed, and from the files as they were found, read and
 split into rows. They end where the checked bytes are handed over to be written. The steps before and
-after are only tested, as the next section says.
+after are only tested, as the next section says. No proof rules out the limits above.
 
 - **Time sheets.** The program is run only if each time sheet that was read has a row below its
   heading, ends with a line break, and doesn't have the same bytes as another.
@@ -189,37 +270,39 @@ after are only tested, as the next section says.
   the mark of an unfinished run there, and the release and a trial of it.
 
 ## What's only tested
-- Parsing the contract, and finding just the files that it names. So it isn't proved that a time sheet
-  or any other file is never taken for an earlier output and moved aside.
-- Reading all of a file's bytes, and writing all of the checked bytes to the release.
-- Splitting a CSV file into rows, and noticing that it's damaged or cut short. The steps that take a
-  row's worker and cells from their columns have proofs, but the loop that joins them doesn't.
-- Noticing a line break in a cell, that blank rows don't count as workers, and that a blank amount is
-  refused.
-- That the pay program isn't moved aside, and that a start which fails puts the earlier outputs back.
-- Recognizing a file that's in an earlier release, and an output that's in the run's own. It's proved
-  only that both checks have passed before anything is moved.
-- That an input which no rule uses is refused.
-- That the mark of an unfinished run is still there for the next one, after a kill too, and that no
-  all-clear is asked for after any other run.
-- That a good contract and good time sheets get as far as running the program, and that a good file
-  or amount isn't reported as missing or damaged.
-- Noting the start by the disk's clock, reading files' times, seeing that a file is open, noticing and
-  waiting for the processes that the program leaves, and that the lock keeps a second run out.
-- Waiting for documents that are due: when that begins and ends, and that nothing else is waited for.
-- The names, places, counts and amounts in a report, that it blames nobody wrongly, and the receipt.
-  src/verdict.tests compares the verdict, and who is named, with a plain model on generated contracts.
-- That a line of the report is printed when it has a control character, such as a tab in a name.
-- That a release is as private as its outputs. The step that combines their permissions has a proof,
-  and so does its choice of a private release under a default access list. Reading the permissions and
-  the list, and setting the release's, have none.
-- That just those who can write in the working folder can write in .addup. That's tried as one user, and
-  with a model of Linux's permissions.
-- That a release appears whole or not at all and never replaces another. That's tried with a kill, a
-  power cut and a failing disk at each step.
+Tests check the following, and no proof does.
+
+- The contract is parsed correctly, an input that no rule uses is refused, and just the files that the
+  contract names are found. So it isn't proved that a time sheet or any other file is never taken for an
+  earlier output and moved aside.
+- All of a file's bytes are read, and all of the checked bytes are written to the release.
+- A CSV file is split into the right rows, and one that's damaged or cut short is noticed. The steps that
+  take a row's worker and cells from their columns have proofs, but the loop that joins them doesn't.
+- A line break in a cell is noticed, blank rows don't count as workers, and a blank amount is refused.
+- The pay program isn't moved aside, and a start that fails puts the earlier outputs back.
+- A file in an earlier release is recognized, and so is an output in the run's own. It's proved only that
+  both checks have passed before anything is moved.
+- The mark of an unfinished run is still there for the next one, even after a kill, and no all-clear is
+  asked for after any other run.
+- A good contract and good time sheets get as far as running the program, and a good file or amount isn't
+  reported as missing or damaged.
+- addup notes the start by the disk's clock, reads files' times, sees that a file is open, and waits for
+  the processes that the program leaves. Its lock keeps a second run out.
+- The wait for documents that are due begins and ends when it should, and nothing else is waited for.
+- The names, places, counts and amounts in a report and in the receipt are right, and nobody is blamed
+  wrongly. src/verdict.tests compares the verdict, and who is named, with a plain model on generated
+  contracts.
+- A line of the report is printed even if it has a control character, such as a tab in a name.
+- A release is as private as its outputs. The step that combines their permissions has a proof, and so
+  does its choice of a private release under a default access list. Reading the permissions and the list,
+  and setting the release's, have none.
+- Just those who can write in the working folder can write in .addup. That's tried as one user, and with
+  a model of Linux's permissions.
+- A release appears whole or not at all, and never replaces another. That's tried with a kill, a power
+  cut and a failing disk at each step.
 
 Noting which files the earlier outputs are is neither proved nor tested. It matters only if one is put
 back during a run and has times later than the start, as after the clock was set back.
 
-The scripts in test/ use real processes and files. slow/printed.sh, which is run by hand, tries 100,000
-workers and documents.
+Most tests run addup on a simulated machine. The scripts in test/ use real processes and files, and one of
+them runs the example above. slow/printed.sh, which is run by hand, tries 100,000 workers and documents.
