@@ -21,15 +21,12 @@
 12. A default access list never opens a release to someone who couldn't read its outputs.
 
 ## Other rules
-- The exceptions may be declared by the clerks, by the pay program or by both. They have no limit and
-  need no reason, unless the contract says so. The report and the receipt list them.
+- The exceptions have no limit and need no reason, unless the contract says so.
 - A run is unfinished too if it ends with 3 before its verdict. A failure after the verdict, as when the
   release can't be written, doesn't make it so.
 - A document that isn't a regular file, or that keeps changing so that it can't be read, counts as
   missing for an all-clear, unless it's under a plain `*` that has another good file. A stale or empty
   file that's for nobody in its line's table doesn't call for one.
-- A run that wrote no slips table asks for no document `for slips`, so that line doesn't make it
-  unfinished. A line that's `for payable` does.
 - A kill or a power cut just before the program starts, or just after the verdict, may call for an
   all-clear too. So does a mark that can't be removed from .addup, and addup then says so.
 - A new copy of an old file is fresh, and is judged by its contents. A `same` rule on the pay period
@@ -39,23 +36,15 @@
 - `document out/*.pdf` is met by one file, unless it has `for TABLE`. Then a run with no such file
   is reported by its workers, and not as "wasn't written by this run".
 - `for payable` has to be below the line for `sheets`, like any other use of `payable`.
-- A writer that the program didn't start, and that has no output open, is waited for only for
-  `--settle`, unless all that's wrong is that some workers' documents don't exist yet.
-- During that wait, the run is judged again whenever its files have changed and settled. Any other
-  fault then rejects it at once, even if documents are still due. One that comes in the last moments of
-  `--linger` may get `--settle` more.
+- A fault that shows during the wait for documents rejects the run at once, even if some are still due. A
+  document that comes in the last moments of `--linger` may get `--settle` more.
 - If an output changes just as the outputs are read, the run is rejected, unless the contract has a
   `for TABLE` line and `--linger` hasn't run out. Then they're left to settle again.
-- In a document's name, each `/` of the worker's number is written as `-`, and no other spelling counts.
-  Tables and reports keep the number as it is.
-- A document isn't waited for if its worker's number would make it a hidden file.
-- Workers of one table whose documents would have the same name are each named in the report, whether or
-  not the file exists, and nothing is waited for.
 - A folder with the name of a worker's document is skipped, so that document counts as not yet there.
-- Runs in a folder and in one below it may overlap, so one addup can wrap others.
 - Worker numbers are compared as text, so 007 isn't 7. Spaces of any kind around a cell's text are
   dropped, but a quoted cell can't have one outside its quotes.
 - Every output is required, so with no exceptions their file still needs its heading row.
+- A time sheet that's open for writing is refused.
 - An output table has to end with a line break, or it counts as cut short. An input that isn't a time
   sheet needn't.
 - CSV is UTF-8 with commas. Blank rows are skipped, and a damaged row is refused. Its worker counts
@@ -63,7 +52,6 @@
 - Inside a cell, a carriage return alone counts as a line break too, and so does one in a blank row.
 - An amount is digits, with an optional minus and point, and fits in 64 bits of its smallest unit. A
   blank, a thousands separator or anything that would need rounding is refused. Sums may be larger.
-- A time sheet that's open for writing is refused.
 - A `*` skips folders and hidden files, and can't notice that a time sheet never arrived. To require
   each sewing line's, name them one by one.
 - No symbolic link is followed to an input or an output, and no two lines may match the same file.
@@ -74,9 +62,10 @@
   The working folder may itself be in the release. A refusal names only the first such file.
 - Outputs have to be on the same disk as the working folder, so that they can be moved aside.
 - If the start fails or is interrupted once earlier outputs have been moved, they're put back. Any that
-  can't be is named. After a kill or a power cut they stay in .addup.
-- A rejected run's outputs stay where they are until the next run. Deleting the earlier-N folders in
-  .addup is up to the clerks, and each is private to the user who made it.
+  can't be is named. After a kill or a power cut they stay in .addup, as they do after the late signal
+  that's among README.md's limits.
+- A rejected run's outputs stay where they are until the next run. addup never deletes an earlier-N
+  folder, and each is private to the user who made it.
 - Anyone who can read and write the working folder can run there, whatever the umask. For that, each run
   by .addup's owner gives it the working folder's permissions, less any sticky bit. If they change, or
   .addup is from an older addup, the others may have to wait for such a run.
